@@ -1,5 +1,6 @@
 // These tests run the real server on a simulated network, disk and clock.
 import json
+import tasks
 import server/access_test { Customer }
 import server/request_search
 import server/scenarios { TestClient, anonymous, as_user, day, kill, start, wait }
@@ -21,6 +22,23 @@ fn add_paper(member: TestClient, citation: Str) -> Int {
   member.post("/papers", json.object().put("citation", citation).finish()).int_at("id")
 }
 
+// A reference that's a number names a paper in the catalog, and any other is a citation.
+fn draft_json(title: Str, references: [Str], coauthors: [Text] = []) -> Text {
+  entries = references.map(entry => match entry.to_int() {
+    some(id) => json.object().put("paper", id).finish()
+    none => json.object().put("citation", entry).finish()
+  })
+
+  names = json.encode(coauthors)
+  "\{\"title\":{json.quote(title)},\"coauthors\":{names},\"references\":[{entries.join(",")}]}"
+}
+
+fn post(member: TestClient, title: Str, references: [Str], coauthors: [Text] = []) -> Int {
+  reply = member.post("/drafts", draft_json(title, references, coauthors))
+  expect reply.status() == 201
+  reply.int_at("id")
+}
+
 test "a paper keeps its number through a crash" {
   with_server(() => {
     ann = sign_up("ann")
@@ -30,6 +48,39 @@ test "a paper keeps its number through a crash" {
     kill()
     start([])
     expect add_paper(ann, "serre, gaga") == 2
+  })
+}
+
+test "a draft is shown with its authors and its reference list" {
+  with_server(() => {
+    (ann, bo) = (sign_up("ann"), sign_up("bo"))
+    fac = add_paper(bo, "Serre, FAC")
+    id = post(ann, "Sheaves", ["serre,  FAC", "Tohoku", "{fac}"], ["bo", "ann", "bo"])
+    shown = bo.get("/drafts/{id}")
+    expect shown.text_at("title") == "Sheaves" and shown.json_at("authors") == `["ann","bo"]`
+    expect shown.json_at("references")
+      == `[{"id":1,"title":"Serre, FAC"},{"id":2,"title":"Tohoku"}]`
+    expect bo.get("/drafts/{fac}").status() == 404
+    expect anonymous().get("/drafts/{id}").status() == 401
+  })
+}
+
+test "a draft that names an unknown paper or member is refused, and leaves nothing behind" {
+  with_server(() => {
+    ann = sign_up("ann")
+    expect ann.post("/drafts", draft_json("Sheaves", ["Tohoku", "7"])).status() == 400
+    expect ann.post("/drafts", draft_json("Sheaves", ["Tohoku"], ["nobody"])).status() == 400
+    expect ann.post("/drafts", `{"title":"T","references":[],"url":"javascript:x"}`).status() == 400
+    expect add_paper(ann, "Serre, FAC") == 1
+  })
+}
+
+test "members who cite a new paper at the same time share one entry for it" {
+  with_server(() => {
+    posters = [sign_up("ann"), sign_up("bo"), sign_up("cy")]
+    ids = simulate(only: [], () => tasks.map_index(3, i => post(posters[i], "Draft", ["Tohoku"])))
+    expect ids.sorted() == [2, 3, 4]
+    expect ids.all(id => posters[0].get("/drafts/{id}").int_at("references.0.id") == 1)
   })
 }
 
@@ -45,13 +96,14 @@ test "an old session needs the password to delete the account" {
 // The tests below find every route by themselves, and start from these requests.
 fn set_up_member(name: Str) -> Customer {
   (member, spare) = (sign_up(name), log_in(name))
-  _ = add_paper(member, "A paper by {name}")
+  paper = add_paper(member, "A paper by {name}")
+  _ = post(member, "A draft by {name}", ["{paper}", "Tohoku"])
   Customer { people: [member], leavers: [(spare, spare.new_request("POST", "/logout", ""))] }
 }
 
 test "members share the catalog, and nothing else" {
   set_time_limit(5m)
-  access_test.run(with_server, set_up_member, [:shared("/papers/*")])
+  access_test.run(with_server, set_up_member, [:shared("/papers/*"), :shared("/drafts/*")])
 }
 
 test "no sequence of requests breaks a rule, panics or gets a 500" (seed: request_search.Seed) {

@@ -2,13 +2,13 @@
 import json { Json }
 import server/http { Request, Response, SignedIn }
 import server/verbs { Verbs }
-import ./catalog { PaperId, Title }
+import ./catalog { Title }
 import ./state { database }
+import ./views { Added }
 
 pub fn add_routes(edit router: http.Router<Text>) { router.write("POST /papers", add) }
 
 data NewPaper is Json { citation: Title }
-data Added is Json { id: PaperId }
 
 // Finds or adds a published paper, so that a member can claim or save it before anyone cites it.
 fn add(caller: SignedIn<Text>, request: Request, new: NewPaper) -> Response {

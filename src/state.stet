@@ -1,9 +1,10 @@
 // The stored data, and the rules that every change to it has to pass.
 import server/saved_state { Tx }
 import server/store
-import ./catalog { Catalog }
+import ./catalog { Catalog, Draft }
 
 const max_papers_per_member = 100_000
+const max_drafts_per_member = 1_000
 
 pub type State { pub catalog: Catalog = Catalog() }
 pub State is store.Tables
@@ -22,23 +23,53 @@ pub State is saved_state.Stored {
   // This runs after every change, whichever route made it. If a rule is broken, nothing is saved.
   fn rules(before: State, after: State, edit tx: Tx) {
     State { catalog } = after  // A new table won't compile until it's listed here.
+    Catalog { papers, drafts } = catalog
 
-    papers_stay = catalog.papers.all_changes(
-      before.catalog.papers,
-      (_, was, now) => was is none or now is not none,
-    )
+    papers_stay =
+      papers.all_changes(before.catalog.papers, (_, was, now) => was is none or now is not none)
     kept_papers_stay = tx.keeps_rule("a paper is never removed", papers_stay)
     proved require kept_papers_stay
 
-    few_papers = catalog.papers.all_new_values(
+    own_drafts =
+      drafts.all_changes(before.catalog.drafts, (_, was, now) => may_change_draft(tx, was, now))
+    kept_own_drafts = tx.keeps_rule("only its poster changes a draft", own_drafts)
+    proved require kept_own_drafts
+
+    known_references = drafts.all_new_values(
+      before.catalog.drafts,
+      draft => draft.references,
+      references => references.all(id => papers.has(id)),
+    )
+    tx.guard_rule("a reference list names papers in the catalog", known_references)
+
+    // An honest request may break these two, so they have messages, which get 409 and not 500.
+    few_papers = papers.all_new_values(
       before.catalog.papers,
       paper => paper.added_by,
-      member => catalog.papers.count_by(it => it.added_by, member) <= max_papers_per_member,
+      member => papers.count_by(it => it.added_by, member) <= max_papers_per_member,
     )
     tx.guard_rule(
       "a member's papers are limited",
       few_papers,
       message: "You have added too many papers.",
     )
+
+    few_drafts = drafts.all_new_values(
+      before.catalog.drafts,
+      draft => draft.posted_by,
+      member => drafts.count_by(it => it.posted_by, member) <= max_drafts_per_member,
+    )
+    tx.guard_rule(
+      "a member's drafts are limited",
+      few_drafts,
+      message: "You have posted too many drafts.",
+    )
+  }
+}
+
+fn may_change_draft(tx: Tx, was: Draft?, now: Draft?) -> Bool {
+  match (was, now) {
+    (none, some(posted)) => posted.posted_by == tx.user_id and posted.posted_at == tx.now
+    _ => false
   }
 }

@@ -25,3 +25,31 @@ test "a member adds at most 100,000 papers" {
   _ = over.catalog.find_or_add("One more", "ann")
   expect allows(State {}, full, "ann") and not allows(full, over, "ann")
 }
+
+fn State.with_draft(
+  self,
+  member: Str,
+  references: [catalog.PaperId] = [],
+  posted_at: Moment = Moment.epoch(),
+) -> State {
+  var state = copy self
+  _ = state.catalog.post("Draft", Draft { posted_by: member, posted_at, references })
+  state
+}
+
+test "a draft is posted in its poster's name, at the time of posting" {
+  expect allows(State {}, State {}.with_draft("ann"), "ann")
+  expect not allows(State {}, State {}.with_draft("ann"), "bo")
+  expect not allows(State {}, State {}.with_draft("ann", posted_at: Moment.epoch() + 1h), "ann")
+}
+
+test "a reference list names papers in the catalog" {
+  expect allows(with_papers(1), with_papers(1).with_draft("ann", [1]), "ann")
+  expect not allows(with_papers(1), with_papers(1).with_draft("ann", [1, 3]), "ann")
+}
+
+test "a member posts at most 1,000 drafts" {
+  var state = State {}
+  for _ in 0..1_000 { state = state.with_draft("ann") }
+  expect allows(State {}, state, "ann") and not allows(state, state.with_draft("ann"), "ann")
+}

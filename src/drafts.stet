@@ -1,0 +1,96 @@
+// The routes for members' drafts.
+import error
+import json { Json }
+import server/http { Created, Reply, Request, Response, SignedIn }
+import server/saved_state { Tx }
+import server/verbs { Verbs }
+import ./catalog { Abstract, Catalog, Draft, PaperId, Title, WebAddress }
+import ./state { database }
+import ./views { Added, Titled }
+
+pub fn add_routes(edit router: http.Router<Text>) {
+  router.read("GET /drafts/:id", show)
+
+  // This leaves room for the longest reference list.
+  router.with(http.Options { max_body: 5_000_000 }, group => { group.write("POST /drafts", post) })
+}
+
+// In JSON, these are {"paper":12} and {"citation":"Serre, FAC"}.
+type Reference = paper(PaperId) | citation(Title)
+type References = List<Reference> where it.size <= 1_000, "must have at most 1,000 entries"
+type Names = List<Text> where it.size <= 100, "must have at most 100 names"
+
+data Submission is Json {
+  title: Title,
+  abstract: Abstract = "",
+  url: WebAddress? = none,
+  coauthors: Names = [],
+  references: References,
+}
+
+fn post(caller: SignedIn<Text>, request: Request, submission: Submission) -> Response {
+  database.write(request, caller, (state, tx) => {
+    draft = draft_from(edit state.catalog, tx, submission, posted_at: tx.now)
+    Created(Added { id: state.catalog.post(submission.title, draft) }).respond()
+  })
+}
+
+// Adds the submission's new citations to the catalog.
+fn draft_from(edit catalog: Catalog, tx: Tx, submission: Submission, posted_at: Moment) -> Draft {
+  var coauthors = List<Text>()
+  for name in submission.coauthors {
+    member = error.check_field("coauthors", tx.members.by_name(name), "must all be members")
+    if member.id != tx.user_id { coauthors.push_unique(member.id) }
+  }
+
+  // This comes before anything is added, or a wrong number could name one of the new citations.
+  if submission.references.any(entry => entry is :paper(id) and not catalog.papers.has(id)) {
+    fail error.bad_request(
+      "a reference names a paper that isn't in the catalog",
+      code: "unknown_paper",
+    )
+  }
+
+  var references = List<PaperId>()
+  for entry in submission.references {
+    references.push_unique(match entry {
+      :paper(id) => id
+      :citation(citation) => catalog.find_or_add(citation, tx.user_id)
+    })
+  }
+
+  Draft {
+    abstract: submission.abstract,
+    url: submission.url,
+    posted_by: tx.user_id,
+    coauthors,
+    posted_at,
+    references,
+  }
+}
+
+data DraftView is Json {
+  id: PaperId,
+  title: Text,
+  abstract: Text,
+  url: Text?,
+  authors: List<Text>,
+  posted_at: Moment,
+  references: List<Titled>,
+}
+
+fn show(_: SignedIn<Text>, request: Request, id: PaperId) -> DraftView {
+  members = database.members()
+  database.read(request, state => {
+    draft = error.found(state.catalog.drafts.get(id))
+    DraftView {
+      id,
+      title: state.catalog.title(id),
+      abstract: draft.abstract,
+      url: draft.url,
+      authors: views.author_names(members, draft),
+      posted_at: draft.posted_at,
+      references: draft.references.map(paper => views.titled(state.catalog, paper)),
+    }
+  })
+}
