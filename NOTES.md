@@ -10,5 +10,5 @@
 2. A draft that cites me always reaches my tray, exactly once.
 3. I'm never recommended a paper that I wrote or dismissed, even under a duplicate reference.
 4. My feed has the week's closest drafts, closest first, and equal scores fall in date order.
-5. Nobody else can change my draft or its reference list, and only a librarian can merge references.
+5. Nobody else can rewrite my draft or its reference list. Only a librarian can take it down, or merge references.
 6. Nobody else can see or change what I've saved or dismissed.

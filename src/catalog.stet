@@ -63,6 +63,13 @@ pub Catalog is store.Tables { may edit }
 
 pub fn Catalog.new() -> Catalog { Catalog {} }
 
+// Whether this is `earlier` with some papers added, and nothing else changed.
+pub spec fn Catalog.only_adds_papers_to(self, earlier: Catalog) -> Bool {
+  identical(self, Catalog { ..earlier, papers: @papers }) and every id: PaperId {
+    if earlier.papers.row(id) is some(paper) { @papers.row(id) == paper }
+  }
+}
+
 // Returns the paper that has this citation, and adds it if there's none.
 pub fn Catalog.find_or_add(edit self, citation: Title, member: Str) -> PaperId {
   if @papers.find(it => it.citation, citation_key(citation)) is some((known, _)) { return known }
@@ -80,6 +87,14 @@ pub fn Catalog.post(edit self, title: Title, take draft: Draft) -> PaperId {
   @drafts.insert(id, draft)
   id
 }
+
+pub fn Catalog.revise(edit self, id: PaperId, title: Title, take draft: Draft) {
+  if not @papers.update(id, paper => { paper.title = title }) { panic("a draft is a paper") }
+  @drafts.put(id, draft)
+}
+
+// The paper and its title stay, since other drafts may cite it.
+pub fn Catalog.withdraw(edit self, id: PaperId) { @drafts.remove(id) }
 
 pub fn Catalog.title(self, id: PaperId) -> Text {
   @papers.read(id, paper => paper.title) else panic("a paper is never removed")

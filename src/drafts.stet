@@ -4,15 +4,20 @@ import json { Json }
 import server/http { Created, Reply, Request, Response, SignedIn }
 import server/saved_state { Tx }
 import server/verbs { Verbs }
+import ./access
 import ./catalog { Abstract, Catalog, Draft, PaperId, Title, WebAddress }
 import ./state { database }
 import ./views { Added, Titled }
 
 pub fn add_routes(edit router: http.Router<Text>) {
   router.read("GET /drafts/:id", show)
+  router.write("DELETE /drafts/:id", withdraw)
 
   // This leaves room for the longest reference list.
-  router.with(http.Options { max_body: 5_000_000 }, group => { group.write("POST /drafts", post) })
+  router.with(http.Options { max_body: 5_000_000 }, group => {
+    group.write("POST /drafts", post)
+    group.write("PUT /drafts/:id", revise)
+  })
 }
 
 // In JSON, these are {"paper":12} and {"citation":"Serre, FAC"}.
@@ -35,6 +40,31 @@ fn post(caller: SignedIn<Text>, request: Request, submission: Submission) -> Res
   })
 }
 
+// A revision keeps the draft's date, so it doesn't come round again in a later week's feed.
+fn revise(
+  caller: SignedIn<Text>,
+  request: Request,
+  id: PaperId,
+  submission: Submission,
+) -> Response {
+  database.write(request, caller, (state, tx) => {
+    current = error.found(state.catalog.drafts.get(id))
+    if not access.may_revise(tx, current) { fail error.forbidden(code: "not_your_draft") }
+    draft = draft_from(edit state.catalog, tx, submission, posted_at: current.posted_at)
+    state.catalog.revise(id, submission.title, draft)
+    http.empty(204)
+  })
+}
+
+fn withdraw(caller: SignedIn<Text>, request: Request, id: PaperId) -> Response {
+  database.write(request, caller, (state, tx) => {
+    current = error.found(state.catalog.drafts.get(id))
+    if not access.may_withdraw(tx, current) { fail error.forbidden(code: "not_your_draft") }
+    state.catalog.withdraw(id)
+    http.empty(204)
+  })
+}
+
 // Adds the submission's new citations to the catalog.
 fn draft_from(edit catalog: Catalog, tx: Tx, submission: Submission, posted_at: Moment) -> Draft {
   var coauthors = List<Text>()
@@ -53,6 +83,8 @@ fn draft_from(edit catalog: Catalog, tx: Tx, submission: Submission, posted_at: 
 
   var references = List<PaperId>()
   for entry in submission.references {
+    invariant catalog.only_adds_papers_to(old catalog)
+
     references.push_unique(match entry {
       :paper(id) => id
       :citation(citation) => catalog.find_or_add(citation, tx.user_id)

@@ -7,7 +7,9 @@ import server/scenarios { TestClient, anonymous, as_user, day, kill, start, wait
 
 with scenarios
 
-fn with_server(scene: fn()) { scenarios.run(main, scene) }
+fn with_server(scene: fn()) {
+  scenarios.run(main, settings: ["LIBRARIAN_NAME=lib", "LIBRARIAN_PASSWORD=lib password"], scene)
+}
 
 fn sign_up(name: Str) -> TestClient {
   as_user(name).with_login(anonymous().post("/join", "name={name}&password={name}+password", :form))
@@ -72,6 +74,35 @@ test "a draft that names an unknown paper or member is refused, and leaves nothi
     expect ann.post("/drafts", draft_json("Sheaves", ["Tohoku"], ["nobody"])).status() == 400
     expect ann.post("/drafts", `{"title":"T","references":[],"url":"javascript:x"}`).status() == 400
     expect add_paper(ann, "Serre, FAC") == 1
+  })
+}
+
+test "only its poster revises a draft, and it keeps its date" {
+  with_server(() => {
+    (ann, bo) = (sign_up("ann"), sign_up("bo"))
+    id = post(ann, "Sheaves", ["Tohoku"], ["bo"])
+    posted_at = ann.get("/drafts/{id}").text_at("posted_at")
+    wait(day)
+    revision = draft_json("Stacks", ["SGA 1"])
+    expect bo.put("/drafts/{id}", revision).status() == 403
+    expect log_in("lib").put("/drafts/{id}", revision).status() == 403
+    expect ann.put("/drafts/{id}", revision).status() == 204
+    shown = bo.get("/drafts/{id}")
+    expect shown.text_at("title") == "Stacks" and shown.text_at("posted_at") == posted_at
+    expect shown.json_at("references") == `[{"id":3,"title":"SGA 1"}]`
+  })
+}
+
+test "its poster or a librarian withdraws a draft, and citations of it stay" {
+  with_server(() => {
+    (ann, bo) = (sign_up("ann"), sign_up("bo"))
+    first = post(ann, "Sheaves", [])
+    second = post(bo, "Stacks", ["{first}"])
+    expect bo.delete("/drafts/{first}").status() == 403
+    expect ann.delete("/drafts/{first}").status() == 204
+    expect ann.get("/drafts/{first}").status() == 404
+    expect ann.get("/drafts/{second}").text_at("references.0.title") == "Sheaves"
+    expect log_in("lib").delete("/drafts/{second}").status() == 204
   })
 }
 

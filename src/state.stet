@@ -1,6 +1,7 @@
 // The stored data, and the rules that every change to it has to pass.
 import server/saved_state { Tx }
 import server/store
+import ./access
 import ./catalog { Catalog, Draft }
 
 const max_papers_per_member = 100_000
@@ -30,9 +31,16 @@ pub State is saved_state.Stored {
     kept_papers_stay = tx.keeps_rule("a paper is never removed", papers_stay)
     proved require kept_papers_stay
 
+    own_titles = papers.all_changes(before.catalog.papers, (id, was, _) => {
+      was is none or (before.catalog.drafts.get(id) is some(draft) and access.may_revise(tx, draft))
+    })
+
+    kept_own_titles = tx.keeps_rule("a title is changed only by its draft's poster", own_titles)
+    proved require kept_own_titles
+
     own_drafts =
       drafts.all_changes(before.catalog.drafts, (_, was, now) => may_change_draft(tx, was, now))
-    kept_own_drafts = tx.keeps_rule("only its poster changes a draft", own_drafts)
+    kept_own_drafts = tx.keeps_rule("a draft is changed only by those who may", own_drafts)
     proved require kept_own_drafts
 
     known_references = drafts.all_new_values(
@@ -70,6 +78,10 @@ pub State is saved_state.Stored {
 fn may_change_draft(tx: Tx, was: Draft?, now: Draft?) -> Bool {
   match (was, now) {
     (none, some(posted)) => posted.posted_by == tx.user_id and posted.posted_at == tx.now
-    _ => false
+    (some(draft), some(revised)) => access.may_revise(tx, draft)
+      and revised.posted_by == draft.posted_by
+      and revised.posted_at == draft.posted_at
+    (some(draft), none) => access.may_withdraw(tx, draft)
+    (none, none) => true
   }
 }

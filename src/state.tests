@@ -37,10 +37,37 @@ fn State.with_draft(
   state
 }
 
+fn State.revised(self, id: catalog.PaperId, title: Str, draft: Draft) -> State {
+  var state = copy self
+  state.catalog.revise(id, title, draft)
+  state
+}
+
 test "a draft is posted in its poster's name, at the time of posting" {
   expect allows(State {}, State {}.with_draft("ann"), "ann")
   expect not allows(State {}, State {}.with_draft("ann"), "bo")
   expect not allows(State {}, State {}.with_draft("ann", posted_at: Moment.epoch() + 1h), "ann")
+}
+
+test "only its poster revises a draft, and can't change its date or its poster" {
+  before = with_papers(1).with_draft("ann")
+  draft = Draft { posted_by: "ann", posted_at: Moment.epoch(), references: [] }
+  for (title, revision) in [("Retitled", draft), ("Draft", Draft { ..draft, references: [1] })] {
+    after = before.revised(2, title, revision)
+    expect allows(before, after, "ann") and not allows(before, after, "lib", role: 1)
+  }
+
+  expect not allows(before, before.revised(2, "Draft", Draft { ..draft, posted_by: "bo" }), "ann")
+  later = Draft { ..draft, posted_at: Moment.epoch() + 1h }
+  expect not allows(before, before.revised(2, "Draft", later), "ann")
+}
+
+test "only its poster or a librarian withdraws a draft" {
+  before = State {}.with_draft("ann")
+  var after = copy before
+  after.catalog.withdraw(1)
+  expect allows(before, after, "ann") and allows(before, after, "lib", role: 1)
+  expect not allows(before, after, "bo")
 }
 
 test "a reference list names papers in the catalog" {
