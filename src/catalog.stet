@@ -34,6 +34,11 @@ pub fn Draft.is_by(self, member: Str) -> Bool {
   @posted_by == member or @coauthors.any(coauthor => coauthor == member)
 }
 
+// Says that a paper is a duplicate. `into` is the paper that the librarian named, which may be a
+// duplicate too, and `canonical` is the paper at the end of that chain. Reference lists are never
+// rewritten, so a merge can always be undone.
+pub data Merge { into: PaperId, canonical: PaperId }
+
 pub data PaperIndexes { citation: store.Index<Text>, added_by: store.Index<Text> }
 
 pub PaperIndexes is store.Indexes<PaperId, Paper> {
@@ -50,6 +55,12 @@ pub DraftIndexes is store.Indexes<PaperId, Draft> {
   fn add_keys(edit self, _id: PaperId, draft: Draft) { @posted_by.add(draft.posted_by) }
 }
 
+pub data MergeIndexes { canonical: store.Index<PaperId> }
+
+pub MergeIndexes is store.Indexes<PaperId, Merge> {
+  fn add_keys(edit self, _id: PaperId, merge: Merge) { @canonical.add(merge.canonical) }
+}
+
 // Citations that differ only in case or spacing are the same paper. Punctuation counts, since
 // "C*-algebras" aren't "C-algebras".
 fn citation_key(citation: Str) -> Text { unicode.name_key(citation).words().list().join(" ") }
@@ -57,6 +68,7 @@ fn citation_key(citation: Str) -> Text { unicode.name_key(citation).words().list
 pub type Catalog {
   pub readonly papers: store.Table<PaperId, Paper, store.InMemory, PaperIndexes> = store.Table(),
   pub readonly drafts: store.Table<PaperId, Draft, store.InMemory, DraftIndexes> = store.Table(),
+  pub readonly merges: store.Table<PaperId, Merge, store.InMemory, MergeIndexes> = store.Table(),
 }
 
 pub Catalog is store.Tables { may edit }
@@ -98,4 +110,44 @@ pub fn Catalog.withdraw(edit self, id: PaperId) { @drafts.remove(id) }
 
 pub fn Catalog.title(self, id: PaperId) -> Text {
   @papers.read(id, paper => paper.title) else panic("a paper is never removed")
+}
+
+// The paper that stands for `id` and all of its duplicates.
+pub fn Catalog.canonical(self, id: PaperId) -> PaperId { @merges.get(id)?.canonical else id }
+
+pub fn Catalog.duplicates_of(self, id: PaperId) -> List<PaperId> {
+  @merges.all_with_key(it => it.canonical, id).keys()
+}
+
+pub type MergeRefusal = unknown_paper | is_draft | already_merged | same_paper
+
+pub fn Catalog.merge(edit self, duplicate: PaperId, into: PaperId) {
+  if not @papers.has(duplicate) or not @papers.has(into) { fail MergeRefusal.unknown_paper }
+  if @drafts.has(duplicate) { fail MergeRefusal.is_draft }
+  if @merges.get(duplicate) is some(earlier) {
+    if earlier.into == into { return }
+    fail MergeRefusal.already_merged
+  }
+
+  canonical = @canonical(into)
+  if canonical == duplicate { fail MergeRefusal.same_paper }
+  @merges.insert(duplicate, Merge { into, canonical })
+  @refresh_duplicates_of(duplicate)
+}
+
+// What was merged into `duplicate` goes with it. Returns false if it wasn't merged.
+pub fn Catalog.unmerge(edit self, duplicate: PaperId) -> Bool {
+  merge = @merges.get(duplicate) else return false
+  @merges.remove(duplicate)
+  @refresh_duplicates_of(merge.canonical)
+  true
+}
+
+// Follows the chain again for each paper whose chain used to end at `former`.
+fn Catalog.refresh_duplicates_of(edit self, former: PaperId) {
+  for id in @duplicates_of(former) {
+    var last = id
+    while @merges.get(last) is some(next) { last = next.into }
+    _ = @merges.update(id, merge => { merge.canonical = last })
+  }
 }

@@ -5,3 +5,53 @@ test "citations that differ only in case or spacing are one paper" {
   expect catalog.find_or_add("Erdős, On C-algebras", "bo") == 2
   expect catalog.papers.get(1)?.title == "Erdős, On C*-algebras"
 }
+
+fn with_papers(count: Int) -> Catalog {
+  var catalog = Catalog()
+  for number in 1..=count { _ = catalog.find_or_add("Paper {number}", "ann") }
+  catalog
+}
+
+test "a merge that would lose a draft or make a cycle is refused" {
+  var catalog = with_papers(3)
+  draft =
+    catalog.post("Draft", Draft { posted_by: "ann", posted_at: Moment.epoch(), references: [] })
+  catalog.merge(1, 2)
+  catalog.merge(1, 2)  // Saying it again changes nothing.
+  expect catalog.merge(1, 3) fails :already_merged
+  expect catalog.merge(2, 1) fails :same_paper
+  expect catalog.merge(3, 3) fails :same_paper
+  expect catalog.merge(draft, 3) fails :is_draft
+  expect catalog.merge(3, 9) fails :unknown_paper
+  expect catalog.merge(9, 3) fails :unknown_paper
+  catalog.merge(2, draft)
+  expect catalog.canonical(1) == draft and catalog.duplicates_of(draft) == [1, 2]
+}
+
+type FewIds = Int where 1 <= it <= 5
+type MergeStep = merge(FewIds, FewIds) | unmerge(FewIds)
+
+fn end_of_chain(merged_into: Map<Int, Int>, id: Int) -> Int {
+  end_of_chain(merged_into, merged_into.get(id) else return id)
+}
+
+test "after any merges and undos, each paper is the one at the end of its chain" (
+  steps: List<MergeStep>,
+) {
+  var catalog = with_papers(5), merged_into = Map<Int, Int>()
+  for step in steps {
+    match step {
+      :merge(duplicate, into) => {
+        catalog.merge(duplicate, into) catch _ {}
+        if not merged_into.has(duplicate) and end_of_chain(merged_into, into) != duplicate {
+          merged_into[duplicate] = into
+        }
+      }
+      :unmerge(id) => expect catalog.unmerge(id) == (merged_into.swap_remove(id) is not none)
+    }
+
+    for id in 1..=5 {
+      expect catalog.canonical(id) == end_of_chain(merged_into, id)
+    }
+  }
+}

@@ -13,6 +13,7 @@ import server/saved_state
 import ./access
 import ./accounts
 import ./drafts
+import ./merges
 import ./papers
 import ./state { database }
 
@@ -20,6 +21,7 @@ fn add_routes(edit router: http.Router<Text>) {
   accounts.add_routes(edit router)
   papers.add_routes(edit router)
   drafts.add_routes(edit router)
+  merges.add_routes(edit router)
   router.health("/healthz", () => true)
 }
 

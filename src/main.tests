@@ -41,6 +41,10 @@ fn post(member: TestClient, title: Str, references: [Str], coauthors: [Text] = [
   reply.int_at("id")
 }
 
+fn merge(member: TestClient, duplicate: Int, into: Int) -> Int {
+  member.put("/merges/{duplicate}", json.object().put("into", into).finish()).status()
+}
+
 test "a paper keeps its number through a crash" {
   with_server(() => {
     ann = sign_up("ann")
@@ -115,6 +119,32 @@ test "members who cite a new paper at the same time share one entry for it" {
   })
 }
 
+test "a librarian merges a duplicate and undoes that, and the reference list stays as written" {
+  with_server(() => {
+    (ann, librarian) = (sign_up("ann"), log_in("lib"))
+    fac = add_paper(ann, "Serre, Faisceaux algébriques cohérents")
+    id = post(ann, "Sheaves", ["FAC"])
+    expect merge(ann, 2, fac) == 403 and merge(librarian, id, fac) == 409
+    expect merge(librarian, 2, fac) == 204
+    expect ann.get("/drafts/{id}").json_at("references")
+      == `[{"id":2,"title":"FAC","merged_into":1}]`
+    expect ann.delete("/merges/2").status() == 403
+    expect librarian.delete("/merges/2").status() == 204
+    expect librarian.delete("/merges/2").status() == 404
+    expect ann.get("/drafts/{id}").json_at("references") == `[{"id":2,"title":"FAC"}]`
+  })
+}
+
+test "of two opposite merges at the same time, one is refused" {
+  with_server(() => {
+    librarian = log_in("lib")
+    ids = [add_paper(librarian, "FAC"), add_paper(librarian, "F.A.C.")]
+    statuses =
+      simulate(only: [], () => tasks.map_index(2, i => merge(librarian, ids[i], ids[1 - i])))
+    expect statuses.sorted() == [204, 409]
+  })
+}
+
 test "an old session needs the password to delete the account" {
   with_server(() => {
     ann = sign_up("ann")
@@ -129,7 +159,14 @@ fn set_up_member(name: Str) -> Customer {
   (member, spare) = (sign_up(name), log_in(name))
   paper = add_paper(member, "A paper by {name}")
   _ = post(member, "A draft by {name}", ["{paper}", "Tohoku"])
-  Customer { people: [member], leavers: [(spare, spare.new_request("POST", "/logout", ""))] }
+  librarian = log_in("lib")
+  _ = merge(librarian, add_paper(member, "A paper, by {name}"), paper)
+  Customer {
+    people: [member],
+    staff: [librarian],
+    staff_only: ["/merges/*"],
+    leavers: [(spare, spare.new_request("POST", "/logout", ""))],
+  }
 }
 
 test "members share the catalog, and nothing else" {

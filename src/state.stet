@@ -24,7 +24,7 @@ pub State is saved_state.Stored {
   // This runs after every change, whichever route made it. If a rule is broken, nothing is saved.
   fn rules(before: State, after: State, edit tx: Tx) {
     State { catalog } = after  // A new table won't compile until it's listed here.
-    Catalog { papers, drafts } = catalog
+    Catalog { papers, drafts, merges } = catalog
 
     papers_stay =
       papers.all_changes(before.catalog.papers, (_, was, now) => was is none or now is not none)
@@ -49,6 +49,11 @@ pub State is saved_state.Stored {
       references => references.all(id => papers.has(id)),
     )
     tx.guard_rule("a reference list names papers in the catalog", known_references)
+
+    librarian_merges =
+      merges.all_changes(before.catalog.merges, (_, _, _) => access.is_librarian(tx))
+    kept_librarian_merges = tx.keeps_rule("only a librarian merges references", librarian_merges)
+    proved require kept_librarian_merges
 
     // An honest request may break these two, so they have messages, which get 409 and not 500.
     few_papers = papers.all_new_values(

@@ -75,6 +75,14 @@ test "a reference list names papers in the catalog" {
   expect not allows(with_papers(1), with_papers(1).with_draft("ann", [1, 3]), "ann")
 }
 
+test "only a librarian merges references, or undoes that" {
+  apart = with_papers(2)
+  var merged = copy apart
+  merged.catalog.merge(2, 1)
+  expect allows(apart, merged, "lib", role: 1) and not allows(apart, merged, "ann")
+  expect allows(merged, apart, "lib", role: 1) and not allows(merged, apart, "ann")
+}
+
 test "a member posts at most 1,000 drafts" {
   var state = State {}
   for _ in 0..1_000 { state = state.with_draft("ann") }

@@ -1,0 +1,40 @@
+// The librarian's routes, which merge duplicate references and undo that.
+import error
+import json { Json }
+import server/http { Request, Response, Staff }
+import server/verbs { Verbs }
+import ./access
+import ./catalog { MergeRefusal, PaperId }
+import ./state { database }
+
+pub fn add_routes(edit router: http.Router<Text>) {
+  router.write("PUT /merges/:id", merge)
+  router.write("DELETE /merges/:id", undo)
+}
+
+data Target is Json { into: PaperId }
+
+fn merge(caller: Staff<Text>, request: Request, id: PaperId, target: Target) -> Response {
+  database.write(request, caller, (state, tx) => {
+    if not access.is_librarian(tx) { fail error.forbidden() }
+    state.catalog.merge(id, target.into) catch refusal { fail explain(refusal) }
+    http.empty(204)
+  })
+}
+
+fn explain(refusal: MergeRefusal) -> error.Error {
+  match refusal {
+    :unknown_paper => error.not_found()
+    :is_draft => error.conflict("a draft can't be merged into another paper", code: "is_draft")
+    :already_merged => error.conflict("undo its earlier merge first", code: "already_merged")
+    :same_paper => error.conflict("they're already one paper", code: "same_paper")
+  }
+}
+
+fn undo(caller: Staff<Text>, request: Request, id: PaperId) -> Response {
+  database.write(request, caller, (state, tx) => {
+    if not access.is_librarian(tx) { fail error.forbidden() }
+    if not state.catalog.unmerge(id) { fail error.not_found() }
+    http.empty(204)
+  })
+}
