@@ -18,20 +18,17 @@ pub type WebAddress = Text
 
 // A paper that came in as a citation has that as its title, as it was first typed.
 pub type Origin = cited | posted
-pub data Paper { title: Title, origin: Origin, added_by: Text }
+
+// `authors` are the members who were named when it was posted.
+pub data Paper { title: Title, origin: Origin, added_by: Text, authors: List<Text> = [] }
 
 // What a member has posted about a paper. Only drafts have reference lists.
 pub data Draft {
   abstract: Abstract = "",
   url: WebAddress? = none,
   posted_by: Text,
-  coauthors: List<Text> = [],
   posted_at: Moment,
   references: List<PaperId>,
-}
-
-pub fn Draft.is_by(self, member: Str) -> Bool {
-  @posted_by == member or @coauthors.any(coauthor => coauthor == member)
 }
 
 // Says that a paper is a duplicate. `into` is the paper that the librarian named, which may be a
@@ -94,22 +91,28 @@ fn Catalog.add(edit self, take paper: Paper) -> PaperId {
   id
 }
 
-pub fn Catalog.post(edit self, title: Title, take draft: Draft) -> PaperId {
-  id = @add(Paper { title, origin: :posted, added_by: draft.posted_by })
+pub fn Catalog.post(edit self, title: Title, authors: [Text], take draft: Draft) -> PaperId {
+  id = @add(Paper { title, origin: :posted, added_by: draft.posted_by, authors })
   @drafts.insert(id, draft)
   id
 }
 
-pub fn Catalog.revise(edit self, id: PaperId, title: Title, take draft: Draft) {
-  if not @papers.update(id, paper => { paper.title = title }) { panic("a draft is a paper") }
+pub fn Catalog.revise(edit self, id: PaperId, title: Title, authors: [Text], take draft: Draft) {
+  if not @papers.update(id, paper => {
+    paper.title = title
+    paper.authors = authors
+  }) {
+    panic("a draft is a paper")
+  }
+
   @drafts.put(id, draft)
 }
 
-// The paper and its title stay, since other drafts may cite it.
+// The paper stays, with its title and authors, since other drafts may cite it.
 pub fn Catalog.withdraw(edit self, id: PaperId) { @drafts.remove(id) }
 
-pub fn Catalog.title(self, id: PaperId) -> Text {
-  @papers.read(id, paper => paper.title) else panic("a paper is never removed")
+pub fn Catalog.paper(self, id: PaperId) -> Paper {
+  @papers.get(id) else panic("a paper is never removed")
 }
 
 // The paper that stands for `id` and all of its duplicates.

@@ -14,8 +14,12 @@ fn with_papers(count: Int) -> Catalog {
 
 test "a merge that would lose a draft or make a cycle is refused" {
   var catalog = with_papers(3)
-  draft =
-    catalog.post("Draft", Draft { posted_by: "ann", posted_at: Moment.epoch(), references: [] })
+  draft = catalog.post("Draft", ["ann"], Draft {
+    posted_by: "ann",
+    posted_at: Moment.epoch(),
+    references: [],
+  })
+
   catalog.merge(1, 2)
   catalog.merge(1, 2)  // Saying it again changes nothing.
   expect catalog.merge(1, 3) fails :already_merged

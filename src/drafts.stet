@@ -36,7 +36,8 @@ data Submission is Json {
 fn post(caller: SignedIn<Text>, request: Request, submission: Submission) -> Response {
   database.write(request, caller, (state, tx) => {
     draft = draft_from(edit state.catalog, tx, submission, posted_at: tx.now)
-    Created(Added { id: state.catalog.post(submission.title, draft) }).respond()
+    Created(Added { id: state.catalog.post(submission.title, authors_of(tx, submission), draft) })
+      .respond()
   })
 }
 
@@ -51,7 +52,7 @@ fn revise(
     current = error.found(state.catalog.drafts.get(id))
     if not access.may_revise(tx, current) { fail error.forbidden(code: "not_your_draft") }
     draft = draft_from(edit state.catalog, tx, submission, posted_at: current.posted_at)
-    state.catalog.revise(id, submission.title, draft)
+    state.catalog.revise(id, submission.title, authors_of(tx, submission), draft)
     http.empty(204)
   })
 }
@@ -65,14 +66,19 @@ fn withdraw(caller: SignedIn<Text>, request: Request, id: PaperId) -> Response {
   })
 }
 
-// Adds the submission's new citations to the catalog.
-fn draft_from(edit catalog: Catalog, tx: Tx, submission: Submission, posted_at: Moment) -> Draft {
-  var coauthors = List<Text>()
+// The poster comes first.
+fn authors_of(tx: Tx, submission: Submission) -> List<Text> {
+  var authors: List<Text> = [tx.user_id]
   for name in submission.coauthors {
     member = error.check_field("coauthors", tx.members.by_name(name), "must all be members")
-    if member.id != tx.user_id { coauthors.push_unique(member.id) }
+    authors.push_unique(member.id)
   }
 
+  authors
+}
+
+// Adds the submission's new citations to the catalog.
+fn draft_from(edit catalog: Catalog, tx: Tx, submission: Submission, posted_at: Moment) -> Draft {
   // This comes before anything is added, or a wrong number could name one of the new citations.
   if submission.references.any(entry => entry is :paper(id) and not catalog.papers.has(id)) {
     fail error.bad_request(
@@ -95,7 +101,6 @@ fn draft_from(edit catalog: Catalog, tx: Tx, submission: Submission, posted_at: 
     abstract: submission.abstract,
     url: submission.url,
     posted_by: tx.user_id,
-    coauthors,
     posted_at,
     references,
   }
@@ -115,14 +120,15 @@ fn show(_: SignedIn<Text>, request: Request, id: PaperId) -> DraftView {
   members = database.members()
   database.read(request, state => {
     draft = error.found(state.catalog.drafts.get(id))
+    paper = state.catalog.paper(id)
     DraftView {
       id,
-      title: state.catalog.title(id),
+      title: paper.title,
       abstract: draft.abstract,
       url: draft.url,
-      authors: views.author_names(members, draft),
+      authors: views.author_names(members, paper),
       posted_at: draft.posted_at,
-      references: draft.references.map(paper => views.titled(state.catalog, paper)),
+      references: draft.references.map(entry => views.titled(state.catalog, entry)),
     }
   })
 }

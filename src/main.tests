@@ -106,6 +106,8 @@ test "its poster or a librarian withdraws a draft, and citations of it stay" {
     expect ann.delete("/drafts/{first}").status() == 204
     expect ann.get("/drafts/{first}").status() == 404
     expect ann.get("/drafts/{second}").text_at("references.0.title") == "Sheaves"
+    paper = bo.get("/papers/{first}")
+    expect paper.json_at("authors") == `["ann"]` and paper.json_at("is_draft") == "false"
     expect log_in("lib").delete("/drafts/{second}").status() == 204
   })
 }
@@ -128,6 +130,8 @@ test "a librarian merges a duplicate and undoes that, and the reference list sta
     expect merge(librarian, 2, fac) == 204
     expect ann.get("/drafts/{id}").json_at("references")
       == `[{"id":2,"title":"FAC","merged_into":1}]`
+    expect ann.get("/papers/2").int_at("merged_into") == fac
+    expect ann.get("/papers/{fac}").int_at("duplicates.0.id") == 2
     expect ann.delete("/merges/2").status() == 403
     expect librarian.delete("/merges/2").status() == 204
     expect librarian.delete("/merges/2").status() == 404

@@ -1,12 +1,17 @@
 // The routes for the catalog's papers.
+import error
 import json { Json }
 import server/http { Request, Response, SignedIn }
+import server/members { Members }
 import server/verbs { Verbs }
-import ./catalog { Title }
+import ./catalog { Catalog, PaperId, Title }
 import ./state { database }
-import ./views { Added }
+import ./views { Added, Titled }
 
-pub fn add_routes(edit router: http.Router<Text>) { router.write("POST /papers", add) }
+pub fn add_routes(edit router: http.Router<Text>) {
+  router.write("POST /papers", add)
+  router.read("GET /papers/:id", show)
+}
 
 data NewPaper is Json { citation: Title }
 
@@ -15,4 +20,30 @@ fn add(caller: SignedIn<Text>, request: Request, new: NewPaper) -> Response {
   database.write(request, caller, (state, tx) => {
     http.json_of(200, Added { id: state.catalog.find_or_add(new.citation, tx.user_id) })
   })
+}
+
+data PaperView is Json {
+  id: PaperId,
+  title: Text,
+  authors: List<Text>,
+  is_draft: Bool,
+  merged_into: PaperId?,
+  duplicates: List<Titled>,
+}
+
+fn view(catalog: Catalog, members: Members, id: PaperId) -> PaperView {
+  paper = error.found(catalog.papers.get(id))
+  PaperView {
+    id,
+    title: paper.title,
+    authors: views.author_names(members, paper),
+    is_draft: catalog.drafts.has(id),
+    merged_into: catalog.merges.get(id)?.canonical,
+    duplicates: catalog.duplicates_of(id).map(duplicate => views.titled(catalog, duplicate)),
+  }
+}
+
+fn show(_: SignedIn<Text>, request: Request, id: PaperId) -> PaperView {
+  members = database.members()
+  database.read(request, state => view(state.catalog, members, id))
 }

@@ -31,12 +31,12 @@ pub State is saved_state.Stored {
     kept_papers_stay = tx.keeps_rule("a paper is never removed", papers_stay)
     proved require kept_papers_stay
 
-    own_titles = papers.all_changes(before.catalog.papers, (id, was, _) => {
+    own_papers = papers.all_changes(before.catalog.papers, (id, was, _) => {
       was is none or (before.catalog.drafts.get(id) is some(draft) and access.may_revise(tx, draft))
     })
 
-    kept_own_titles = tx.keeps_rule("a title is changed only by its draft's poster", own_titles)
-    proved require kept_own_titles
+    kept_own_papers = tx.keeps_rule("a paper is changed only by its draft's poster", own_papers)
+    proved require kept_own_papers
 
     own_drafts =
       drafts.all_changes(before.catalog.drafts, (_, was, now) => may_change_draft(tx, was, now))

@@ -33,13 +33,13 @@ fn State.with_draft(
   posted_at: Moment = Moment.epoch(),
 ) -> State {
   var state = copy self
-  _ = state.catalog.post("Draft", Draft { posted_by: member, posted_at, references })
+  _ = state.catalog.post("Draft", [member], Draft { posted_by: member, posted_at, references })
   state
 }
 
 fn State.revised(self, id: catalog.PaperId, title: Str, draft: Draft) -> State {
   var state = copy self
-  state.catalog.revise(id, title, draft)
+  state.catalog.revise(id, title, ["ann"], draft)
   state
 }
 
