@@ -57,6 +57,21 @@ test "a paper keeps its number through a crash" {
   })
 }
 
+test "a search finds every spelling of a citation, a page at a time" {
+  with_server(() => {
+    ann = sign_up("ann")
+    for citation in ["Erdős and Rényi, Random graphs", "Erdős, Primes", "RENYI, ERDOS (1959)"] {
+      _ = add_paper(ann, citation)
+    }
+
+    first = ann.get("/papers?q=erdos+renyi&limit=1")
+    second = ann.get("/papers?q=erdos+renyi&limit=1&from={first.text_at("next")}")
+    expect first.int_at("items.0.id") == 3 and second.int_at("items.0.id") == 1
+    expect not second.contains("next")
+    expect ann.get("/papers").int_at("items.size") == 3
+  })
+}
+
 test "a draft is shown with its authors and its reference list" {
   with_server(() => {
     (ann, bo) = (sign_up("ann"), sign_up("bo"))

@@ -1,15 +1,17 @@
 // The routes for the catalog's papers.
 import error
 import json { Json }
+import text_search
 import server/http { Request, Response, SignedIn }
 import server/members { Members }
 import server/verbs { Verbs }
 import ./catalog { Catalog, PaperId, Title }
 import ./state { database }
-import ./views { Added, Titled }
+import ./views { Added, Page, PageSize, Titled }
 
 pub fn add_routes(edit router: http.Router<Text>) {
   router.write("POST /papers", add)
+  router.read("GET /papers", search)
   router.read("GET /papers/:id", show)
 }
 
@@ -46,4 +48,23 @@ fn view(catalog: Catalog, members: Members, id: PaperId) -> PaperView {
 fn show(_: SignedIn<Text>, request: Request, id: PaperId) -> PaperView {
   members = database.members()
   database.read(request, state => view(state.catalog, members, id))
+}
+
+type Words = Text where it.size <= 200, "must have at most 200 bytes"
+data Search is http.Query { q: Words = "", from: Text = "", limit: PageSize = 50 }
+
+// Lists the papers whose titles have all of the words, newest first. Those that are merged are
+// listed too, since a duplicate may have the spelling that a member looks for.
+fn search(_: SignedIn<Text>, request: Request, wanted: Search) -> Page<PaperView> {
+  members = database.members()
+  query = text_search.fold(wanted.q)
+  database.read(request, state => {
+    page = state.catalog.papers.all().reversed().page(wanted.from, wanted.limit, (id, paper) => {
+      title = text_search.fold(paper.title)
+      if not query.words().all(word => title.contains(word)) { return none }
+      some(view(state.catalog, members, id))
+    })
+
+    Page { items: page.items, next: page.next }
+  })
 }

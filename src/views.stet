@@ -15,3 +15,9 @@ pub fn titled(catalog: Catalog, id: PaperId) -> Titled {
 pub fn author_names(members: Members, paper: Paper) -> List<Text> {
   paper.authors.filter_map(id => members.get(id)?.name)
 }
+
+pub type PageSize = Int where 1 <= it <= 200
+
+// To get the following page, send `next` as `from`.
+pub data Page<T> { items: List<T>, next: Text? }
+pub Page<T: Json> is Json
