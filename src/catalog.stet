@@ -122,6 +122,39 @@ pub fn Catalog.duplicates_of(self, id: PaperId) -> List<PaperId> {
   @merges.all_with_key(it => it.canonical, id).keys()
 }
 
+pub spec fn Catalog.names_author(self, id: PaperId, member: Str) -> Bool {
+  @papers.row(id) is some(paper) and paper.authors.has(member)
+}
+
+pub fn Catalog.papers_by(self, member: Str) -> Set<PaperId> {
+  claim every id: PaperId { result.has(id) == @names_author(id, member) }
+
+  Set.of(
+    @papers.all().keys().filter(id => @papers.read(id, paper => paper.authors.has(member)) == true)
+  )
+}
+
+pub fn Paper.without_author(self, member: Str) -> Paper {
+  Paper { ..self, authors: @authors.filter(author => author != member) }
+}
+
+// Takes the member's name off the paper and all of its duplicates.
+pub fn Catalog.remove_author(edit self, id: PaperId, member: Str) {
+  canonical = @canonical(id)
+  for each in @duplicates_of(canonical) + [canonical] {
+    invariant every other: PaperId {
+      if (old @papers).row(other) is some(was) {
+        @papers.row(other) == was or @papers.row(other) == was.without_author(member)
+      } else {
+        @papers.row(other) is none
+      }
+    }
+
+    paper = @paper(each)
+    if paper.authors.has(member) { @papers.put(each, paper.without_author(member)) }
+  }
+}
+
 pub type MergeRefusal = unknown_paper | is_draft | already_merged | same_paper
 
 pub fn Catalog.merge(edit self, duplicate: PaperId, into: PaperId) {

@@ -9,19 +9,26 @@ import server/auth
 import server/config
 import server/http
 import server/members
+import server/private_rows
 import server/saved_state
 import ./access
 import ./accounts
 import ./drafts
 import ./merges
 import ./papers
+import ./shelves
 import ./state { database }
+
+// A shelf can only be opened for its member, once they've signed in or in a change that's made for
+// them. That takes this claim and those on the two functions.
+claim never uses private_rows.read_as except [access.reader_for, access.writer_for]
 
 fn add_routes(edit router: http.Router<Text>) {
   accounts.add_routes(edit router)
   papers.add_routes(edit router)
   drafts.add_routes(edit router)
   merges.add_routes(edit router)
+  shelves.add_routes(edit router)
   router.health("/healthz", () => true)
 }
 

@@ -4,6 +4,7 @@ import tasks
 import server/access_test { Customer }
 import server/request_search
 import server/scenarios { TestClient, anonymous, as_user, day, kill, start, wait }
+import server/two_worlds
 
 with scenarios
 
@@ -44,6 +45,17 @@ fn post(member: TestClient, title: Str, references: [Str], coauthors: [Text] = [
 fn merge(member: TestClient, duplicate: Int, into: Int) -> Int {
   member.put("/merges/{duplicate}", json.object().put("into", into).finish()).status()
 }
+
+fn mark(member: TestClient, word: Str, id: Int) {
+  expect member.put("/me/{word}/{id}", "").status() == 204
+}
+
+// The id of each entry in one of a reply's lists.
+fn ids_in(reply: scenarios.Reply, list: Str) -> List<Int> {
+  List.filled_by(reply.int_at("{list}.size"), at => reply.int_at("{list}.{at}.id"))
+}
+
+fn marked(member: TestClient, word: Str) -> List<Int> { ids_in(member.get("/me/{word}"), "items") }
 
 test "a paper keeps its number through a crash" {
   with_server(() => {
@@ -164,6 +176,51 @@ test "of two opposite merges at the same time, one is refused" {
   })
 }
 
+test "a mark follows its paper through a merge, and back" {
+  with_server(() => {
+    (ann, librarian) = (sign_up("ann"), log_in("lib"))
+    (fac, duplicate) = (add_paper(ann, "FAC"), add_paper(ann, "F.A.C."))
+    mark(ann, "saved", duplicate)
+    mark(ann, "dismissed", duplicate)
+    expect merge(librarian, duplicate, fac) == 204 and marked(ann, "saved") == [fac]
+    expect ann.delete("/me/dismissed/{fac}").status() == 204
+    expect librarian.delete("/merges/{duplicate}").status() == 204
+    expect marked(ann, "saved") == [duplicate] and marked(ann, "dismissed").is_empty()
+    expect ann.put("/me/saved/9", "").status() == 404 and ann.get("/me/liked").status() == 404
+  })
+}
+
+test "a member's own papers are those that name them or that they claim, until they deny it" {
+  with_server(() => {
+    (ann, bo) = (sign_up("ann"), sign_up("bo"))
+    (thesis, draft) = (add_paper(bo, "Bo, Thesis"), post(ann, "Sheaves", [], ["bo"]))
+    mark(bo, "wrote", thesis)
+    expect marked(bo, "wrote") == [thesis, draft] and marked(ann, "wrote") == [draft]
+    expect bo.delete("/me/wrote/{draft}").status() == 204 and marked(bo, "wrote") == [thesis]
+    expect ann.get("/drafts/{draft}").json_at("authors") == `["ann"]`
+  })
+}
+
+test "marks that are made at the same time are all kept" {
+  with_server(() => {
+    ann = sign_up("ann")
+    ids = List.filled_by(3, at => add_paper(ann, "Paper {at}"))
+    _ = simulate(only: [], () => tasks.map_index(3, at => mark(ann, "saved", ids[at])))
+    expect marked(ann, "saved") == ids
+  })
+}
+
+test "nobody else can tell what Ann has saved or dismissed" {
+  two_worlds.run(with_server, worlds => {
+    (ann, bo) = (set_up_member("ann").people[0], set_up_member("bo").people[0])
+    id = post(bo, "Stacks", ["Tohoku"])
+    _ = worlds.secretly(owner: ann, outsiders: [bo, log_in("lib"), anonymous()], () => {
+      mark(ann, "saved", 1)
+      ann.put("/me/dismissed/{id}", "")
+    })
+  })
+}
+
 test "an old session needs the password to delete the account" {
   with_server(() => {
     ann = sign_up("ann")
@@ -178,6 +235,7 @@ fn set_up_member(name: Str) -> Customer {
   (member, spare) = (sign_up(name), log_in(name))
   paper = add_paper(member, "A paper by {name}")
   _ = post(member, "A draft by {name}", ["{paper}", "Tohoku"])
+  for word in ["wrote", "saved", "dismissed"] { mark(member, word, paper) }
   librarian = log_in("lib")
   _ = merge(librarian, add_paper(member, "A paper, by {name}"), paper)
   Customer {
@@ -190,7 +248,16 @@ fn set_up_member(name: Str) -> Customer {
 
 test "members share the catalog, and nothing else" {
   set_time_limit(5m)
-  access_test.run(with_server, set_up_member, [:shared("/papers/*"), :shared("/drafts/*")])
+  access_test.run(with_server, set_up_member, [
+    :shared("/papers/*"),
+    :shared("/drafts/*"),
+
+    // A member may mark anyone's paper, and then sees its title. The test of two worlds, above,
+    // is the one that shows that the marks themselves stay private.
+    :shared_input("PUT /me/:mark/:id", "id"),
+    :shared_input("DELETE /me/:mark/:id", "id"),
+    :shared_reply("GET /me/:mark"),
+  ])
 }
 
 test "no sequence of requests breaks a rule, panics or gets a 500" (seed: request_search.Seed) {

@@ -1,21 +1,39 @@
 // The stored data, and the rules that every change to it has to pass.
+import error
+import server/private_rows { Private }
 import server/saved_state { Tx }
 import server/store
 import ./access
 import ./catalog { Catalog, Draft }
+import ./reader { Mark, Shelf }
 
 const max_papers_per_member = 100_000
 const max_drafts_per_member = 1_000
+const max_papers_per_mark = 50_000
 
-pub type State { pub catalog: Catalog = Catalog() }
+pub type State {
+  pub catalog: Catalog = Catalog(),
+  pub shelves: store.Table<Text, Private<Shelf>> = store.Table(),  // by member
+}
+
 pub State is store.Tables
 
 pub const database = saved_state.Database<State>.new()
 
+// Saves the shelf of the member whom the change is for.
+pub fn State.save_shelf(edit self, tx: Tx, take shelf: Shelf) {
+  if Mark.all.any(mark => shelf.with_mark(mark).size > max_papers_per_mark) {
+    fail error.conflict("you have marked too many papers", code: "shelf_full")
+  }
+
+  @shelves.put(tx.user_id, Private(tx.user_id, shelf))
+}
+
 // The library calls this as a member who has left. What they added to the catalog stays, since
 // other members' work cites it.
-pub fn State.remove_member(edit self, edit _tx: Tx, _member_id: Str) {
-  State { catalog: _ } = self  // A new table won't compile until it's listed here.
+pub fn State.remove_member(edit self, edit tx: Tx, _member_id: Str) {
+  State { catalog: _, shelves: _ } = self  // A new table won't compile until it's listed here.
+  @shelves.remove(tx.user_id)
 }
 
 pub State is saved_state.Stored {
@@ -23,7 +41,7 @@ pub State is saved_state.Stored {
 
   // This runs after every change, whichever route made it. If a rule is broken, nothing is saved.
   fn rules(before: State, after: State, edit tx: Tx) {
-    State { catalog } = after  // A new table won't compile until it's listed here.
+    State { catalog, shelves } = after  // A new table won't compile until it's listed here.
     Catalog { papers, drafts, merges } = catalog
 
     papers_stay =
@@ -31,11 +49,13 @@ pub State is saved_state.Stored {
     kept_papers_stay = tx.keeps_rule("a paper is never removed", papers_stay)
     proved require kept_papers_stay
 
-    own_papers = papers.all_changes(before.catalog.papers, (id, was, _) => {
-      was is none or (before.catalog.drafts.get(id) is some(draft) and access.may_revise(tx, draft))
+    own_papers = papers.all_changes(before.catalog.papers, (id, was, now) => {
+      was is none
+        or (before.catalog.drafts.get(id) is some(draft) and access.may_revise(tx, draft))
+        or (was is some(paper) and now == paper.without_author(tx.user_id))
     })
 
-    kept_own_papers = tx.keeps_rule("a paper is changed only by its draft's poster", own_papers)
+    kept_own_papers = tx.keeps_rule("a paper is changed only by those who may", own_papers)
     proved require kept_own_papers
 
     own_drafts =
@@ -54,6 +74,13 @@ pub State is saved_state.Stored {
       merges.all_changes(before.catalog.merges, (_, _, _) => access.is_librarian(tx))
     kept_librarian_merges = tx.keeps_rule("only a librarian merges references", librarian_merges)
     proved require kept_librarian_merges
+
+    own_shelves = shelves.all_changes(before.shelves, (member, _, now) => {
+      member == tx.user_id and (now is none or now?.owner == member)
+    })
+
+    kept_own_shelves = tx.keeps_rule("a member changes only their own shelf", own_shelves)
+    proved require kept_own_shelves
 
     // An honest request may break these two, so they have messages, which get 409 and not 500.
     few_papers = papers.all_new_values(

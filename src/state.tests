@@ -88,3 +88,42 @@ test "a member posts at most 1,000 drafts" {
   for _ in 0..1_000 { state = state.with_draft("ann") }
   expect allows(State {}, state, "ann") and not allows(state, state.with_draft("ann"), "ann")
 }
+
+test "an author may take their own name off a paper, and nobody else's" {
+  var before = State {}
+  draft = Draft { posted_by: "ann", posted_at: Moment.epoch(), references: [] }
+  id = before.catalog.post("Draft", ["ann", "bo", "cy"], draft)
+  var after = copy before
+  after.catalog.remove_author(id, "bo")
+  expect allows(before, after, "bo") and not allows(before, after, "cy")
+  expect not allows(after, before, "bo")
+}
+
+fn with_shelf(member: Str, owner: Str) -> State {
+  var state = State {}
+  state.shelves.put(member, Private(owner, Shelf {}))
+  state
+}
+
+test "a member changes only their own shelf" {
+  expect allows(State {}, with_shelf("ann", "ann"), "ann")
+  expect not allows(State {}, with_shelf("ann", "ann"), "lib", role: 1)
+  expect not allows(with_shelf("ann", "ann"), State {}, "bo")
+  expect not allows(State {}, with_shelf("ann", "bo"), "ann")
+}
+
+test "a shelf has at most 50,000 papers with each mark" {
+  var state = State {}, shelf = Shelf {}
+  tx = saved_state.fake_tx("ann", Moment.epoch())
+  for id in 1..=50_000 { _ = shelf.dismissed.add(id) }
+  state.save_shelf(tx, shelf)
+  _ = shelf.dismissed.add(50_001)
+  expect state.save_shelf(tx, shelf) fails error.Error { status: 409, .. }
+}
+
+test "a member who leaves loses their shelf, and nobody else does" {
+  var state = with_shelf("bo", "bo"), tx = saved_state.fake_tx("ann", Moment.epoch())
+  state.save_shelf(tx, Shelf {})
+  state.remove_member(edit tx, "ann")
+  expect state.shelves.all().keys() == ["bo"]
+}
