@@ -14,6 +14,7 @@ import server/saved_state
 import ./access
 import ./accounts
 import ./drafts
+import ./feeds
 import ./merges
 import ./papers
 import ./shelves
@@ -29,6 +30,7 @@ fn add_routes(edit router: http.Router<Text>) {
   drafts.add_routes(edit router)
   merges.add_routes(edit router)
   shelves.add_routes(edit router)
+  feeds.add_routes(edit router)
   router.health("/healthz", () => true)
 }
 

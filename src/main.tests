@@ -57,6 +57,8 @@ fn ids_in(reply: scenarios.Reply, list: Str) -> List<Int> {
 
 fn marked(member: TestClient, word: Str) -> List<Int> { ids_in(member.get("/me/{word}"), "items") }
 
+fn tray_of(member: TestClient) -> List<Int> { ids_in(member.get("/tray"), "items") }
+
 test "a paper keeps its number through a crash" {
   with_server(() => {
     ann = sign_up("ann")
@@ -221,6 +223,70 @@ test "nobody else can tell what Ann has saved or dismissed" {
   })
 }
 
+test "a draft that cites a reader several times is in their tray once" {
+  with_server(() => {
+    (ann, bo) = (sign_up("ann"), sign_up("bo"))
+    (thesis, sheaves) = (add_paper(ann, "Ann, Thesis"), post(ann, "Sheaves", []))
+    mark(ann, "wrote", thesis)
+    stacks = post(bo, "Stacks", ["Tohoku", "ann, thesis", "{sheaves}"])
+    _ = post(bo, "Knots", ["Tohoku"])
+    expect tray_of(ann) == [stacks] and tray_of(bo).is_empty()
+    expect ann.get("/tray").int_at("items.0.link.cited.id") == thesis
+  })
+}
+
+test "a draft reaches the tray when a claim, a merge or a revision makes it cite the reader" {
+  with_server(() => {
+    (ann, bo) = (sign_up("ann"), sign_up("bo"))
+    (thesis, duplicate) = (add_paper(ann, "Ann, Thesis"), add_paper(bo, "Ann, PhD thesis"))
+    (first, second) = (post(bo, "Stacks", ["{thesis}"]), post(bo, "Knots", ["{duplicate}"]))
+    third = post(bo, "Primes", [])
+    wait(20 * day)
+    expect tray_of(ann).is_empty()
+    mark(ann, "wrote", thesis)
+    expect tray_of(ann) == [first]
+    expect merge(log_in("lib"), duplicate, thesis) == 204 and tray_of(ann) == [second, first]
+    expect ann.get("/tray").int_at("items.0.link.listed_as.id") == duplicate
+    expect bo.put("/drafts/{third}", draft_json("Primes", ["{thesis}"])).status() == 204
+    expect tray_of(ann) == [third, second, first]
+  })
+}
+
+test "the tray keeps a draft that the reader wrote, dismissed or has seen, and says so" {
+  with_server(() => {
+    (ann, bo) = (sign_up("ann"), sign_up("bo"))
+    sheaves = post(ann, "Sheaves", [])
+    (sequel, stacks) = (post(ann, "Sheaves II", ["{sheaves}"]), post(bo, "Stacks", ["{sheaves}"]))
+    mark(ann, "dismissed", stacks)
+    expect ann.put("/tray/{stacks}/seen", "").status() == 204
+    expect bo.put("/tray/{stacks}/seen", "").status() == 404
+    expect ann.delete("/drafts/{sheaves}").status() == 204  // She still wrote it.
+    shown = ann.get("/tray")
+    expect ids_in(shown, "items") == [stacks, sequel]
+    for (flag, on, off) in [("is_seen", 0, 1), ("is_dismissed", 0, 1), ("is_own", 1, 0)] {
+      expect shown.json_at("items.{on}.{flag}") == "true"
+      expect shown.json_at("items.{off}.{flag}") == "false"
+    }
+  })
+}
+
+// This runs many times, with a crash, a power loss, a full disk or a failed sync at each write.
+test "whatever fails, an acknowledged draft reaches the tray, and a retry doesn't add it twice" {
+  with_server(() => {
+    (ann, bo) = (sign_up("ann"), sign_up("bo"))
+    body = draft_json("Stacks", ["{post(ann, "Sheaves", [])}", "Tohoku"])
+    posters = List.filled_by(3, at => bo.with_header("idempotency-key", "key-{at}"))
+    replies = simulate(() => tasks.map_index(3, at => posters[at].post("/drafts", body)))
+    arrived = tray_of(ann)
+    for reply in replies {
+      if reply.end is :status(201) { expect arrived.has(reply.int_at("id")) }
+    }
+
+    retried = posters.map(poster => poster.post("/drafts", body).int_at("id"))
+    expect tray_of(ann) == retried.sorted().reversed()
+  })
+}
+
 test "an old session needs the password to delete the account" {
   with_server(() => {
     ann = sign_up("ann")
@@ -234,8 +300,9 @@ test "an old session needs the password to delete the account" {
 fn set_up_member(name: Str) -> Customer {
   (member, spare) = (sign_up(name), log_in(name))
   paper = add_paper(member, "A paper by {name}")
-  _ = post(member, "A draft by {name}", ["{paper}", "Tohoku"])
+  draft = post(member, "A draft by {name}", ["{paper}", "Tohoku"])
   for word in ["wrote", "saved", "dismissed"] { mark(member, word, paper) }
+  _ = member.put("/tray/{draft}/seen", "")
   librarian = log_in("lib")
   _ = merge(librarian, add_paper(member, "A paper, by {name}"), paper)
   Customer {

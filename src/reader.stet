@@ -10,6 +10,7 @@ pub data Shelf {
   wrote: Set<PaperId> = Set(),
   saved: Set<PaperId> = Set(),
   dismissed: Set<PaperId> = Set(),
+  seen: Set<PaperId> = Set(),  // drafts in the tray
 }
 
 pub fn Shelf.with_mark(self, mark: Mark) -> edit Set<PaperId> {

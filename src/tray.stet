@@ -1,0 +1,67 @@
+// The drafts that cite a reader.
+//
+// The tray is worked out from the reference lists each time that it's read. So there's no delivery
+// to lose or to repeat, and it takes in a draft that comes to cite the reader only later, by a
+// merge, a revision or a claim to have written a paper.
+import ./catalog { Catalog, PaperId }
+import ./links { Link }
+import ./reader { Reader }
+
+pub spec fn cites_reader(catalog: Catalog, reader: Reader, id: PaperId) -> Bool {
+  catalog.drafts.row(id) is some(draft)
+    and any entry in draft.references { reader.has_written(catalog, catalog.canonical(entry)) }
+}
+
+// Returns each draft's first citation of the reader, newest draft first.
+pub fn citations(catalog: Catalog, reader: Reader) -> List<Link> {
+  claim every id: PaperId {
+    result.count(link => link.citing == id) == if cites_reader(catalog, reader, id) { 1 } else { 0 }
+  }
+
+  claim every link in result {
+    link.is_listed_in(catalog) and reader.has_written(catalog, link.cited)
+  }
+
+  own = reader.own_papers(catalog)
+  drafts = catalog.drafts.all().keys()
+  var found = List<Link>()
+  for at, draft in drafts {
+    invariant every id: PaperId {
+      found.count(link => link.citing == id)
+        == if drafts[..at].has(id) and cites_reader(catalog, reader, id) { 1 } else { 0 }
+    }
+
+    invariant every link in found { link.is_listed_in(catalog) and own.has(link.cited) }
+
+    prove not drafts[..at].has(draft)
+    citation = first_citation(catalog, draft, own)
+    prove (citation is not none) == cites_reader(catalog, reader, draft)
+    if citation is some(link) { found.push(link) }
+  }
+
+  found.reversed()
+}
+
+// The citations whose drafts the reader hasn't yet marked as seen.
+pub fn unseen(catalog: Catalog, reader: Reader) -> List<Link> {
+  claim every id: PaperId {
+    result.count(link => link.citing == id)
+      == if cites_reader(catalog, reader, id) and not reader.shelf.seen.has(id) { 1 } else { 0 }
+  }
+
+  citations(catalog, reader).filter(link => not reader.shelf.seen.has(link.citing))
+}
+
+// Returns the first entry in a draft's reference list that's one of `papers`.
+pub fn first_citation(catalog: Catalog, id: PaperId, papers: Set<PaperId>) -> Link? {
+  claim (result is not none)
+    == (catalog.drafts.row(id) is some(draft)
+      and any entry in draft.references { papers.has(catalog.canonical(entry)) })
+  claim if result is some(link) {
+    link.citing == id and link.is_listed_in(catalog) and papers.has(link.cited)
+  }
+
+  draft = try catalog.drafts.get(id)
+  entry = try draft.references.first_where(entry => papers.has(catalog.canonical(entry)))
+  Link { citing: id, cited: catalog.canonical(entry), listed_as: entry }
+}
