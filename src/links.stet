@@ -9,3 +9,25 @@ pub spec fn Link.is_listed_in(self, catalog: Catalog) -> Bool {
     and draft.references.has(@listed_as)
     and catalog.canonical(@listed_as) == @cited
 }
+
+// A paper that a draft lists twice, under two duplicates, is one link. A draft that lists itself
+// isn't one.
+pub fn all(catalog: Catalog) -> List<Link> {
+  claim every link in result { link.is_listed_in(catalog) }
+
+  var links = List<Link>()
+  for citing in catalog.drafts.all().keys() {
+    invariant every link in links { link.is_listed_in(catalog) }
+
+    draft = catalog.drafts.get(citing) else panic("a key has a row")
+    var linked = Set.of([citing])
+    for listed_as in draft.references {
+      invariant every link in links { link.is_listed_in(catalog) }
+
+      cited = catalog.canonical(listed_as)
+      if linked.add(cited) { links.push(Link { citing, cited, listed_as }) }
+    }
+  }
+
+  links
+}
