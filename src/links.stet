@@ -4,6 +4,10 @@ import ./catalog { Catalog, PaperId }
 // `listed_as` is the entry as its author wrote it, which is `cited` or one of its duplicates.
 pub data Link { citing: PaperId, cited: PaperId, listed_as: PaperId }
 
+pub fn Link.other_end(self, end: PaperId) -> PaperId {
+  if end == @citing { @cited } else { @citing }
+}
+
 pub spec fn Link.is_listed_in(self, catalog: Catalog) -> Bool {
   catalog.drafts.row(@citing) is some(draft)
     and draft.references.has(@listed_as)

@@ -54,3 +54,6 @@ pub fn Ranks.new(paper_count: Size, links: [Link], seeds: Set<PaperId>) -> Ranks
 pub fn Ranks.score(self, id: PaperId) -> Int {
   (@settled[id] + interest_per_point / 2) / interest_per_point
 }
+
+// How much interest the paper sends down each of its links. It has to have some.
+pub fn Ranks.flow_per_link(self, id: PaperId) -> Int { @settled[id] / @link_counts[id] }
