@@ -1,6 +1,7 @@
 // The routes for what a reader is shown.
 import error
 import json { Json }
+import time { Date }
 import server/http { Request, Response, SignedIn }
 import server/members { Members }
 import server/verbs { Verbs }
@@ -8,11 +9,14 @@ import ./access
 import ./catalog { Catalog, PaperId }
 import ./links { Link }
 import ./reader { Reader }
+import ./recommend { Recommendation }
 import ./state { database }
 import ./tray
-import ./views { Titled }
+import ./views { PageSize, Titled }
+import ./week { Week }
 
 pub fn add_routes(edit router: http.Router<Text>) {
+  router.read("GET /feed", show_feed)
   router.read("GET /tray", show_tray)
   router.write("PUT /tray/:id/seen", mark_seen)
 }
@@ -87,5 +91,58 @@ fn mark_seen(caller: SignedIn<Text>, request: Request, id: PaperId) -> Response 
     _ = reader.shelf.seen.add(id)
     state.save_shelf(tx, reader.shelf)
     http.empty(204)
+  })
+}
+
+data RecommendationView is Json {
+  id: PaperId,
+  title: Text,
+  authors: List<Text>,
+  posted_at: Moment,
+  score: Int,
+  from: Titled,
+  path: List<LinkView>,
+}
+
+fn recommendation_view(
+  catalog: Catalog,
+  members: Members,
+  chosen: Recommendation,
+) -> RecommendationView {
+  paper = catalog.paper(chosen.id)
+  RecommendationView {
+    id: chosen.id,
+    title: paper.title,
+    authors: views.author_names(members, paper),
+    posted_at: chosen.posted_at,
+    score: chosen.score,
+    from: views.titled(catalog, chosen.path.start),
+    path: chosen.path.links.map(link => link_view(catalog, link)),
+  }
+}
+
+// `week` is any day of the week that's wanted.
+data WantedFeed is http.Query { week: Date? = none, limit: PageSize = 20 }
+
+data FeedView is Json {
+  week: Date,
+  recommendations: List<RecommendationView>,
+  tray: List<TrayEntry>,
+}
+
+// The tray has all that the reader hasn't seen, from any week, so a week away loses nothing.
+fn show_feed(caller: SignedIn<Text>, request: Request, wanted: WantedFeed) -> FeedView {
+  day = wanted.week else time.date(Clock.now())
+  week = error.check_field("week", Week.around(day), "is too early")
+  members = database.members()
+  database.read(request, state => {
+    reader = access.reader_for(state, caller)
+    ranked = recommend.for_week(state.catalog, reader, week)
+    closest = ranked.first_items(wanted.limit)
+    FeedView {
+      week: week.monday,
+      recommendations: closest.map(it => recommendation_view(state.catalog, members, it)),
+      tray: tray_entries(state.catalog, members, reader, tray.unseen(state.catalog, reader)),
+    }
   })
 }

@@ -100,11 +100,15 @@ pub fn Paths.reaches(self, id: PaperId) -> Bool { @arrivals[id] is not :unreache
 
 pub fn Paths.to(self, id: PaperId) -> Path {
   require @reaches(id)
+  decreases @arrivals[id].distance() else 0
+  claim terminates
   claim @seeds.has(result.start) and leads(result.start, result.links, id)
   claim every link in result.links { @links.has(link) }
   claim result.links.size == @arrivals[id].distance() and result.links.size <= 6
 
   :by(link, _) = @arrivals[id] else return Path { start: id, links: [] }
+
+  // allow(deep-input): each call is a link nearer to a seed, and a path has at most six.
   var path = @to(link.other_end(id))
   path.links.push(link)
   path
