@@ -36,10 +36,20 @@ pub data Draft {
 // rewritten, so a merge can always be undone.
 pub data Merge { into: PaperId, canonical: PaperId }
 
-pub data PaperIndexes { citation: store.Index<Text>, added_by: store.Index<Text> }
+pub data PaperIndexes {
+  citation: store.Index<Text>,
+  added_by: store.Index<Text>,
+  author: store.Index<Text>,
+}
 
 pub PaperIndexes is store.Indexes<PaperId, Paper> {
   fn add_keys(edit self, _id: PaperId, paper: Paper) {
+    claim every member: Text {
+      @author.has(member) == ((old @author).has(member) or paper.authors.has(member))
+    }
+
+    for author in paper.authors { @author.add(author) }
+
     // A bare title is too little to tell two papers apart, so a draft is never found by it.
     if paper.origin is :cited { @citation.add_unique(citation_key(paper.title)) }
     @added_by.add(paper.added_by)
@@ -129,9 +139,7 @@ pub spec fn Catalog.names_author(self, id: PaperId, member: Str) -> Bool {
 pub fn Catalog.papers_by(self, member: Str) -> Set<PaperId> {
   claim every id: PaperId { result.has(id) == @names_author(id, member) }
 
-  Set.of(
-    @papers.all().keys().filter(id => @papers.read(id, paper => paper.authors.has(member)) == true)
-  )
+  Set.of(@papers.all_with_key(it => it.author, member).keys())
 }
 
 pub fn Paper.without_author(self, member: Str) -> Paper {
