@@ -16,7 +16,8 @@ import ./views { PageSize, Titled }
 import ./week { Week }
 
 pub fn add_routes(edit router: http.Router<Text>) {
-  router.read("GET /feed", show_feed)
+  // A feed walks the whole graph, so a large catalog's needs more than the usual CPU limit.
+  router.with(http.Options { slow: :finish }, group => group.read("GET /feed", show_feed))
   router.read("GET /tray", show_tray)
   router.write("PUT /tray/:id/seen", mark_seen)
 }

@@ -1,14 +1,23 @@
-// Runs the built server, with real sockets and files.
+// Runs the built server on a large institute's catalog and the largest draft, and then kills it.
 import exec
 import json { Json }
+import random
 import settings
+import time
 import unix
 import web
 
 data Login is Json { name: Text, password: Text }
 data Joined is Json { token: Text }
 data Citation is Json { citation: Text }
-data Added is Json { id: Int }
+data Submission is Json { title: Text, abstract: Text = "", references: List<Citation> }
+data Entry is Json { id: Int }
+data Draft is Json { posted_at: Moment, references: List<Entry> }
+data Feed is Json { recommendations: List<Entry>, tray: List<Entry> }
+
+const member_count = 5
+const drafts_per_member = 1_000
+const references_per_draft = 40
 
 // Starts the server, and waits until it says that it's ready.
 fn start() -> exec.Child {
@@ -19,19 +28,61 @@ fn start() -> exec.Child {
   server
 }
 
-fn main() {
-  url = settings.url("URL") else panic("URL isn't set")
-  var api = web.Client { site: web.site(url) }, server = start()
-  login = Login { name: "ann", password: "a long password" }
+fn sign_up(url: Url, name: Str) -> web.Client {
+  var api = web.Client { site: web.site(url) }
+  login = Login { name, password: "a long password" }
   token = api.post_json<Joined>("/join", json.encode(login)).token
   api.auth = web.bearer_from_secret(copy token, url)
-  _ = api.post_json<Added>("/papers", json.encode(Citation { citation: "Serre, FAC" }))
+  api
+}
 
-  // The paper is really on the disk.
+// A few papers are cited by many drafts, and most by one or two.
+fn post_drafts(member: web.Client, edit rng: random.Rng) {
+  for _ in 0..drafts_per_member {
+    var references = List<Citation>()
+    for _ in 0..references_per_draft {
+      references.push(Citation { citation: "Paper {rng.below(1 + rng.below(100_000))}" })
+    }
+
+    _ = member.post_json<Entry>("/drafts", json.encode(Submission { title: "Draft", references }))
+  }
+}
+
+// Each of its texts is as long as it may be, in characters of four bytes.
+fn largest_draft() -> Submission {
+  Submission {
+    title: "𝔸".repeat(1_000),
+    abstract: "𝔸".repeat(10_000),
+    references: List.filled_by(1_000, at => Citation {
+      citation: at.zero_pad(3) + "𝔸".repeat(997),
+    }),
+  }
+}
+
+fn main() {
+  url = settings.url("URL") else panic("URL isn't set")
+  var server = start(), rng = random.new(1)
+  for number in 0..member_count { post_drafts(sign_up(url, "member{number}"), edit rng) }
+
+  // Ann's draft shares a reference with a draft of Bo's, whose largest draft cites her thesis.
+  (ann, bo) = (sign_up(url, "ann"), sign_up(url, "bo"))
+  references: List<Citation> = [Citation { citation: "Paper 0" }, Citation { citation: "FAC" }]
+  _ = ann.post_json<Entry>("/drafts", json.encode(Submission { title: "Sheaves", references }))
+  near = bo.post_json<Entry>("/drafts", json.encode(Submission { title: "Stacks", references }))
+  largest = bo.post_json<Entry>("/drafts", json.encode(largest_draft()))
+  thesis = ann.get_json<Draft>("/drafts/{largest.id}").references[999]
+  _ = ann.request("/me/wrote/{thesis.id}", web.Request { method: "PUT" })
+
+  // The week is named, so that the test passes even if one ends while it runs.
+  posted_on = ann.get_json<Draft>("/drafts/{near.id}").posted_at
+  path: Url = "/feed?limit=200&week={time.date(posted_on)}"
+  feed = ann.get_json<Feed>(path)
+  if feed.recommendations[0] != near { panic("the closest draft isn't first") }
+  if feed.tray != [largest] { panic("the citing draft isn't in the tray") }
+
   _ = exec.stop(server, :kill, 0s)
   server = start()
-  second = api.post_json<Added>("/papers", json.encode(Citation { citation: "Serre, GAGA" }))
-  if second.id != 2 { panic("the first paper is lost") }
+  if ann.get_json<Feed>(path) != feed { panic("the feed has changed in a restart") }
 
   // On Windows, :term is a kill.
   stopped = exec.stop(server, :term, 10s)
