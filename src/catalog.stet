@@ -143,6 +143,11 @@ pub fn Catalog.papers_by(self, member: Str) -> Set<PaperId> {
 }
 
 pub fn Paper.without_author(self, member: Str) -> Paper {
+  claim result == Paper { ..self, authors: result.authors }
+  claim every name: Text {
+    result.authors.has(name) == (@authors.has(name) and name != member)
+  }
+
   Paper { ..self, authors: @authors.filter(author => author != member) }
 }
 
