@@ -12,3 +12,17 @@
 4. My feed has the week's closest drafts, closest first, and equal scores fall in date order.
 5. Nobody else can rewrite my draft or its reference list. Only a librarian can take it down, or merge references.
 6. Nobody else can see or change what I've saved or dismissed.
+
+## Other rules
+- A week runs from Monday to Sunday in UTC. A draft is new in the week that it was first posted, and a revision keeps that date.
+- Interest crosses a citation in both directions, and goes back to the reader's papers 15 times in 100. Written and saved papers count equally. Dismissed papers still carry interest, and may be on a path.
+- A draft that's more than six links from the reader's papers isn't recommended. Of its shortest paths, the one shown is the one whose last link carries the most interest.
+- Drafts with the same score and the same time go in the order of their ids.
+- A past week's feed is ranked with today's citations and marks.
+- A draft stays in the feed's tray, whatever the week, until the reader marks it as seen, and then never returns there. It leaves the tray if it's withdrawn or stops citing them.
+- Citations that differ only in case or spacing are one paper. All others, and a citation of a draft by its title, wait for the librarian.
+- A merge never rewrites a reference list. A reference can be merged into a draft, but a draft can't be merged into anything until it's withdrawn. Undoing a merge takes along what had been merged into that duplicate.
+- Anyone may mark any paper as `wrote`. That's private, and changes only their own feed and tray. Clearing the mark also takes their name off the paper's authors, until its poster names them again.
+- A withdrawn draft loses its abstract, address and reference list. Its title and authors stay, so citations of it still reach their trays.
+- A member who leaves loses their marks and is no longer named, but their drafts stay.
+- A title or citation has at most 1,000 characters, an abstract 10,000, and a draft 1,000 references and 100 coauthors. A member may have 1,000 drafts, add 100,000 papers, and put each mark on 50,000.
