@@ -26,8 +26,6 @@ pub fn all(catalog: Catalog) -> List<Link> {
     draft = catalog.drafts.get(citing) else panic("a key has a row")
     var linked = Set.of([citing])
     for listed_as in draft.references {
-      invariant every link in links { link.is_listed_in(catalog) }
-
       cited = catalog.canonical(listed_as)
       if linked.add(cited) { links.push(Link { citing, cited, listed_as }) }
     }

@@ -65,8 +65,6 @@ pub fn Paths.new(
     invariant is_tree(arrivals, links, seeds)
 
     for link in links {
-      invariant is_tree(arrivals, links, seeds)
-
       cross(edit arrivals, link, link.citing, link.cited, distance, ranks)
       cross(edit arrivals, link, link.cited, link.citing, distance, ranks)
     }

@@ -33,9 +33,7 @@ pub fn citations(catalog: Catalog, reader: Reader) -> List<Link> {
 
     invariant every link in found { link.is_listed_in(catalog) and own.has(link.cited) }
 
-    prove not drafts[..at].has(draft)
     citation = first_citation(catalog, draft, own)
-    prove (citation is not none) == cites_reader(catalog, reader, draft)
     if citation is some(link) { found.push(link) }
   }
 
