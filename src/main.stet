@@ -24,6 +24,9 @@ import ./state { database }
 // them. That takes this claim and those on the two functions.
 claim never uses private_rows.read_as except [access.reader_for, access.writer_for]
 
+// No route makes anyone a librarian.
+claim never uses members.set_role
+
 fn add_routes(edit router: http.Router<Text>) {
   accounts.add_routes(edit router)
   papers.add_routes(edit router)

@@ -3,7 +3,6 @@ import error
 import server/private_rows { Private }
 import server/saved_state { Tx }
 import server/store
-import ./access
 import ./catalog { Catalog, Draft }
 import ./reader { Mark, Shelf }
 
@@ -40,6 +39,8 @@ pub State is saved_state.Stored {
   keeps_members = true
 
   // This runs after every change, whichever route made it. If a rule is broken, nothing is saved.
+  // It takes nothing from access.stet, or a slip there would change the rules along with the
+  // routes.
   fn rules(before: State, after: State, edit tx: Tx) {
     State { catalog, shelves } = after  // A new table won't compile until it's listed here.
     Catalog { papers, drafts, merges } = catalog
@@ -51,7 +52,7 @@ pub State is saved_state.Stored {
 
     own_papers = papers.all_changes(before.catalog.papers, (id, was, now) => {
       was is none
-        or (before.catalog.drafts.get(id) is some(draft) and access.may_revise(tx, draft))
+        or (before.catalog.drafts.get(id) is some(draft) and draft.posted_by == tx.user_id)
         or (was is some(paper) and now == paper.without_author(tx.user_id))
     })
 
@@ -70,8 +71,7 @@ pub State is saved_state.Stored {
     )
     tx.guard_rule("a reference list names papers in the catalog", known_references)
 
-    librarian_merges =
-      merges.all_changes(before.catalog.merges, (_, _, _) => access.is_librarian(tx))
+    librarian_merges = merges.all_changes(before.catalog.merges, (_, _, _) => is_staff(tx))
     kept_librarian_merges = tx.keeps_rule("only a librarian merges references", librarian_merges)
     proved require kept_librarian_merges
 
@@ -107,13 +107,16 @@ pub State is saved_state.Stored {
   }
 }
 
+// Everyone who signs up has the role 0. Only main gives a higher one, to a librarian.
+fn is_staff(tx: Tx) -> Bool { tx.role > 0 }
+
 fn may_change_draft(tx: Tx, was: Draft?, now: Draft?) -> Bool {
   match (was, now) {
     (none, some(posted)) => posted.posted_by == tx.user_id and posted.posted_at == tx.now
-    (some(draft), some(revised)) => access.may_revise(tx, draft)
+    (some(draft), some(revised)) => draft.posted_by == tx.user_id
       and revised.posted_by == draft.posted_by
       and revised.posted_at == draft.posted_at
-    (some(draft), none) => access.may_withdraw(tx, draft)
+    (some(draft), none) => draft.posted_by == tx.user_id or is_staff(tx)
     (none, none) => true
   }
 }

@@ -55,6 +55,7 @@ test "only its poster revises a draft, and can't change its date or its poster" 
   for (title, revision) in [("Retitled", draft), ("Draft", Draft { ..draft, references: [1] })] {
     after = before.revised(2, title, revision)
     expect allows(before, after, "ann") and not allows(before, after, "lib", role: 1)
+    expect not allows(before, after, "bo") and not allows(before, after, "")
   }
 
   expect not allows(before, before.revised(2, "Draft", Draft { ..draft, posted_by: "bo" }), "ann")
