@@ -11,7 +11,7 @@
 3. I'm never recommended a paper that I wrote or dismissed, even under a duplicate reference.
 4. My feed has the week's closest drafts, closest first, and equal scores fall in date order.
 5. Nobody else can rewrite my draft or its reference list. Only a librarian can take it down, or merge references.
-6. Nobody else can see or change what I've saved or dismissed.
+6. Nobody else can see or change what I've claimed, saved, dismissed or seen, and the log doesn't name those papers.
 
 ## Other rules
 - A week runs from Monday to Sunday in UTC. A draft is new in the week that it was first posted, and a revision keeps that date.

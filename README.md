@@ -38,9 +38,9 @@ All but `/join`, `/login` and `/healthz` need a bearer token. A write that repea
 | `GET`, `PUT`, `DELETE /drafts/:id` | Shows, revises or withdraws a draft |
 | `POST /papers` | Finds or adds a published paper by `{citation}` |
 | `GET /papers?q=words`, `GET /papers/:id` | Searches titles, or shows a paper and its duplicates. For the following page, send `next` as `from` |
-| `PUT`, `DELETE /me/:mark/:id`, `GET /me/:mark` | Sets, clears or lists a mark: `wrote`, `saved` or `dismissed` |
+| `PUT`, `DELETE /me/:mark/:paper`, `GET /me/:mark` | Sets, clears or lists a mark: `wrote`, `saved` or `dismissed` |
 | `GET /feed?week=2027-01-07&limit=20` | The closest drafts of that day's week (by default this one), and the tray's unseen drafts |
-| `GET /tray`, `PUT /tray/:id/seen` | Lists every draft that cites the reader, or marks one as seen |
+| `GET /tray`, `PUT /tray/:draft/seen` | Lists every draft that cites the reader, or marks one as seen |
 | `PUT`, `DELETE /merges/:id` | For a librarian: merges a duplicate by `{"into": id}`, or undoes that |
 
 ## What's proved

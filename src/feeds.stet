@@ -19,7 +19,7 @@ pub fn add_routes(edit router: http.Router<Text>) {
   // A feed walks the whole graph, so a large catalog's needs more than the usual CPU limit.
   router.with(http.Options { slow: :finish }, group => group.read("GET /feed", show_feed))
   router.read("GET /tray", show_tray)
-  router.write("PUT /tray/:id/seen", mark_seen)
+  router.write("PUT /tray/:draft/seen", mark_seen)  // The log would show an :id.
 }
 
 data LinkView is Json { citing: Titled, cited: Titled, listed_as: Titled? }
@@ -83,13 +83,13 @@ fn show_tray(caller: SignedIn<Text>, request: Request) -> TrayView {
 }
 
 // Reading the tray marks nothing, since the reply may never arrive.
-fn mark_seen(caller: SignedIn<Text>, request: Request, id: PaperId) -> Response {
+fn mark_seen(caller: SignedIn<Text>, request: Request, draft: PaperId) -> Response {
   database.write(request, caller, (state, tx) => {
     var reader = access.writer_for(state, tx)
 
     // A mark that came early would hide the draft on the day that it does cite the reader.
-    _ = error.found(tray.first_citation(state.catalog, id, reader.own_papers(state.catalog)))
-    _ = reader.shelf.seen.add(id)
+    _ = error.found(tray.first_citation(state.catalog, draft, reader.own_papers(state.catalog)))
+    _ = reader.shelf.seen.add(draft)
     state.save_shelf(tx, reader.shelf)
     http.empty(204)
   })

@@ -3,7 +3,7 @@ import json
 import tasks
 import server/access_test { Customer }
 import server/request_search
-import server/scenarios { TestClient, anonymous, as_user, day, kill, start, wait }
+import server/scenarios { TestClient, anonymous, as_user, checkpoint, day, kill, start, wait }
 import server/two_worlds
 
 with scenarios
@@ -216,14 +216,49 @@ test "marks that are made at the same time are all kept" {
   })
 }
 
-test "nobody else can tell what Ann has saved or dismissed" {
+// Each secret has two worlds of its own, so Ann has to be able to tell each one.
+test "nobody else can tell what Ann has claimed, saved, dismissed or seen" {
+  set_time_limit(5m)
+  secret = each("wrote", "saved", "dismissed", "seen")
   two_worlds.run(with_server, worlds => {
     (ann, bo) = (set_up_member("ann").people[0], set_up_member("bo").people[0])
-    id = post(bo, "Stacks", ["Tohoku"])
+    id = post(bo, "Stacks", ["Tohoku", "A paper by ann"])
+    path = if secret == "seen" { "/tray/{id}/seen" } else { "/me/{secret}/{id}" }
     _ = worlds.secretly(owner: ann, outsiders: [bo, log_in("lib"), anonymous()], () => {
-      mark(ann, "saved", 1)
-      ann.put("/me/dismissed/{id}", "")
+      ann.put(path, "")
     })
+
+    worlds.also_get(["/me/wrote", "/me/saved", "/me/dismissed"])
+  })
+}
+
+// A member's first mark adds a row to the store, which a count or a lookup could give away.
+test "nobody else can tell whether Ann has marked anything" {
+  two_worlds.run(with_server, worlds => {
+    (ann, bo) = (sign_up("ann"), set_up_member("bo").people[0])
+    _ = post(ann, "Sheaves", ["Tohoku"], ["bo"])
+    _ = worlds.secretly(owner: ann, outsiders: [bo, log_in("lib"), anonymous()], () => {
+      ann.put("/me/saved/1", "")
+    })
+
+    worlds.also_get(["/me/wrote", "/me/saved", "/me/dismissed"])
+  })
+}
+
+test "the log doesn't say which paper a member has marked" {
+  with_server(() => {
+    ann = sign_up("ann")
+    id = post(ann, "Sheaves", ["{post(ann, "Stacks", [])}"])
+    since = checkpoint()
+    for word in ["wrote", "saved", "dismissed"] { mark(ann, word, id) }
+    expect ann.delete("/me/saved/{id}").status() == 204
+    expect ann.put("/tray/{id}/seen", "").status() == 204
+    expect ann.delete("/drafts/{id}").status() == 204
+    wait(5s)
+
+    // An audit line ends with the path's parameters. Only the withdrawal's has the number.
+    naming = since.log_lines().filter(line => line.words().has("{id}"))
+    expect naming.size == 1 and naming[0].contains("DELETE /drafts/:id")
   })
 }
 
@@ -401,10 +436,10 @@ test "members share the catalog, and nothing else" {
     :shared("/drafts/*"),
     :shared_reply("GET /feed"),  // It's there to show other members' drafts.
 
-    // A member may mark anyone's paper, and then sees its title. The test of two worlds, above,
-    // is the one that shows that the marks themselves stay private.
-    :shared_input("PUT /me/:mark/:id", "id"),
-    :shared_input("DELETE /me/:mark/:id", "id"),
+    // A member may mark anyone's paper, and then sees its title. The tests of two worlds, above,
+    // are the ones that show that the marks themselves stay private.
+    :shared_input("PUT /me/:mark/:paper", "paper"),
+    :shared_input("DELETE /me/:mark/:paper", "paper"),
     :shared_reply("GET /me/:mark"),
   ])
 }

@@ -11,8 +11,10 @@ import ./views { Titled }
 
 pub fn add_routes(edit router: http.Router<Text>) {
   router.read("GET /me/:mark", list)
-  router.write("PUT /me/:mark/:id", add)
-  router.write("DELETE /me/:mark/:id", remove)
+
+  // The log shows a parameter that's called :id, and what a member marks is private.
+  router.write("PUT /me/:mark/:paper", add)
+  router.write("DELETE /me/:mark/:paper", remove)
 }
 
 data Marked is Json { items: List<Titled> }
@@ -24,25 +26,25 @@ fn list(caller: SignedIn<Text>, request: Request, mark: Mark) -> Marked {
   })
 }
 
-fn add(caller: SignedIn<Text>, request: Request, mark: Mark, id: PaperId) -> Response {
+fn add(caller: SignedIn<Text>, request: Request, mark: Mark, paper: PaperId) -> Response {
   database.write(request, caller, (state, tx) => {
-    if not state.catalog.papers.has(id) { fail error.not_found() }
+    if not state.catalog.papers.has(paper) { fail error.not_found() }
     var shelf = access.writer_for(state, tx).shelf
-    _ = shelf.with_mark(mark).add(id)
+    _ = shelf.with_mark(mark).add(paper)
     state.save_shelf(tx, shelf)
     http.empty(204)
   })
 }
 
-fn remove(caller: SignedIn<Text>, request: Request, mark: Mark, id: PaperId) -> Response {
+fn remove(caller: SignedIn<Text>, request: Request, mark: Mark, paper: PaperId) -> Response {
   database.write(request, caller, (state, tx) => {
-    if not state.catalog.papers.has(id) { fail error.not_found() }
+    if not state.catalog.papers.has(paper) { fail error.not_found() }
     var shelf = access.writer_for(state, tx).shelf
-    shelf.unmark(state.catalog, mark, id)
+    shelf.unmark(state.catalog, mark, paper)
     state.save_shelf(tx, shelf)
 
     // Anyone can name a member as a coauthor, so the member has to be able to deny it.
-    if mark is :wrote { state.catalog.remove_author(id, tx.user_id) }
+    if mark is :wrote { state.catalog.remove_author(paper, tx.user_id) }
     http.empty(204)
   })
 }
