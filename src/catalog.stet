@@ -1,4 +1,6 @@
 // The institute's catalog, which every member may read: each paper that anyone has mentioned.
+part proofs/catalog
+
 import unicode
 import server/store
 
@@ -81,6 +83,74 @@ pub type Catalog {
 pub Catalog is store.Tables { may edit }
 
 pub fn Catalog.new() -> Catalog { Catalog {} }
+
+type Merges = store.Table<PaperId, Merge, store.InMemory, MergeIndexes>
+
+// Whether following `into` from `id` stops at `end`, within that many steps.
+spec fn ends_within(merges: Merges, id: PaperId, end: PaperId, steps: Int) -> Bool {
+  decreases max(steps, 0)
+
+  merge = merges.row(id) else return id == end
+  steps > 0 and ends_within(merges, merge.into, end, steps - 1)
+}
+
+spec data Steps { count: Int }
+
+spec fn chain_ends_at(merges: Merges, id: PaperId, end: PaperId) -> Bool {
+  any steps: Steps {
+    steps.count >= 0 and ends_within(merges, id, end, steps.count)
+  }
+}
+
+// Whether the librarian has named the same paper for each duplicate in both.
+spec fn has_same_links(was: Merges, now: Merges) -> Bool {
+  every id: PaperId { now.row(id)?.into == was.row(id)?.into }
+}
+
+// Whether every chain of merges has an end, and `canonical` gives it.
+pub spec fn Catalog.follows_merges(self) -> Bool {
+  every id: PaperId { chain_ends_at(@merges, id, @canonical(id)) }
+}
+
+// What State.rules proves of the stored catalog, and the feed and the tray rely on.
+pub spec fn Catalog.is_valid(self) -> Bool {
+  @follows_merges() and every id: PaperId {
+    (@papers.row(id) is not none) == (id <= @papers.size())
+      and (if @drafts.row(id) is not none {
+        @papers.row(id) is not none and @merges.row(id) is none
+      })
+      and (if @merges.row(id) is some(merge) {
+        @papers.row(id) is not none and @papers.row(merge.into) is not none
+      })
+  }
+}
+
+pub proof fn new_catalog_is_valid() {
+  claim Catalog {}.is_valid()
+
+  prove every id: PaperId { chain_ends_at(Catalog {}.merges, id, id) } by {
+    chain_step(Catalog {}.merges, id, id)
+  }
+}
+
+// A duplicate is the same paper as the one that the librarian named, and any other is itself.
+pub proof fn merged_papers_are_one(catalog: Catalog, id: PaperId) {
+  require catalog.follows_merges()
+  claim catalog.canonical(id)
+    == if catalog.merges.row(id) is some(merge) { catalog.canonical(merge.into) } else { id }
+  claim catalog.merges.row(catalog.canonical(id)) is none
+
+  chain_step(catalog.merges, id, catalog.canonical(id))
+  chain_has_one_end(catalog.merges, id, catalog.canonical(id), catalog.canonical(id))
+  if catalog.merges.row(id) is some(merge) {
+    chain_has_one_end(
+      catalog.merges,
+      merge.into,
+      catalog.canonical(id),
+      catalog.canonical(merge.into),
+    )
+  }
+}
 
 // Whether this is `earlier` with some papers added, and nothing else changed.
 pub spec fn Catalog.only_adds_papers_to(self, earlier: Catalog) -> Bool {
@@ -171,6 +241,22 @@ pub fn Catalog.remove_author(edit self, id: PaperId, member: Str) {
 pub type MergeRefusal = unknown_paper | is_draft | already_merged | same_paper
 
 pub fn Catalog.merge(edit self, duplicate: PaperId, into: PaperId) {
+  claim if (old self).is_valid() { @is_valid() }
+  claim identical(self, Catalog { ..old self, merges: @merges })
+  claim every id: PaperId {
+    @merges.row(id)?.into
+      == if succeeds and id == duplicate { some(into) } else { (old @merges).row(id)?.into }
+  }
+
+  // Any reference that isn't merged yet can be merged into any other paper.
+  spec before = old self
+  claim if before.papers.has(duplicate)
+      and before.papers.has(into)
+      and not before.drafts.has(duplicate)
+      and not before.merges.has(duplicate) {
+    succeeds == (before.canonical(into) != duplicate)
+  }
+
   if not @papers.has(duplicate) or not @papers.has(into) { fail MergeRefusal.unknown_paper }
   if @drafts.has(duplicate) { fail MergeRefusal.is_draft }
   if @merges.get(duplicate) is some(earlier) {
@@ -181,22 +267,94 @@ pub fn Catalog.merge(edit self, duplicate: PaperId, into: PaperId) {
   canonical = @canonical(into)
   if canonical == duplicate { fail MergeRefusal.same_paper }
   @merges.insert(duplicate, Merge { into, canonical })
+  prove if (old self).follows_merges() { @is_stale_only_at(duplicate) } by {
+    chain_step(old @merges, duplicate, duplicate)
+    other_chains_stay(old @merges, @merges, duplicate, duplicate)
+    chain_step(@merges, duplicate, canonical)
+  }
+
   @refresh_duplicates_of(duplicate)
 }
 
 // What was merged into `duplicate` goes with it. Returns false if it wasn't merged.
 pub fn Catalog.unmerge(edit self, duplicate: PaperId) -> Bool {
+  claim if (old self).is_valid() { @is_valid() }
+  claim identical(self, Catalog { ..old self, merges: @merges })
+  claim result == ((old @merges).row(duplicate) is not none)
+  claim every id: PaperId {
+    @merges.row(id)?.into == if id == duplicate { none } else { (old @merges).row(id)?.into }
+  }
+
   merge = @merges.get(duplicate) else return false
   @merges.remove(duplicate)
+  prove if (old self).follows_merges() { @is_stale_only_at(merge.canonical) } by {
+    prove chain_ends_at(old @merges, duplicate, (old self).canonical(duplicate))
+    other_chains_stay(old @merges, @merges, duplicate, merge.canonical)
+  }
+
   @refresh_duplicates_of(merge.canonical)
   true
 }
 
+// Whether each duplicate has the end of its chain, apart from those that have `former`.
+spec fn Catalog.is_stale_only_at(self, former: PaperId) -> Bool {
+  every id: PaperId {
+    if @merges.row(id) is some(merge) and merge.canonical != former {
+      chain_ends_at(@merges, id, merge.canonical)
+    }
+  }
+}
+
 // Follows the chain again for each paper whose chain used to end at `former`.
 fn Catalog.refresh_duplicates_of(edit self, former: PaperId) {
-  for id in @duplicates_of(former) {
-    var last = id
-    while @merges.get(last) is some(next) { last = next.into }
+  claim if (old self).is_stale_only_at(former) { @follows_merges() }
+  claim has_same_links(old @merges, @merges)
+  claim identical(self, Catalog { ..old self, merges: @merges })
+
+  stale = @duplicates_of(former)
+  for at, id in stale {
+    invariant has_same_links(old @merges, @merges)
+    invariant every other: PaperId {
+      if @merges.row(other) is some(merge) {
+        if stale[..at].has(other) {
+          chain_ends_at(old @merges, other, merge.canonical)
+        } else {
+          (old @merges).row(other) == merge
+        }
+      }
+    }
+
+    last = @end_of_chain(id)
+    proof same_links_same_ends(old @merges, @merges)
     _ = @merges.update(id, merge => { merge.canonical = last })
   }
+
+  proof same_links_same_ends(old @merges, @merges)
+  prove every id: PaperId {
+    if @merges.row(id) is none { chain_ends_at(@merges, id, id) }
+  } by {
+    chain_step(@merges, id, id)
+  }
+}
+
+fn Catalog.end_of_chain(self, id: PaperId) -> PaperId {
+  claim chain_ends_at(@merges, id, result)
+
+  var last = id
+  while @merges.get(last) is some(next) {
+    invariant every end: PaperId {
+      if chain_ends_at(@merges, last, end) { chain_ends_at(@merges, id, end) }
+    }
+
+    prove every end: PaperId {
+      chain_ends_at(@merges, last, end) == chain_ends_at(@merges, next.into, end)
+    } by {
+      chain_step(@merges, last, end)
+    }
+
+    last = next.into
+  }
+
+  proof chain_step(@merges, last, last)
+  last
 }

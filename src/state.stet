@@ -75,6 +75,17 @@ pub State is saved_state.Stored {
     kept_librarian_merges = tx.keeps_rule("only a librarian merges references", librarian_merges)
     proved require kept_librarian_merges
 
+    // The feed would list a paper twice, or miss a draft whose links had gone to another paper.
+    drafts_are_unmerged = merges.all_changes(
+      before.catalog.merges,
+      (id, _, now) => now is none or not drafts.has(id),
+    )
+      and drafts.all_changes(
+        before.catalog.drafts,
+        (id, _, now) => now is none or not merges.has(id),
+      )
+    tx.guard_rule("a draft is never a duplicate", drafts_are_unmerged)
+
     own_shelves = shelves.all_changes(before.shelves, (member, _, now) => {
       member == tx.user_id and (now is none or now?.owner == member)
     })
@@ -104,6 +115,11 @@ pub State is saved_state.Stored {
       few_drafts,
       message: "You have posted too many drafts.",
     )
+
+    // A new catalog is valid, and no route can make it otherwise.
+    if not tx.skips_proof {
+      proved require if before.catalog.is_valid() { catalog.is_valid() }
+    }
   }
 }
 

@@ -84,6 +84,20 @@ test "only a librarian merges references, or undoes that" {
   expect allows(merged, apart, "lib", role: 1) and not allows(merged, apart, "ann")
 }
 
+test "a draft is never a duplicate" {
+  var before = with_papers(2)
+  before.catalog.merge(2, 1)
+  draft = Draft { posted_by: "ann", posted_at: Moment.epoch(), references: [] }
+  var after = copy before
+  after.catalog.revise(2, "Paper 2", [], draft)
+  expect not allows(before, after, "ann")
+
+  // The same row comes second, as if a merge had skipped its test.
+  var unmerged = copy after
+  _ = unmerged.catalog.unmerge(2)
+  expect allows(with_papers(2), unmerged, "ann") and not allows(unmerged, after, "lib", role: 1)
+}
+
 test "a member posts at most 1,000 drafts" {
   var state = State {}
   for _ in 0..1_000 { state = state.with_draft("ann") }
