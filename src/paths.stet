@@ -1,6 +1,8 @@
 // The shortest citation path from the reader's papers to each paper near them.
+part proofs/paths
+
 import ./catalog { PaperId }
-import ./links { Link }
+import ./links { Link, joins }
 import ./pagerank { Ranks }
 
 // A longer path wouldn't explain much. Two drafts that share a reference are two links apart.
@@ -49,6 +51,7 @@ pub type Paths {
   arrivals: List<Arrival>,  // by paper
 }
   claim is_tree(@arrivals, @links, @seeds)
+  claim starts_from(@arrivals, @seeds) and is_searched(@arrivals, @links, max_links)
 
 // Searches breadth first among the papers numbered 1 to `paper_count`.
 pub fn Paths.new(
@@ -62,9 +65,14 @@ pub fn Paths.new(
   var arrivals = List.filled(paper_count + 1, Arrival.unreached)
   for seed in seeds { arrivals[seed] = :seed }
   for distance in 1..max_links + 1 {
-    invariant is_tree(arrivals, links, seeds)
+    invariant is_tree(arrivals, links, seeds) and starts_from(arrivals, seeds)
+    invariant is_within(arrivals, distance - 1) and is_searched(arrivals, links, distance - 1)
 
-    for link in links {
+    for at, link in links {
+      invariant is_tree(arrivals, links, seeds) and starts_from(arrivals, seeds)
+      invariant is_within(arrivals, distance) and is_searched(arrivals, links, distance - 1)
+      invariant is_searched(arrivals, links[..at], distance)
+
       cross(edit arrivals, link, link.citing, link.cited, distance, ranks)
       cross(edit arrivals, link, link.cited, link.citing, distance, ranks)
     }
@@ -96,13 +104,36 @@ fn cross(
 
 pub fn Paths.reaches(self, id: PaperId) -> Bool { @arrivals[id] is not :unreached }
 
+// The number of links in the path to `id`, or none if the search didn't reach it.
+pub spec fn Paths.distance_to(self, id: PaperId) -> Int? { distance_in(@arrivals, id) }
+
+// Any route of up to six links from a seed ends at a paper that was reached, by no more links.
+pub proof fn none_is_shorter(paths: Paths, start: PaperId, route: [Link], end: PaperId) {
+  require paths.seeds.has(start) and leads(start, route, end) and route.size <= 6
+  require every link in route {
+    link.citing == link.cited or joins(paths.links, link.citing, link.cited)
+  }
+
+  decreases route.size
+  claim paths.distance_to(end) is some(distance) and distance <= route.size
+
+  if route.last() is some(last) {
+    earlier = route[..route.size - 1]
+    if last.cited == end and leads(start, earlier, last.citing) {
+      none_is_shorter(paths, start, earlier, last.citing)
+    } else {
+      none_is_shorter(paths, start, earlier, last.cited)
+    }
+  }
+}
+
 pub fn Paths.to(self, id: PaperId) -> Path {
   require @reaches(id)
   decreases @arrivals[id].distance() else 0
   claim terminates
   claim @seeds.has(result.start) and leads(result.start, result.links, id)
   claim every link in result.links { @links.has(link) }
-  claim result.links.size == @arrivals[id].distance() and result.links.size <= 6
+  claim result.links.size == @distance_to(id) and result.links.size <= 6
 
   :by(link, _) = @arrivals[id] else return Path { start: id, links: [] }
 

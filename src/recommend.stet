@@ -27,12 +27,29 @@ pub spec fn is_news(catalog: Catalog, reader: Reader, id: PaperId) -> Bool {
     and not tray.cites_reader(catalog, reader, id)
 }
 
+// Whether the feed has to have `id`: it's a draft of that week that's news to the reader, and the
+// path shows that it's near their papers.
+pub spec fn is_due(catalog: Catalog, reader: Reader, week: Week, id: PaperId, path: Path) -> Bool {
+  catalog.drafts.row(id) is some(draft)
+    and week.has(draft.posted_at)
+    and is_news(catalog, reader, id)
+    and explains(catalog, reader, path, id)
+}
+
 // Returns all of the week's drafts that are near the reader's papers, closest first.
 pub fn for_week(catalog: Catalog, reader: Reader, week: Week) -> List<Recommendation> {
   claim every it in result { explains(catalog, reader, it.path, it.id) }
   claim every it in result { is_news(catalog, reader, it.id) }
   claim every it in result {
     catalog.drafts.row(it.id)?.posted_at == it.posted_at and week.has(it.posted_at)
+  }
+
+  // No nearby draft is left out or listed twice, and no path to it is shorter than the one shown.
+  claim every id: PaperId { result.count(it => it.id == id) <= 1 }
+  claim every id: PaperId, path: Path {
+    if is_due(catalog, reader, week, id, path) {
+      any it in result { it.id == id and it.path.links.size <= path.links.size }
+    }
   }
 
   claim every i in 1..result.size {
@@ -56,7 +73,32 @@ pub fn for_week(catalog: Catalog, reader: Reader, week: Week) -> List<Recommenda
   nearby = Paths(catalog.papers.size(), graph, seeds, ranks)
 
   var found = List<Recommendation>()
-  for id in catalog.drafts.all().keys() {
+  prove every id: PaperId, path: Path {
+    if explains(catalog, reader, path, id) {
+      nearby.distance_to(id) is some(distance) and distance <= path.links.size
+    }
+  } by {
+    paths.none_is_shorter(nearby, path.start, path.links, id)
+  }
+
+  drafts = catalog.drafts.all().keys()
+  for at, id in drafts {
+    invariant every it in found { explains(catalog, reader, it.path, it.id) }
+    invariant every it in found { is_news(catalog, reader, it.id) }
+    invariant every it in found { it.path.links.size == nearby.distance_to(it.id) }
+    invariant every other: PaperId {
+      found.count(it => it.id == other) <= if drafts[..at].has(other) { 1 } else { 0 }
+    }
+
+    invariant every done in drafts[..at] {
+      if catalog.drafts.row(done) is some(draft)
+          and week.has(draft.posted_at)
+          and is_news(catalog, reader, done)
+          and nearby.distance_to(done) is not none {
+        any it in found { it.id == done }
+      }
+    }
+
     posted_at = catalog.drafts.read(id, draft => draft.posted_at) else panic("a key has a row")
     if not week.has(posted_at) or not nearby.reaches(id) { continue }
     if known.has(catalog.canonical(id)) { continue }
