@@ -18,7 +18,8 @@ pub type WebAddress = Text
   where it.size <= 2_000 and (it.starts_with("https://") or it.starts_with("http://")),
     "must be an http or https address of at most 2,000 bytes"
 
-// A paper that came in as a citation has that as its title, as it was first typed.
+// A paper that came in as a citation has that as its title, as it was first typed but for the kind
+// of spaces.
 pub type Origin = cited | posted
 
 // `authors` are the members who were named when it was posted.
@@ -162,7 +163,24 @@ pub spec fn Catalog.only_adds_papers_to(self, earlier: Catalog) -> Bool {
 // Returns the paper that has this citation, and adds it if there's none.
 pub fn Catalog.find_or_add(edit self, citation: Title, member: Str) -> PaperId {
   if @papers.find(it => it.citation, citation_key(citation)) is some((known, _)) { return known }
-  @add(Paper { title: citation, origin: :cited, added_by: member })
+  title = with_plain_spaces(citation)
+  if title != citation
+      and @papers.find(it => it.citation, citation_key(title)) is some((known, _)) {
+    return known
+  }
+
+  @add(Paper { title, origin: :cited, added_by: member })
+}
+
+// Text that's pasted from a PDF has no-break and thin spaces. They're replaced here and not in
+// `citation_key`, since stored papers may differ only in those, and would then break its index.
+fn with_plain_spaces(citation: Title) -> Title {
+  var plain = ""
+  for char in citation.chars {
+    plain.push_char(if char.is_space() { ' ' } else { char })
+  }
+
+  plain
 }
 
 fn Catalog.add(edit self, take paper: Paper) -> PaperId {

@@ -6,6 +6,24 @@ test "citations that differ only in case or spacing are one paper" {
   expect catalog.papers.get(1)?.title == "Erdős, On C*-algebras"
 }
 
+test "a no-break space, as in a citation that's pasted from a PDF, is a space" {
+  space = each("\u{a0}", "\u{2009}", "\u{202f}", "\u{3000}", "\u{b}")
+  (first, second) = each((space, " "), (" ", space))
+  var catalog = Catalog()
+  expect catalog.find_or_add("J.-P.{first}Serre, FAC", "ann") == 1
+  expect catalog.find_or_add("J.-P.{second}Serre, FAC{second}", "bo") == 1
+  expect catalog.paper(1).title == "J.-P. Serre, FAC"
+}
+
+test "a citation that an earlier release stored with a no-break space is still found" {
+  var catalog = Catalog()
+  for title in ["J.-P. Serre", "J.-P.\u{a0}Serre"] {
+    _ = catalog.add(Paper { title, origin: :cited, added_by: "ann" })
+  }
+
+  expect catalog.find_or_add("J.-P.\u{a0}Serre", "bo") == 2
+}
+
 fn with_papers(count: Int) -> Catalog {
   var catalog = Catalog()
   for number in 1..=count { _ = catalog.find_or_add("Paper {number}", "ann") }
