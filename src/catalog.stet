@@ -51,6 +51,12 @@ pub PaperIndexes is store.Indexes<PaperId, Paper> {
       @author.has(member) == ((old @author).has(member) or paper.authors.has(member))
     }
 
+    claim every key: Text {
+      @citation.has(key)
+        == ((old @citation).has(key)
+          or (paper.origin is :cited and key == citation_key(paper.title)))
+    }
+
     for author in paper.authors { @author.add(author) }
 
     // A bare title is too little to tell two papers apart, so a draft is never found by it.
@@ -118,7 +124,7 @@ pub spec fn Catalog.is_valid(self) -> Bool {
   @follows_merges() and every id: PaperId {
     (@papers.row(id) is not none) == (id <= @papers.size())
       and (if @drafts.row(id) is not none {
-        @papers.row(id) is not none and @merges.row(id) is none
+        @papers.row(id)?.origin == :posted and @merges.row(id) is none
       })
       and (if @merges.row(id) is some(merge) {
         @papers.row(id) is not none and @papers.row(merge.into) is not none
@@ -160,8 +166,26 @@ pub spec fn Catalog.only_adds_papers_to(self, earlier: Catalog) -> Bool {
   }
 }
 
+// Whether `id` came in as this citation, give or take its case and spacing.
+pub spec fn Catalog.has_citation(self, id: PaperId, citation: Title) -> Bool {
+  @papers.row(id) is some(paper)
+    and paper.origin is :cited
+    and citation_key(paper.title) == citation_key(citation)
+}
+
+pub spec fn Catalog.is_cited_as(self, id: PaperId, citation: Title) -> Bool {
+  @has_citation(id, citation) or @has_citation(id, with_plain_spaces(citation))
+}
+
 // Returns the paper that has this citation, and adds it if there's none.
 pub fn Catalog.find_or_add(edit self, citation: Title, member: Str) -> PaperId {
+  claim @is_cited_as(result, citation) and @only_adds_papers_to(old self)
+  claim every id: PaperId {
+    if (old self).has_citation(id, citation) { result == id }
+  }
+
+  claim if (old self).is_valid() { @is_valid() }
+
   if @papers.find(it => it.citation, citation_key(citation)) is some((known, _)) { return known }
   title = with_plain_spaces(citation)
   if title != citation

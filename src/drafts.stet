@@ -35,13 +35,10 @@ data Submission is Json {
 
 fn post(caller: SignedIn<Text>, request: Request, submission: Submission) -> Response {
   database.write(request, caller, (state, tx) => {
-    draft = draft_from(edit state.catalog, tx, submission, posted_at: tx.now)
-    Created(Added { id: state.catalog.post(submission.title, authors_of(tx, submission), draft) })
-      .respond()
+    Created(Added { id: add_draft(edit state.catalog, tx, submission) }).respond()
   })
 }
 
-// A revision keeps the draft's date, so it doesn't come round again in a later week's feed.
 fn revise(
   caller: SignedIn<Text>,
   request: Request,
@@ -49,10 +46,7 @@ fn revise(
   submission: Submission,
 ) -> Response {
   database.write(request, caller, (state, tx) => {
-    current = error.found(state.catalog.drafts.get(id))
-    if not access.may_revise(tx, current) { fail error.forbidden(code: "not_your_draft") }
-    draft = draft_from(edit state.catalog, tx, submission, posted_at: current.posted_at)
-    state.catalog.revise(id, submission.title, authors_of(tx, submission), draft)
+    revise_draft(edit state.catalog, tx, id, submission)
     http.empty(204)
   })
 }
@@ -66,10 +60,95 @@ fn withdraw(caller: SignedIn<Text>, request: Request, id: PaperId) -> Response {
   })
 }
 
+spec fn Reference.names(self, catalog: Catalog, id: PaperId) -> Bool {
+  match self {
+    :paper(named) => id == named and catalog.papers.row(id) is not none
+    :citation(citation) => catalog.is_cited_as(id, citation)
+  }
+}
+
+// Whether `listed` has a paper for each reference that was sent, and no other.
+spec fn lists_all(listed: [PaperId], sent: [Reference], catalog: Catalog) -> Bool {
+  (every entry in sent {
+    any id in listed { entry.names(catalog, id) }
+  })
+    and every id in listed {
+      any entry in sent { entry.names(catalog, id) }
+    }
+}
+
+// Whether each paper that was in the catalog and is cited in `sent` is listed as itself. A second
+// entry for it wouldn't reach its author's tray.
+spec fn lists_known(listed: [PaperId], sent: [Reference], earlier: Catalog) -> Bool {
+  every entry in sent, id: PaperId {
+    if entry is :citation(citation) and earlier.has_citation(id, citation) { listed.has(id) }
+  }
+}
+
+// Whether `authors` are the poster and the coauthors whom they named.
+spec fn names_all(authors: [Text], tx: Tx, coauthors: [Text]) -> Bool {
+  every member: Text {
+    authors.has(member)
+      == (member == tx.user_id or any name in coauthors { tx.members.by_name(name)?.id == member })
+  }
+}
+
+spec fn Submission.is_stored_at(
+  self,
+  id: PaperId,
+  tx: Tx,
+  earlier: Catalog,
+  catalog: Catalog,
+) -> Bool {
+  catalog.drafts.row(id) is some(draft)
+    and lists_all(draft.references, @references, catalog)
+    and lists_known(draft.references, @references, earlier)
+    and draft.abstract == @abstract
+    and draft.url == @url
+    and catalog.papers.row(id) is some(paper)
+    and paper.title == @title
+    and names_all(paper.authors, tx, @coauthors)
+}
+
+spec fn Submission.is_acceptable(self, tx: Tx, catalog: Catalog) -> Bool {
+  (every name in @coauthors { tx.members.by_name(name) is not none })
+    and every entry in @references {
+      if entry is :paper(id) { catalog.papers.row(id) is not none }
+    }
+}
+
+pub fn add_draft(edit catalog: Catalog, tx: Tx, submission: Submission) -> PaperId {
+  claim succeeds == submission.is_acceptable(tx, old catalog)
+  claim if succeeds { submission.is_stored_at(result, tx, old catalog, catalog) }
+
+  draft = draft_from(edit catalog, tx, submission, posted_at: tx.now)
+  catalog.post(submission.title, authors_of(tx, submission), draft)
+}
+
+// A revision keeps the draft's date, so it doesn't come round again in a later week's feed.
+pub fn revise_draft(edit catalog: Catalog, tx: Tx, id: PaperId, submission: Submission) {
+  claim succeeds
+    == ((old catalog).drafts.row(id)?.posted_by == tx.user_id
+      and submission.is_acceptable(tx, old catalog))
+  claim if succeeds and (old catalog).is_valid() {
+    submission.is_stored_at(id, tx, old catalog, catalog)
+  }
+
+  current = error.found(catalog.drafts.get(id))
+  if not access.may_revise(tx, current) { fail error.forbidden(code: "not_your_draft") }
+  draft = draft_from(edit catalog, tx, submission, posted_at: current.posted_at)
+  catalog.revise(id, submission.title, authors_of(tx, submission), draft)
+}
+
 // The poster comes first.
 fn authors_of(tx: Tx, submission: Submission) -> List<Text> {
+  claim succeeds == every name in submission.coauthors { tx.members.by_name(name) is not none }
+  claim if succeeds { names_all(result, tx, submission.coauthors) }
+
   var authors: List<Text> = [tx.user_id]
-  for name in submission.coauthors {
+  for at, name in submission.coauthors {
+    invariant names_all(authors, tx, submission.coauthors[..at])
+
     member = error.check_field("coauthors", tx.members.by_name(name), "must all be members")
     authors.push_unique(member.id)
   }
@@ -79,6 +158,11 @@ fn authors_of(tx: Tx, submission: Submission) -> List<Text> {
 
 // Adds the submission's new citations to the catalog.
 fn draft_from(edit catalog: Catalog, tx: Tx, submission: Submission, posted_at: Moment) -> Draft {
+  claim if succeeds {
+    lists_all(result.references, submission.references, catalog)
+      and lists_known(result.references, submission.references, old catalog)
+  }
+
   // This comes before anything is added, or a wrong number could name one of the new citations.
   if submission.references.any(entry => entry is :paper(id) and not catalog.papers.has(id)) {
     fail error.bad_request(
@@ -88,8 +172,11 @@ fn draft_from(edit catalog: Catalog, tx: Tx, submission: Submission, posted_at: 
   }
 
   var references = List<PaperId>()
-  for entry in submission.references {
+  for at, entry in submission.references {
     invariant catalog.only_adds_papers_to(old catalog)
+    invariant if (old catalog).is_valid() { catalog.is_valid() }
+    invariant lists_all(references, submission.references[..at], catalog)
+    invariant lists_known(references, submission.references[..at], old catalog)
 
     references.push_unique(match entry {
       :paper(id) => id

@@ -13,6 +13,7 @@ import server/private_rows
 import server/saved_state
 import ./access
 import ./accounts
+import ./catalog
 import ./drafts
 import ./feeds
 import ./merges
@@ -23,6 +24,10 @@ import ./state { database }
 // A shelf can only be opened for its member, once they've signed in or in a change that's made for
 // them. That takes this claim and those on the two functions.
 claim never uses private_rows.read_as except [access.reader_for, access.writer_for]
+
+// Every reference list is stored by one of these two, which claim that it's the one that was sent.
+claim never uses catalog.Catalog.post except [drafts.add_draft]
+claim never uses catalog.Catalog.revise except [drafts.revise_draft]
 
 // No route makes anyone a librarian.
 claim never uses members.set_role

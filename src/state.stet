@@ -69,7 +69,9 @@ pub State is saved_state.Stored {
       draft => draft.references,
       references => references.all(id => papers.has(id)),
     )
-    tx.guard_rule("a reference list names papers in the catalog", known_references)
+    kept_known_references =
+      tx.keeps_rule("a reference list names papers in the catalog", known_references)
+    proved require kept_known_references
 
     librarian_merges = merges.all_changes(before.catalog.merges, (_, _, _) => is_staff(tx))
     kept_librarian_merges = tx.keeps_rule("only a librarian merges references", librarian_merges)
