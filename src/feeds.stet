@@ -8,7 +8,7 @@ import server/verbs { Verbs }
 import ./access
 import ./catalog { Catalog, PaperId }
 import ./links { Link }
-import ./reader { Reader }
+import ./reader { Reader, is_among }
 import ./recommend { Recommendation }
 import ./state { database }
 import ./tray
@@ -23,6 +23,12 @@ pub fn add_routes(edit router: http.Router<Text>) {
 }
 
 data LinkView is Json { citing: Titled, cited: Titled, listed_as: Titled? }
+
+spec fn LinkView.shows(self, link: Link) -> Bool {
+  @citing.id == link.citing
+    and @cited.id == link.cited
+    and (@listed_as?.id else @cited.id) == link.listed_as
+}
 
 fn link_view(catalog: Catalog, link: Link) -> LinkView {
   LinkView {
@@ -45,6 +51,22 @@ data TrayEntry is Json {
   is_seen: Bool,
   is_own: Bool,
   is_dismissed: Bool,
+}
+
+// Whether the entry shows a citation of the reader by its draft, and its flags are right.
+spec fn TrayEntry.is_true_of(self, catalog: Catalog, reader: Reader) -> Bool {
+  link = Link {
+    citing: @id,
+    cited: @link.cited.id,
+    listed_as: @link.listed_as?.id else @link.cited.id,
+  }
+
+  @link.citing.id == @id
+    and link.is_listed_in(catalog)
+    and reader.has_written(catalog, link.cited)
+    and @is_seen == reader.shelf.seen.has(@id)
+    and @is_own == reader.has_written(catalog, @id)
+    and @is_dismissed == is_among(catalog, reader.shelf.dismissed, @id)
 }
 
 fn tray_entries(
@@ -73,13 +95,28 @@ fn tray_entries(
 
 data TrayView is Json { items: List<TrayEntry> }
 
+fn tray_view(catalog: Catalog, members: Members, reader: Reader) -> TrayView {
+  claim every id: PaperId {
+    result.items.count(entry => entry.id == id)
+      == if tray.cites_reader(catalog, reader, id) { 1 } else { 0 }
+  }
+
+  claim every entry in result.items { entry.is_true_of(catalog, reader) }
+
+  TrayView { items: tray_entries(catalog, members, reader, tray.citations(catalog, reader)) }
+}
+
 fn show_tray(caller: SignedIn<Text>, request: Request) -> TrayView {
+  claim before tray_view(_, _, reader) { reader.member == caller.id }
+  claim if succeeds {
+    any tray_view(_, _, _) returned view { view == result }
+  }
+
   members = database.members()
-  database.read(request, state => {
-    reader = access.reader_for(state, caller)
-    citations = tray.citations(state.catalog, reader)
-    TrayView { items: tray_entries(state.catalog, members, reader, citations) }
-  })
+  database.read(
+    request,
+    state => tray_view(state.catalog, members, access.reader_for(state, caller)),
+  )
 }
 
 // Reading the tray marks nothing, since the reply may never arrive.
@@ -103,6 +140,15 @@ data RecommendationView is Json {
   score: Int,
   from: Titled,
   path: List<LinkView>,
+}
+
+spec fn RecommendationView.shows(self, chosen: Recommendation) -> Bool {
+  @id == chosen.id
+    and @posted_at == chosen.posted_at
+    and @score == chosen.score
+    and @from.id == chosen.path.start
+    and @path.size == chosen.path.links.size
+    and every at in 0..@path.size { @path[at].shows(chosen.path.links[at]) }
 }
 
 fn recommendation_view(
@@ -132,18 +178,52 @@ data FeedView is Json {
 }
 
 // The tray has all that the reader hasn't seen, from any week, so a week away loses nothing.
+fn feed_view(
+  catalog: Catalog,
+  members: Members,
+  reader: Reader,
+  week: Week,
+  limit: PageSize,
+) -> FeedView {
+  claim result.week == week.monday
+
+  // `limit` cuts the ranking short, and never the tray.
+  spec ranked = recommend.for_week(catalog, reader, week)
+  claim result.recommendations.size == min(ranked.size, limit)
+  claim every at, shown in result.recommendations { shown.shows(ranked[at]) }
+  claim every id: PaperId {
+    result.tray.count(entry => entry.id == id)
+      == if tray.cites_reader(catalog, reader, id) and not reader.shelf.seen.has(id) {
+        1
+      } else {
+        0
+      }
+  }
+
+  claim every entry in result.tray { entry.is_true_of(catalog, reader) }
+
+  ranking = recommend.for_week(catalog, reader, week)
+  FeedView {
+    week: week.monday,
+    recommendations: ranking.first_items(limit)
+      .map(it => recommendation_view(catalog, members, it)),
+    tray: tray_entries(catalog, members, reader, tray.unseen(catalog, reader)),
+  }
+}
+
 fn show_feed(caller: SignedIn<Text>, request: Request, wanted: WantedFeed) -> FeedView {
+  claim before feed_view(_, _, reader, _, limit) {
+    reader.member == caller.id and limit == wanted.limit
+  }
+
+  claim if succeeds {
+    any feed_view(_, _, _, _, _) returned view { view == result }
+  }
+
   day = wanted.week else time.date(Clock.now())
   week = error.check_field("week", Week.around(day), "is too early")
   members = database.members()
   database.read(request, state => {
-    reader = access.reader_for(state, caller)
-    ranked = recommend.for_week(state.catalog, reader, week)
-    closest = ranked.first_items(wanted.limit)
-    FeedView {
-      week: week.monday,
-      recommendations: closest.map(it => recommendation_view(state.catalog, members, it)),
-      tray: tray_entries(state.catalog, members, reader, tray.unseen(state.catalog, reader)),
-    }
+    feed_view(state.catalog, members, access.reader_for(state, caller), week, wanted.limit)
   })
 }

@@ -403,6 +403,24 @@ test "a citing draft stays in the feed's tray until it's seen, and never comes b
   })
 }
 
+test "the limit cuts the recommendations short, and never the tray" {
+  with_server(() => {
+    (ann, bo) = (sign_up("ann"), sign_up("bo"))
+    sheaves = post(ann, "Sheaves", ["FAC"])
+
+    // There's one more of each than the largest limit.
+    near = List.filled_by(201, _ => post(bo, "Near", ["FAC"]))
+    citing = List.filled_by(201, _ => post(bo, "Citing", ["{sheaves}"])).reversed()
+    for (query, count) in [("?limit=1", 1), ("", 20), ("?limit=200", 200)] {
+      feed = ann.get("/feed{query}")
+      expect ids_in(feed, "recommendations") == near[..count] and ids_in(feed, "tray") == citing
+    }
+
+    expect tray_of(ann) == citing
+    for limit in [0, 201] { expect ann.get("/feed?limit={limit}").status() == 400 }
+  })
+}
+
 test "an old session needs the password to delete the account" {
   with_server(() => {
     ann = sign_up("ann")
