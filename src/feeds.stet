@@ -212,8 +212,10 @@ fn feed_view(
 }
 
 fn show_feed(caller: SignedIn<Text>, request: Request, wanted: WantedFeed) -> FeedView {
-  claim before feed_view(_, _, reader, _, limit) {
-    reader.member == caller.id and limit == wanted.limit
+  claim before feed_view(_, _, reader, shown_week, limit) {
+    reader.member == caller.id
+      and limit == wanted.limit
+      and if wanted.week is some(named) { Week.around(named) == shown_week }
   }
 
   claim if succeeds {

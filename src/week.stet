@@ -3,6 +3,20 @@ import time { Date }
 
 pub type Week { pub readonly monday: Date }
 
+// Counts the weeks since 1970, which began on a Thursday.
+spec fn week_number(moment: Moment) -> Int {
+  (moment.micros().floor_div(86_400_000_000) + 3).floor_div(7)
+}
+
+// The feed's claims say "that week" by `has`, so this says what it means without it.
+pub proof fn has_monday_to_sunday(day: Date, moment: Moment) {
+  claim if Week.around(day) is some(week) {
+    week.has(moment) == (week_number(moment) == week_number(day.start_of_day()))
+  } else {
+    day.year == 0
+  }
+}
+
 // Returns none if the week would begin before the calendar does, in the year 0.
 pub fn Week.around(day: Date) -> Week? { Week { monday: try day.plus_days(1 - day.weekday()) } }
 
