@@ -3,7 +3,7 @@ import server/http
 import server/private_rows
 import server/saved_state { Tx }
 import ./catalog { Draft }
-import ./reader { Reader, Shelf }
+import ./reader { Reader }
 import ./state { State }
 
 pub const librarian_role = 1
@@ -29,6 +29,5 @@ pub fn writer_for(state: State, tx: Tx) -> Reader {
 }
 
 fn reader_with(state: State, key: private_rows.Reader) -> Reader {
-  stored = state.shelves.get(key.owner) else return Reader { member: key.owner, shelf: Shelf {} }
-  Reader { member: key.owner, shelf: stored.read(key) else panic("a shelf is its member's") }
+  Reader { member: key.owner, shelf: state.shelf_of(key) }
 }

@@ -18,6 +18,7 @@ import ./drafts
 import ./feeds
 import ./merges
 import ./papers
+import ./privacy
 import ./shelves
 import ./state { database }
 

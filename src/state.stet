@@ -12,12 +12,19 @@ const max_papers_per_mark = 50_000
 
 pub type State {
   pub catalog: Catalog = Catalog(),
-  pub shelves: store.Table<Text, Private<Shelf>> = store.Table(),  // by member
+
+  // By member. It's private, since even a count of its rows would tell who has marked something.
+  shelves: store.Table<Text, Private<Shelf>> = store.Table(),
 }
 
 pub State is store.Tables
 
 pub const database = saved_state.Database<State>.new()
+
+pub fn State.shelf_of(self, key: private_rows.Reader) -> Shelf {
+  stored = @shelves.get(key.owner) else return Shelf {}
+  stored.read(key) else panic("a shelf is its member's")
+}
 
 // Saves the shelf of the member whom the change is for.
 pub fn State.save_shelf(edit self, tx: Tx, take shelf: Shelf) {
