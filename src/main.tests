@@ -1,10 +1,12 @@
 // These tests run the real server on a simulated network, disk and clock.
 import json
+import random
 import tasks
 import server/access_test { Customer }
 import server/request_search
 import server/scenarios { TestClient, anonymous, as_user, checkpoint, day, kill, start, wait }
 import server/two_worlds
+import ./model { Action, Member, Model }
 
 with scenarios
 
@@ -427,6 +429,73 @@ test "an old session needs the password to delete the account" {
     wait(day)
     expect ann.delete("/me").status() == 403
     expect ann.call("DELETE", "/me", `{"password":"ann password"}`).status() == 204
+  })
+}
+
+// Sends the action as `by`, and returns the status.
+fn send(by: TestClient, action: Action) -> Int {
+  match action {
+    :post(sent) => by.post("/drafts", submission_json(sent)).status()
+    :revise(id, sent) => by.put("/drafts/{id}", submission_json(sent)).status()
+    :withdraw(id) => by.delete("/drafts/{id}").status()
+    :merge(duplicate, into) => merge(by, duplicate, into)
+    :unmerge(id) => by.delete("/merges/{id}").status()
+    :mark(word, id) => by.put("/me/{word}/{id}", "").status()
+    :unmark(word, id) => by.delete("/me/{word}/{id}").status()
+    :see(id) => by.put("/tray/{id}/seen", "").status()
+  }
+}
+
+fn submission_json(sent: model.Submission) -> Text {
+  draft_json("Draft", sent.references.map(entry => entry[..]), sent.coauthors.map(it => "{it}"))
+}
+
+fn expect_as_in(expected: Model, member: Member, client: TestClient) {
+  expect tray_of(client) == expected.tray(member)
+  for word in model.Word.all {
+    expect marked(client, word.name) == expected.marked(member, word)
+  }
+
+  feed = client.get("/feed")
+  expect ids_in(feed, "tray") == expected.unseen(member)
+  expect ids_in(feed, "recommendations").sorted() == expected.recommended(member)
+  for at, id in ids_in(feed, "recommendations") {
+    var end = feed.int_at("recommendations.{at}.from.id")
+    expect expected.is_seed(member, end)
+    for step in 0..feed.int_at("recommendations.{at}.path.size") {
+      link = "recommendations.{at}.path.{step}"
+      (citing, cited) = (feed.int_at("{link}.citing.id"), feed.int_at("{link}.cited.id"))
+      expect expected.cites(citing, cited) and (end == citing or end == cited)
+      end = if end == citing { cited } else { citing }
+    }
+
+    expect end == id
+  }
+}
+
+// This covers what the proofs don't: that each route passes on what it was sent.
+test "after any requests, restarts and weeks, the server agrees with a plain model" (seed: u64) {
+  set_time_limit(5m)
+  with_server(() => {
+    clients = [sign_up("ann"), sign_up("bo"), log_in("lib")]
+    var rng = random.new(seed), expected = Model()
+    for _ in 0..40 {
+      (by, action) = expected.any_request(edit rng)
+      expect send(clients[Int(by)], action) == expected.apply(by, action)
+      match rng.below(30) {
+        0 => {
+          kill()
+          start([])
+        }
+        1 if expected.week < 2 => {
+          wait(7 * day)
+          expected.week += 1
+        }
+        else => {}
+      }
+
+      for member in [Member.ann, :bo] { expect_as_in(expected, member, clients[Int(member)]) }
+    }
   })
 }
 

@@ -1,0 +1,220 @@
+// The whole service as plain lists, written from NOTES.md. It calls none of the server's code.
+// It has no scores, which recommend.tests checks.
+import random
+
+pub type Member = ann | bo | lib
+pub type Word = wrote | saved | dismissed
+
+// A reference that's a number names a paper in the catalog, and any other is a citation.
+pub data Submission { references: List<Text>, coauthors: List<Member> }
+
+pub type Action =
+  | post(Submission)
+  | revise(Int, Submission)
+  | withdraw(Int)
+  | merge(Int, Int)
+  | unmerge(Int)
+  | mark(Word, Int)
+  | unmark(Word, Int)
+  | see(Int)
+
+data Draft { poster: Member, week: Int, references: List<Int> }
+
+data Paper {
+  citation: Text? = none,
+  authors: List<Member> = [],
+  draft: Draft? = none,
+  into: Int? = none,
+}
+
+pub type Model {
+  pub week: Int = 0,
+  papers: Map<Int, Paper> = Map(),
+  marks: List<(Member, Word, Int)> = [],
+  seen: List<(Member, Int)> = [],
+}
+
+pub fn Model.new() -> Model { Model {} }
+
+fn Model.same_as(self, id: Int) -> Int { @same_as(@papers[id].into else return id) }
+
+pub fn Model.cites(self, citing: Int, cited: Int) -> Bool {
+  @papers[citing].draft is some(draft) and draft.references.any(entry => @same_as(entry) == cited)
+}
+
+pub fn Model.marked(self, member: Member, word: Word) -> List<Int> {
+  var found = List<Int>()
+  for id, paper in @papers {
+    if @marks.has((member, word, id)) or (word is :wrote and paper.authors.has(member)) {
+      found.push_unique(@same_as(id))
+    }
+  }
+
+  found.sorted()
+}
+
+pub fn Model.is_seed(self, member: Member, id: Int) -> Bool {
+  @marked(member, :wrote).has(id) or @marked(member, :saved).has(id)
+}
+
+pub fn Model.tray(self, member: Member) -> List<Int> {
+  own = @marked(member, :wrote)
+  @papers.keys().filter(id => own.any(paper => @cites(id, paper))).reversed()
+}
+
+pub fn Model.unseen(self, member: Member) -> List<Int> {
+  @tray(member).filter(id => not @seen.has((member, id)))
+}
+
+// In the order of their ids.
+pub fn Model.recommended(self, member: Member) -> List<Int> {
+  seeds = @marked(member, :wrote) + @marked(member, :saved)
+  var near = copy seeds
+  for _ in 0..6 {
+    near = @papers.keys()
+      .filter(id => near.any(other => other == id or @cites(id, other) or @cites(other, id)))
+  }
+
+  left_out = seeds + @marked(member, :dismissed) + @tray(member)
+  near.filter(id => @papers[id].draft?.week == @week and not left_out.has(id))
+}
+
+fn Model.names_unknown_paper(self, submission: Submission) -> Bool {
+  submission.references.any(entry => entry.to_int() is some(id) and not @papers.has(id))
+}
+
+fn Model.add(edit self, take paper: Paper) -> Int {
+  id = @papers.size + 1
+  @papers[id] = paper
+  id
+}
+
+fn Model.paper_for(edit self, by: Member, week: Int, submission: Submission) -> Paper {
+  var references = List<Int>()
+  for entry in submission.references {
+    citation = entry.lower_ascii()
+    known = entry.to_int()
+      else @papers.keys().find_where(id => @papers[id].citation == citation).map(at => at + 1)
+    references.push(known else @add(Paper { citation }))
+  }
+
+  Paper { authors: submission.coauthors + [by], draft: Draft { poster: by, week, references } }
+}
+
+// Takes the action if it's allowed, and returns the status that the server should send.
+pub fn Model.apply(edit self, by: Member, action: Action) -> Int {
+  match action {
+    :post(submission) => {
+      if @names_unknown_paper(submission) { return 400 }
+      paper = @paper_for(by, @week, submission)
+      _ = @add(paper)
+      return 201
+    }
+    :revise(id, submission) => {
+      draft = @papers.get(id)?.draft else return 404
+      if by != draft.poster { return 403 }
+      if @names_unknown_paper(submission) { return 400 }
+      paper = @paper_for(by, draft.week, submission)
+      @papers[id] = paper
+    }
+    :withdraw(id) => {
+      draft = @papers.get(id)?.draft else return 404
+      if by != draft.poster and by != :lib { return 403 }
+      @papers[id].draft = none
+    }
+    :merge(duplicate, into) => {
+      if by != :lib { return 403 }
+      if not @papers.has(duplicate) or not @papers.has(into) { return 404 }
+      if @papers[duplicate].into is some(earlier) {
+        return if earlier == into { 204 } else { 409 }
+      }
+
+      if @papers[duplicate].draft is not none or @same_as(into) == duplicate { return 409 }
+      @papers[duplicate].into = into
+    }
+    :unmerge(id) => {
+      if by != :lib { return 403 }
+      if @papers.get(id)?.into is none { return 404 }
+      @papers[id].into = none
+    }
+    :mark(word, id) => {
+      if not @papers.has(id) { return 404 }
+      @marks.push((by, word, id))
+    }
+    :unmark(word, id) => {
+      if not @papers.has(id) { return 404 }
+      for same in @papers.keys().filter(other => @same_as(other) == @same_as(id)) {
+        @marks.retain(mark => mark != (by, word, same))
+        if word is :wrote { @papers[same].authors.retain(author => author != by) }
+      }
+    }
+    :see(id) => {
+      if not @tray(by).has(id) { return 404 }
+      @seen.push((by, id))
+    }
+  }
+
+  204
+}
+
+// One of the ids that pass, if there are any. Now and then it's any id, or one that isn't in use.
+fn Model.any_id(self, edit rng: random.Rng, suits: fn(Int) -> Bool) -> Int {
+  suitable = @papers.keys().filter(suits)
+  if suitable.is_empty() or rng.below(6) == 0 { return 1 + rng.below(@papers.size + 1) }
+  suitable[rng.below(suitable.size)]
+}
+
+fn Model.any_submission(self, edit rng: random.Rng) -> Submission {
+  var references = List<Text>()
+  for _ in 0..rng.below(4) {
+    spelling = if rng.below(2) == 0 { "Paper" } else { "PAPER" }
+    references.push(
+      if rng.below(4) == 0 { "{@any_id(edit rng, _ => true)}" } else { "{spelling} {rng.below(7)}" }
+    )
+  }
+
+  Submission {
+    references,
+    coauthors: if rng.below(6) == 0 { [Member.all[rng.below(2)]] } else { [] },
+  }
+}
+
+// Most of these are allowed, so that the catalog gets somewhere.
+pub fn Model.any_request(self, edit rng: random.Rng) -> (Member, Action) {
+  (anyone, reader) = (Member.all[rng.below(3)], Member.all[rng.below(2)])
+  staff = if rng.below(8) == 0 { reader } else { Member.lib }
+  word = Word.all[rng.below(3)]
+  paper = @any_id(edit rng, _ => true)
+  draft = @any_id(edit rng, id => @papers[id].draft?.poster == anyone)
+  duplicate = @any_id(edit rng, id => @papers[id].into is not none)
+  unmerged = @any_id(edit rng, id => @papers[id].draft is none and @papers[id].into is none)
+  match rng.below(16) {
+    0..=3 => (anyone, :post(@any_submission(edit rng)))
+    4..=5 => (anyone, :revise(draft, @any_submission(edit rng)))
+    6 => (if rng.below(3) == 0 { Member.lib } else { anyone }, :withdraw(draft))
+    7..=9 => (staff, :merge(unmerged, if rng.below(2) == 0 { duplicate } else { paper }))
+    10 => (staff, :unmerge(duplicate))
+    11..=13 => (reader, :mark(word, paper))
+    14 => (reader, :unmark(word, @any_id(edit rng, id => @marked(reader, word).has(@same_as(id)))))
+    else => (reader, :see(@any_id(edit rng, id => @tray(reader).has(id))))
+  }
+}
+
+test "the model's requests lead to chains of merges, full trays and feeds" {
+  var chains = 0, trays = 0, feeds = 0
+  for seed in 0..20 {
+    var rng = random.new(u64(seed)), model = Model {}
+    for _ in 0..40 {
+      (by, action) = model.any_request(edit rng)
+      _ = model.apply(by, action)
+    }
+
+    chains += model.papers.count(
+      (id, paper) => paper.into is some(into) and into != model.same_as(id)
+    )
+    trays += model.unseen(:ann).size
+    feeds += model.recommended(:ann).size
+  }
+
+  expect chains >= 10 and trays >= 20 and feeds >= 10
+}
