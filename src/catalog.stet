@@ -132,13 +132,7 @@ pub spec fn Catalog.is_valid(self) -> Bool {
   }
 }
 
-pub proof fn new_catalog_is_valid() {
-  claim Catalog {}.is_valid()
-
-  prove every id: PaperId { chain_ends_at(Catalog {}.merges, id, id) } by {
-    chain_step(Catalog {}.merges, id, id)
-  }
-}
+pub proof fn new_catalog_is_valid() { claim Catalog {}.is_valid() }
 
 // A duplicate is the same paper as the one that the librarian named, and any other is itself.
 pub proof fn merged_papers_are_one(catalog: Catalog, id: PaperId) {
@@ -147,16 +141,7 @@ pub proof fn merged_papers_are_one(catalog: Catalog, id: PaperId) {
     == if catalog.merges.row(id) is some(merge) { catalog.canonical(merge.into) } else { id }
   claim catalog.merges.row(catalog.canonical(id)) is none
 
-  chain_step(catalog.merges, id, catalog.canonical(id))
   chain_has_one_end(catalog.merges, id, catalog.canonical(id), catalog.canonical(id))
-  if catalog.merges.row(id) is some(merge) {
-    chain_has_one_end(
-      catalog.merges,
-      merge.into,
-      catalog.canonical(id),
-      catalog.canonical(merge.into),
-    )
-  }
 }
 
 // Whether this is `earlier` with some papers added, and nothing else changed.
@@ -312,7 +297,6 @@ pub fn Catalog.merge(edit self, duplicate: PaperId, into: PaperId) {
   prove if (old self).follows_merges() { @is_stale_only_at(duplicate) } by {
     chain_step(old @merges, duplicate, duplicate)
     other_chains_stay(old @merges, @merges, duplicate, duplicate)
-    chain_step(@merges, duplicate, canonical)
   }
 
   @refresh_duplicates_of(duplicate)
@@ -330,7 +314,6 @@ pub fn Catalog.unmerge(edit self, duplicate: PaperId) -> Bool {
   merge = @merges.get(duplicate) else return false
   @merges.remove(duplicate)
   prove if (old self).follows_merges() { @is_stale_only_at(merge.canonical) } by {
-    prove chain_ends_at(old @merges, duplicate, (old self).canonical(duplicate))
     other_chains_stay(old @merges, @merges, duplicate, merge.canonical)
   }
 
@@ -367,15 +350,12 @@ fn Catalog.refresh_duplicates_of(edit self, former: PaperId) {
     }
 
     last = @end_of_chain(id)
-    proof same_links_same_ends(old @merges, @merges)
     _ = @merges.update(id, merge => { merge.canonical = last })
   }
 
   proof same_links_same_ends(old @merges, @merges)
   prove every id: PaperId {
     if @merges.row(id) is none { chain_ends_at(@merges, id, id) }
-  } by {
-    chain_step(@merges, id, id)
   }
 }
 
@@ -397,6 +377,5 @@ fn Catalog.end_of_chain(self, id: PaperId) -> PaperId {
     last = next.into
   }
 
-  proof chain_step(@merges, last, last)
   last
 }

@@ -65,7 +65,7 @@ pub fn Paths.new(
   var arrivals = List.filled(paper_count + 1, Arrival.unreached)
   for seed in seeds { arrivals[seed] = :seed }
   for distance in 1..max_links + 1 {
-    invariant is_tree(arrivals, links, seeds) and starts_from(arrivals, seeds)
+    // Each round starts with all the nearer papers found, and none that's further.
     invariant is_within(arrivals, distance - 1) and is_searched(arrivals, links, distance - 1)
 
     for at, link in links {

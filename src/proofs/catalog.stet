@@ -73,7 +73,6 @@ proof fn other_chain_stays(
   decreases steps
   claim if ends_within(was, id, end, steps) { ends_within(now, id, end, steps) }
 
-  has_ended(was, id, end, Steps { count: steps })
   if was.row(id) is some(merge) and steps > 0 {
     other_chain_stays(was, now, changed, merge.into, end, steps - 1)
   }
@@ -97,26 +96,10 @@ proof fn other_chains_stay(was: Merges, now: Merges, changed: PaperId, former: P
   }
 }
 
-proof fn same_links_same_end(was: Merges, now: Merges, id: PaperId, end: PaperId, steps: Int) {
-  require has_same_links(was, now)
-  decreases max(steps, 0)
-  claim ends_within(was, id, end, steps) == ends_within(now, id, end, steps)
-
-  if was.row(id) is some(merge) and steps > 0 {
-    same_links_same_end(was, now, merge.into, end, steps - 1)
-  }
-}
-
 // Where a chain ends doesn't depend on the `canonical` papers that are stored along it.
 proof fn same_links_same_ends(was: Merges, now: Merges) {
   require has_same_links(was, now)
   claim every id: PaperId, end: PaperId {
     chain_ends_at(was, id, end) == chain_ends_at(now, id, end)
-  }
-
-  prove every id: PaperId, end: PaperId, steps: Steps {
-    ends_within(was, id, end, steps.count) == ends_within(now, id, end, steps.count)
-  } by {
-    same_links_same_end(was, now, id, end, steps.count)
   }
 }
