@@ -45,20 +45,38 @@ All but `/join`, `/login` and `/healthz` need a bearer token. A write that repea
 
 ## What's proved
 
-These hold for any catalog, taking the store's own code on trust:
+The proofs take the store's and the server library's code on trust. They're about requests that get an answer, so they don't rule out a panic or a time limit.
 
-- Each recommendation is a draft of the chosen week. It has an unbroken path of at most six links from a paper that the reader wrote or saved, and every link is in a reference list.
+**The feed and the tray,** for any catalog, up to the record that the route returns:
+
+- Each recommendation is a draft of the chosen week, from Monday to Sunday in UTC. It has an unbroken path of at most six links from a paper that the reader wrote or saved, every link is in a reference list, and no such path is shorter.
 - A paper that the reader wrote, saved or dismissed is never recommended, even if the mark is on a duplicate. Nor is a draft that cites them.
-- Higher scores come first, and equal scores go earliest first.
-- The tray has each draft that cites the reader exactly once, and no other. The feed's tray is the same, less those marked as seen.
-- No route lets anyone but its poster revise a draft, anyone but its poster or a librarian withdraw it, or anyone but a librarian merge references. An author can only take their own name off someone else's draft.
-- A member's stored marks are opened and changed only for that member.
+- Every other draft of the week that has such a path is ranked, exactly once, and the reply has the first `limit` of them.
+- Higher scores come first, and equal scores go earliest first. The scores themselves are only tested.
+- The tray has each draft that cites the reader exactly once, and no other, with a real citation and the right flags. The feed's tray is the same, less those marked as seen, whatever `limit` is.
+
+**Posting and merging,** up to the function that the route calls:
+
+- A draft that's posted or revised is stored with every reference and coauthor that was sent, and no other. A citation that matches a paper in the catalog is stored as that paper. Which spellings match is only tested.
+- A well-formed submission that names only known papers and members is accepted, as is its poster's revision, unless it's over a quota.
+- A merge or an undo changes the one link that the librarian named, and no other.
+
+**The stored data,** for every route, including any that's added later:
+
+- Nobody but its poster revises a draft, nobody but its poster or a librarian withdraws it, and nobody but a librarian merges references. An author can only take their own name off someone else's draft. These rules share no code with the routes' own checks of who may do what.
+- A paper is never removed, and a reference list names only papers in the catalog.
+- Every chain of merges has an end, which is the paper that the feed and the tray use for each duplicate on it. A live draft is never a duplicate. This is proved of an empty catalog and kept by each change, and isn't tested of data that's read from disk.
+- A member's marks are opened and changed only for that member, and read back as they were saved. What a route is given for one member is the same whatever marks another has.
+
+## What's checked at every change
+
+The rules above on who may change what, on removed papers and on reference lists are checked as the server runs too, as is that a draft isn't a duplicate. The quotas are only checked. A change that breaks one saves nothing.
 
 ## What's only tested
 
-- Against slow models: that the scores are PageRank's (to within 0.00006 of the whole), that paths are shortest, that no nearby draft is left out, and which paper a chain of merges ends at.
-- By examples: matching citations, search, where a week begins and ends, who counts as a poster or a librarian, and turning the feed and the tray into replies.
-- By simulation: that an acknowledged draft survives crashes and disk faults, that requests at the same time don't clash, and that no reply gives away another member's marks.
-- Checked at every change: that a reference list names papers in the catalog, and the quotas.
+- Against slow models: that the scores are PageRank's (to within 0.00006 of the whole). Through the whole server, that each route passes on what it was sent, sets or clears the right mark, and refuses with the right status.
+- By examples: which citations match, search, the titles and names in replies, their JSON, that the default week is this one, who gets the librarian's role, and that the log doesn't name a marked paper. It does show that a member marked something, and when.
+- In two worlds: that no reply gives away what another member has claimed, saved, dismissed or seen. Unlike the proof, that would catch a route which copied a mark into the catalog. Neither covers how long a reply takes.
+- By simulation: that an acknowledged draft survives crashes and disk faults, and that requests at the same time don't clash.
 
 Each feed walks the whole graph. With 20,000 drafts of 40 references each, one took 0.7 s on a four-core machine. When many are asked for at once at that size, some get 429 and have to be tried again.

@@ -30,7 +30,7 @@ claim never uses private_rows.read_as except [access.reader_for, access.writer_f
 claim never uses catalog.Catalog.post except [drafts.add_draft]
 claim never uses catalog.Catalog.revise except [drafts.revise_draft]
 
-// No route makes anyone a librarian.
+// No route changes a member's role.
 claim never uses members.set_role
 
 fn add_routes(edit router: http.Router<Text>) {
