@@ -1,4 +1,5 @@
-// Runs the built server on a large institute's catalog and the largest draft, and then kills it.
+// Runs the built server on a large institute's catalog and the largest draft, kills it, and then
+// floods a tray.
 import exec
 import json { Json }
 import random
@@ -14,6 +15,7 @@ data Submission is Json { title: Text, abstract: Text = "", references: List<Cit
 data Entry is Json { id: Int }
 data Draft is Json { posted_at: Moment, references: List<Entry> }
 data Feed is Json { recommendations: List<Entry>, tray: List<Entry> }
+data Page is Json { items: List<Entry>, next: Int? }
 
 const member_count = 5
 const drafts_per_member = 1_000
@@ -59,6 +61,31 @@ fn largest_draft() -> Submission {
   }
 }
 
+// Twelve members post all the drafts that they may, and each cites Cy. Every title takes 6,000
+// bytes in JSON.
+fn flood_a_tray(url: Url) {
+  cy = sign_up(url, "cy")
+  title = "\u{1}".repeat(1_000)
+  thesis = cy.post_json<Entry>("/papers", json.encode(Citation { citation: title }))
+  _ = cy.request("/me/wrote/{thesis.id}", web.Request { method: "PUT" })
+
+  body = json.encode(Submission { title, references: [Citation { citation: title }] })
+  var citing = List<Entry>()
+  for number in 0..12 {
+    member = sign_up(url, "flooder{number}")
+    for _ in 0..drafts_per_member { citing.push(member.post_json<Entry>("/drafts", body)) }
+  }
+
+  if cy.get_json<Feed>("/feed").tray[0] != citing.last() { panic("the feed lacks the newest") }
+  var page = cy.get_json<Page>("/tray"), arrived = copy page.items
+  while page.next is some(from) {
+    page = cy.get_json<Page>("/tray?from={from}")
+    arrived.extend(page.items)
+  }
+
+  if arrived != citing.reversed() { panic("the tray doesn't have each citing draft once") }
+}
+
 fn main() {
   url = settings.url("URL") else panic("URL isn't set")
   var server = start(), rng = random.new(1)
@@ -83,6 +110,8 @@ fn main() {
   _ = exec.stop(server, :kill, 0s)
   server = start()
   if ann.get_json<Feed>(path) != feed { panic("the feed has changed in a restart") }
+
+  flood_a_tray(url)
 
   // On Windows, :term is a kill.
   stopped = exec.stop(server, :term, 10s)
