@@ -102,6 +102,7 @@ fn tray_view(catalog: Catalog, members: Members, reader: Reader) -> TrayView {
   }
 
   claim every entry in result.items { entry.is_true_of(catalog, reader) }
+  claim result.items.size <= 500
 
   TrayView { items: tray_entries(catalog, members, reader, tray.citations(catalog, reader)) }
 }
@@ -201,6 +202,7 @@ fn feed_view(
   }
 
   claim every entry in result.tray { entry.is_true_of(catalog, reader) }
+  claim result.tray.size <= 500
 
   ranking = recommend.for_week(catalog, reader, week)
   FeedView {

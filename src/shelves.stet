@@ -20,6 +20,8 @@ pub fn add_routes(edit router: http.Router<Text>) {
 data Marked is Json { items: List<Titled> }
 
 fn list(caller: SignedIn<Text>, request: Request, mark: Mark) -> Marked {
+  claim if succeeds { result.items.size <= 500 }
+
   database.read(request, state => {
     papers = access.reader_for(state, caller).papers_marked(state.catalog, mark)
     Marked { items: papers.keys().sorted().map(id => views.titled(state.catalog, id)) }
