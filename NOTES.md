@@ -19,7 +19,7 @@
 - A draft that's more than six links from the reader's papers isn't recommended. Of its shortest paths, the one shown is the one whose last link carries the most interest.
 - Drafts with the same score and the same time go in the order of their ids.
 - A past week's feed is ranked with today's citations and marks.
-- A draft stays in the feed's tray, whatever the week, until the reader marks it as seen, and then never returns there. It leaves the tray if it's withdrawn or stops citing them.
+- A draft stays in the feed's tray, whatever the week, until the reader marks it as seen, and then never returns there. If over 500 are unseen, the older ones wait their turn. It leaves the tray if it's withdrawn or stops citing them.
 - Citations that differ only in case or spacing are one paper, and a no-break or thin space is stored as a plain one. All others, and a citation of a draft by its title, wait for the librarian.
 - A merge never rewrites a reference list. A reference can be merged into a draft, but a draft can't be merged into anything until it's withdrawn. Undoing a merge takes along what had been merged into that duplicate.
 - Anyone may mark any paper as `wrote`. That's private, and changes only their own feed and tray. Clearing the mark also takes their name off the paper's authors, until its poster names them again.

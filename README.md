@@ -40,8 +40,10 @@ All but `/join`, `/login` and `/healthz` need a bearer token. A write that repea
 | `GET /papers?q=words`, `GET /papers/:id` | Searches titles, or shows a paper and its duplicates. For the following page, send `next` as `from` |
 | `PUT`, `DELETE /me/:mark/:paper`, `GET /me/:mark` | Sets, clears or lists a mark: `wrote`, `saved` or `dismissed` |
 | `GET /feed?week=2027-01-07&limit=20` | The closest drafts of that day's week (by default this one), and the tray's unseen drafts |
-| `GET /tray`, `PUT /tray/:draft/seen` | Lists every draft that cites the reader, or marks one as seen |
+| `GET /tray`, `PUT /tray/:draft/seen` | Lists the drafts that cite the reader, newest first, or marks one as seen |
 | `PUT`, `DELETE /merges/:id` | For a librarian: merges a duplicate by `{"into": id}`, or undoes that |
+
+`GET /tray` and `GET /me/:mark` list 500 entries at a time. If there are more, send the reply's `next` as `from`. The feed has the 500 newest unseen drafts of the tray, and if there are more, a `tray_next` to send to `GET /tray`.
 
 ## What's proved
 
@@ -53,7 +55,7 @@ The proofs take the store's and the server library's code on trust. They're abou
 - A paper that the reader wrote, saved or dismissed is never recommended, even if the mark is on a duplicate. Nor is a draft that cites them.
 - Every other draft of the week that has such a path is ranked, exactly once, and the reply has the first `limit` of them.
 - Higher scores come first, and equal scores go earliest first. The scores themselves are only tested.
-- The tray has each draft that cites the reader exactly once, and no other, with a real citation and the right flags. The feed's tray is the same, less those marked as seen, whatever `limit` is.
+- The tray's pages have each draft that cites the reader exactly once, and no other, with a real citation and the right flags. Each page but the last has 500, and none has more. The feed's tray is the first page of those that aren't marked as seen, whatever `limit` is.
 
 **Posting and merging,** up to the function that the route calls:
 
@@ -75,7 +77,7 @@ The rules above on who may change what, on removed papers and on reference lists
 ## What's only tested
 
 - Against slow models: that the scores are PageRank's (to within 0.00006 of the whole). Through the whole server, that each route passes on what it was sent, sets or clears the right mark, and refuses with the right status.
-- By examples: which citations match, search, the titles and names in replies, their JSON, that the default week is this one, who gets the librarian's role, and that the log doesn't name a marked paper. It does show that a member marked something, and when.
+- By examples: which citations match, search, the pages of marked papers, the titles and names in replies, their JSON, that the default week is this one, who gets the librarian's role, and that the log doesn't name a marked paper. It does show that a member marked something, and when.
 - In two worlds: that no reply gives away what another member has claimed, saved, dismissed or seen. Unlike the proof, that would catch a route which copied a mark into the catalog. Neither covers how long a reply takes.
 - By simulation: that an acknowledged draft survives crashes and disk faults, and that requests at the same time don't clash.
 

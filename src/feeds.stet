@@ -12,7 +12,7 @@ import ./reader { Reader, is_among }
 import ./recommend { Recommendation }
 import ./state { database }
 import ./tray
-import ./views { PageSize, Titled }
+import ./views { PageSize, PageStart, Titled }
 import ./week { Week }
 
 pub fn add_routes(edit router: http.Router<Text>) {
@@ -93,30 +93,37 @@ fn tray_entries(
   })
 }
 
-data TrayView is Json { items: List<TrayEntry> }
+data TrayView is Json { items: List<TrayEntry>, next: PaperId? }
 
-fn tray_view(catalog: Catalog, members: Members, reader: Reader) -> TrayView {
+fn tray_view(catalog: Catalog, members: Members, reader: Reader, from: PaperId?) -> TrayView {
   claim every id: PaperId {
     result.items.count(entry => entry.id == id)
-      == if tray.cites_reader(catalog, reader, id) { 1 } else { 0 }
+      == if tray.cites_reader(catalog, reader, id) and tray.is_on_page(id, from, result.next) {
+        1
+      } else {
+        0
+      }
   }
 
   claim every entry in result.items { entry.is_true_of(catalog, reader) }
-  claim result.items.size <= 500
 
-  TrayView { items: tray_entries(catalog, members, reader, tray.citations(catalog, reader)) }
+  // Only the last page is short, so following `next` gets to the end.
+  claim if result.next is none { result.items.size <= 500 } else { result.items.size == 500 }
+
+  page = tray.page(tray.citations(catalog, reader), from)
+  TrayView { items: tray_entries(catalog, members, reader, page.links), next: page.next }
 }
 
-fn show_tray(caller: SignedIn<Text>, request: Request) -> TrayView {
-  claim before tray_view(_, _, reader) { reader.member == caller.id }
+fn show_tray(caller: SignedIn<Text>, request: Request, start: PageStart) -> TrayView {
+  claim before tray_view(_, _, reader, from) { reader.member == caller.id and from == start.from }
   claim if succeeds {
-    any tray_view(_, _, _) returned view { view == result }
+    any tray_view(_, _, _, _) returned view { view == result }
   }
 
   members = database.members()
   database.read(
     request,
-    state => tray_view(state.catalog, members, access.reader_for(state, caller)),
+    state => tray_view(state.catalog, members, access.reader_for(state, caller), start.from),
   )
 }
 
@@ -176,9 +183,10 @@ data FeedView is Json {
   week: Date,
   recommendations: List<RecommendationView>,
   tray: List<TrayEntry>,
+  tray_next: PaperId?,  // where GET /tray goes on, if more are unseen
 }
 
-// The tray has all that the reader hasn't seen, from any week, so a week away loses nothing.
+// The tray has what the reader hasn't seen, from any week, so a week away loses nothing.
 fn feed_view(
   catalog: Catalog,
   members: Members,
@@ -194,22 +202,26 @@ fn feed_view(
   claim every at, shown in result.recommendations { shown.shows(ranked[at]) }
   claim every id: PaperId {
     result.tray.count(entry => entry.id == id)
-      == if tray.cites_reader(catalog, reader, id) and not reader.shelf.seen.has(id) {
-        1
-      } else {
-        0
-      }
+      == if tray.cites_reader(catalog, reader, id)
+          and not reader.shelf.seen.has(id)
+          and tray.is_on_page(id, none, result.tray_next) {
+            1
+          } else {
+            0
+          }
   }
 
   claim every entry in result.tray { entry.is_true_of(catalog, reader) }
-  claim result.tray.size <= 500
+  claim if result.tray_next is none { result.tray.size <= 500 } else { result.tray.size == 500 }
 
   ranking = recommend.for_week(catalog, reader, week)
+  unseen = tray.page(tray.unseen(catalog, reader), none)
   FeedView {
     week: week.monday,
     recommendations: ranking.first_items(limit)
       .map(it => recommendation_view(catalog, members, it)),
-    tray: tray_entries(catalog, members, reader, tray.unseen(catalog, reader)),
+    tray: tray_entries(catalog, members, reader, unseen.links),
+    tray_next: unseen.next,
   }
 }
 

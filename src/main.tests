@@ -423,6 +423,28 @@ test "the limit cuts the recommendations short, and never the tray" {
   })
 }
 
+test "a long tray and a long list of papers come in pages, which have each entry once" {
+  set_time_limit(120s)
+  with_server(() => {
+    (ann, bo) = (sign_up("ann"), sign_up("bo"))
+    sheaves = post(ann, "Sheaves", [])
+    citing = List.filled_by(501, _ => post(bo, "Citing", ["{sheaves}"], ["ann"]))
+    for (path, all) in [("/tray", citing.reversed()), ("/me/wrote", [sheaves] + citing)] {
+      first = ann.get(path)
+      second = ann.get("{path}?from={first.int_at("next")}")
+      expect ids_in(first, "items") == all[..500] and ids_in(second, "items") == all[500..]
+      expect not second.contains("next")
+    }
+
+    // The feed has the newest of those unseen, and an older one takes the place of one that's seen.
+    feed = ann.get("/feed")
+    expect ids_in(feed, "tray") == citing[1..].reversed() and feed.int_at("tray_next") == citing[0]
+    expect ann.put("/tray/{citing[500]}/seen", "").status() == 204
+    later = ann.get("/feed")
+    expect ids_in(later, "tray") == citing[..500].reversed() and not later.contains("tray_next")
+  })
+}
+
 test "an old session needs the password to delete the account" {
   with_server(() => {
     ann = sign_up("ann")

@@ -7,7 +7,7 @@ import ./access
 import ./catalog { PaperId }
 import ./reader { Mark }
 import ./state { database }
-import ./views { Titled }
+import ./views { PageStart, Titled, listed_per_page }
 
 pub fn add_routes(edit router: http.Router<Text>) {
   router.read("GET /me/:mark", list)
@@ -17,14 +17,18 @@ pub fn add_routes(edit router: http.Router<Text>) {
   router.write("DELETE /me/:mark/:paper", remove)
 }
 
-data Marked is Json { items: List<Titled> }
+data Marked is Json { items: List<Titled>, next: PaperId? }
 
-fn list(caller: SignedIn<Text>, request: Request, mark: Mark) -> Marked {
+fn list(caller: SignedIn<Text>, request: Request, mark: Mark, start: PageStart) -> Marked {
   claim if succeeds { result.items.size <= 500 }
 
   database.read(request, state => {
     papers = access.reader_for(state, caller).papers_marked(state.catalog, mark)
-    Marked { items: papers.keys().sorted().map(id => views.titled(state.catalog, id)) }
+    rest = papers.keys().filter(id => id >= (start.from else 1)).sorted()
+    Marked {
+      items: rest.first_items(listed_per_page).map(id => views.titled(state.catalog, id)),
+      next: rest.get(listed_per_page),
+    }
   })
 }
 

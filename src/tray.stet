@@ -6,10 +6,15 @@
 import ./catalog { Catalog, PaperId }
 import ./links { Link }
 import ./reader { Reader }
+import ./views { listed_per_page }
 
 pub spec fn cites_reader(catalog: Catalog, reader: Reader, id: PaperId) -> Bool {
   catalog.drafts.row(id) is some(draft)
     and any entry in draft.references { reader.has_written(catalog, catalog.canonical(entry)) }
+}
+
+spec fn is_newest_first(links: [Link]) -> Bool {
+  every i in 0..links.size, j in 0..i { links[j].citing > links[i].citing }
 }
 
 // Returns each draft's first citation of the reader, newest draft first.
@@ -22,6 +27,8 @@ pub fn citations(catalog: Catalog, reader: Reader) -> List<Link> {
     link.is_listed_in(catalog) and reader.has_written(catalog, link.cited)
   }
 
+  claim is_newest_first(result)
+
   own = reader.own_papers(catalog)
   drafts = catalog.drafts.all().keys()
   var found = List<Link>()
@@ -32,6 +39,8 @@ pub fn citations(catalog: Catalog, reader: Reader) -> List<Link> {
     }
 
     invariant every link in found { link.is_listed_in(catalog) and own.has(link.cited) }
+    invariant every link in found, later in drafts[at..] { link.citing < later }
+    invariant every i in 0..found.size, j in 0..i { found[j].citing < found[i].citing }
 
     citation = first_citation(catalog, draft, own)
     if citation is some(link) { found.push(link) }
@@ -47,7 +56,31 @@ pub fn unseen(catalog: Catalog, reader: Reader) -> List<Link> {
       == if cites_reader(catalog, reader, id) and not reader.shelf.seen.has(id) { 1 } else { 0 }
   }
 
+  claim is_newest_first(result)
+
   citations(catalog, reader).filter(link => not reader.shelf.seen.has(link.citing))
+}
+
+pub data Page { links: List<Link>, next: PaperId? }
+
+// Whether a draft belongs on the page that starts at `from`, if the following one starts at `next`.
+pub spec fn is_on_page(id: PaperId, from: PaperId?, next: PaperId?) -> Bool {
+  id <= (from else id) and id > (next else 0)
+}
+
+// With no `from`, this is the first page.
+pub fn page(links: [Link], from: PaperId?) -> Page {
+  proved require is_newest_first(links)
+  claim every id: PaperId {
+    result.links.count(link => link.citing == id)
+      == if is_on_page(id, from, result.next) { links.count(link => link.citing == id) } else { 0 }
+  }
+
+  claim every link in result.links { links.has(link) }
+  claim if result.next is none { result.links.size <= 500 } else { result.links.size == 500 }
+
+  rest = links.filter(link => link.citing <= (from else link.citing))
+  Page { links: copy rest.first_items(listed_per_page), next: rest.get(listed_per_page)?.citing }
 }
 
 // Returns the first entry in a draft's reference list that's one of `papers`.
