@@ -92,6 +92,14 @@ test "a search finds every spelling of a citation, a page at a time" {
   })
 }
 
+test "a search finds a paper by the citation that added it, if that has a thin space" {
+  with_server(() => {
+    ann = sign_up("ann")
+    id = add_paper(ann, "Serre,\u{2009}FAC")
+    expect ids_in(ann.get("/papers?q=Serre,%E2%80%89FAC"), "items") == [id]
+  })
+}
+
 test "a draft is shown with its authors and its reference list" {
   with_server(() => {
     (ann, bo) = (sign_up("ann"), sign_up("bo"))
