@@ -100,6 +100,21 @@ test "a search finds a paper by the citation that added it, if that has a thin s
   })
 }
 
+test "a search finds the same papers whichever spaces its words or their titles have" {
+  spaces = List.filled_by(0x3001, code => Char.of(u32(code)) else ' ').filter(it => it.is_space())
+  expect spaces.size == 25  // all that Unicode has
+  with_server(() => {
+    ann = sign_up("ann")
+    cited = add_paper(ann, "Serre FAC")
+    drafts = spaces.map(space => post(ann, "On{space}Serre{space}FAC", []))
+    _ = add_paper(ann, "Serre GAGA")
+    for space in spaces {
+      words = "fac{space}serre{space}".percent_encode()
+      expect ids_in(ann.get("/papers?q={words}"), "items") == drafts.reversed() + [cited]
+    }
+  })
+}
+
 test "a draft is shown with its authors and its reference list" {
   with_server(() => {
     (ann, bo) = (sign_up("ann"), sign_up("bo"))
