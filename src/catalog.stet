@@ -152,7 +152,7 @@ pub spec fn Catalog.only_adds_papers_to(self, earlier: Catalog) -> Bool {
 }
 
 // Whether `id` came in as this citation, give or take its case and spacing.
-pub spec fn Catalog.has_citation(self, id: PaperId, citation: Title) -> Bool {
+pub spec fn Catalog.has_citation(self, id: PaperId, citation: Str) -> Bool {
   @papers.row(id) is some(paper)
     and paper.origin is :cited
     and citation_key(paper.title) == citation_key(citation)
@@ -183,9 +183,9 @@ pub fn Catalog.find_or_add(edit self, citation: Title, member: Str) -> PaperId {
 
 // Text that's pasted from a PDF has no-break and thin spaces. They're replaced here and not in
 // `citation_key`, since stored papers may differ only in those, and would then break its index.
-fn with_plain_spaces(citation: Title) -> Title {
+pub fn with_plain_spaces(text: Str) -> Text {
   var plain = ""
-  for char in citation.chars {
+  for char in text.chars {
     plain.push_char(if char.is_space() { ' ' } else { char })
   }
 

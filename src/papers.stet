@@ -5,7 +5,7 @@ import text_search
 import server/http { Request, Response, SignedIn }
 import server/members { Members }
 import server/verbs { Verbs }
-import ./catalog { Catalog, PaperId, Title }
+import ./catalog { Catalog, PaperId, Title, with_plain_spaces }
 import ./state { database }
 import ./views { Added, Page, PageSize, Titled }
 
@@ -57,7 +57,7 @@ data Search is http.Query { q: Words = "", from: Text = "", limit: PageSize = 50
 // listed too, since a duplicate may have the spelling that a member looks for.
 fn search(_: SignedIn<Text>, request: Request, wanted: Search) -> Page<PaperView> {
   members = database.members()
-  query = text_search.fold(wanted.q)
+  query = text_search.fold(with_plain_spaces(wanted.q))
   database.read(request, state => {
     page = state.catalog.papers.all().reversed().page(wanted.from, wanted.limit, (id, paper) => {
       title = text_search.fold(paper.title)
