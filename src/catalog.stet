@@ -158,6 +158,13 @@ pub spec fn Catalog.has_citation(self, id: PaperId, citation: Str) -> Bool {
     and citation_key(paper.title) == citation_key(citation)
 }
 
+// The same, whichever kinds of space either has.
+spec fn Catalog.has_respaced_citation(self, id: PaperId, citation: Title) -> Bool {
+  @papers.row(id) is some(paper)
+    and paper.origin is :cited
+    and citation_key(with_plain_spaces(paper.title)) == citation_key(with_plain_spaces(citation))
+}
+
 pub spec fn Catalog.is_cited_as(self, id: PaperId, citation: Title) -> Bool {
   @has_citation(id, citation) or @has_citation(id, with_plain_spaces(citation))
 }
@@ -167,6 +174,11 @@ pub fn Catalog.find_or_add(edit self, citation: Title, member: Str) -> PaperId {
   claim @is_cited_as(result, citation) and @only_adds_papers_to(old self)
   claim every id: PaperId {
     if (old self).has_citation(id, citation) { result == id }
+  }
+
+  // No kind of space makes a second paper, whatever is stored.
+  claim every id: PaperId {
+    if (old self).has_respaced_citation(id, citation) { identical(self, old self) }
   }
 
   claim if (old self).is_valid() { @is_valid() }
