@@ -41,6 +41,9 @@ pub data Merge { into: PaperId, canonical: PaperId }
 
 pub data PaperIndexes {
   citation: store.Index<Text>,
+
+  // Citations that an earlier release stored with other spaces, by the key that plain ones give.
+  respaced: store.Index<Text>,
   added_by: store.Index<Text>,
   author: store.Index<Text>,
 }
@@ -57,10 +60,22 @@ pub PaperIndexes is store.Indexes<PaperId, Paper> {
           or (paper.origin is :cited and key == citation_key(paper.title)))
     }
 
+    claim every key: Text {
+      plain = with_plain_spaces(paper.title)
+      @respaced.has(key)
+        == ((old @respaced).has(key)
+          or (paper.origin is :cited and plain != paper.title and key == citation_key(plain)))
+    }
+
     for author in paper.authors { @author.add(author) }
 
     // A bare title is too little to tell two papers apart, so a draft is never found by it.
-    if paper.origin is :cited { @citation.add_unique(citation_key(paper.title)) }
+    if paper.origin is :cited {
+      @citation.add_unique(citation_key(paper.title))
+      plain = with_plain_spaces(paper.title)
+      if plain != paper.title { @respaced.add(citation_key(plain)) }
+    }
+
     @added_by.add(paper.added_by)
   }
 }
@@ -166,7 +181,9 @@ spec fn Catalog.has_respaced_citation(self, id: PaperId, citation: Title) -> Boo
 }
 
 pub spec fn Catalog.is_cited_as(self, id: PaperId, citation: Title) -> Bool {
-  @has_citation(id, citation) or @has_citation(id, with_plain_spaces(citation))
+  @has_citation(id, citation)
+    or @has_citation(id, with_plain_spaces(citation))
+    or @has_respaced_citation(id, citation)
 }
 
 // Returns the paper that has this citation, and adds it if there's none.
@@ -183,13 +200,15 @@ pub fn Catalog.find_or_add(edit self, citation: Title, member: Str) -> PaperId {
 
   claim if (old self).is_valid() { @is_valid() }
 
-  if @papers.find(it => it.citation, citation_key(citation)) is some((known, _)) { return known }
+  var key = citation_key(citation)
+  if @papers.find(it => it.citation, key) is some((known, _)) { return known }
   title = with_plain_spaces(citation)
-  if title != citation
-      and @papers.find(it => it.citation, citation_key(title)) is some((known, _)) {
-    return known
+  if title != citation {
+    key = citation_key(title)
+    if @papers.find(it => it.citation, key) is some((known, _)) { return known }
   }
 
+  if @papers.all_with_key(it => it.respaced, key).keys().first() is some(known) { return known }
   @add(Paper { title, origin: :cited, added_by: member })
 }
 
