@@ -139,6 +139,14 @@ test "a draft that names an unknown paper or member is refused, and leaves nothi
   })
 }
 
+test "a long reference list is accepted if its JSON escapes each letter, as Python's does" {
+  with_server(() => {
+    citation = "ж".repeat(1_000)
+    body = draft_json("Sheaves", List.filled(850, citation[..]))
+    expect sign_up("ann").post("/drafts", body.replace("ж", `\u0436`)).status() == 201
+  })
+}
+
 test "only its poster revises a draft, and it keeps its date" {
   with_server(() => {
     (ann, bo) = (sign_up("ann"), sign_up("bo"))
