@@ -1,5 +1,5 @@
 // Runs the built server on a large institute's catalog and the largest draft, kills it, and then
-// floods a tray.
+// sends the largest bodies and floods a tray.
 import exec
 import json { Json }
 import random
@@ -11,7 +11,15 @@ import web
 data Login is Json { name: Text, password: Text }
 data Joined is Json { token: Text }
 data Citation is Json { citation: Text }
-data Submission is Json { title: Text, abstract: Text = "", references: List<Citation> }
+
+data Submission is Json {
+  title: Text,
+  abstract: Text = "",
+  url: Text? = none,
+  coauthors: List<Text> = [],
+  references: List<Citation>,
+}
+
 data Entry is Json { id: Int }
 data Draft is Json { posted_at: Moment, references: List<Entry> }
 data Feed is Json { recommendations: List<Entry>, tray: List<Entry> }
@@ -59,6 +67,24 @@ fn largest_draft() -> Submission {
       citation: at.zero_pad(3) + "𝔸".repeat(997),
     }),
   }
+}
+
+// Sends each field at its limit, and in the longest way that JSON can spell a character.
+fn send_largest_bodies(url: Url) {
+  name = "Z".repeat(64)
+  member = sign_up(url, name)
+  submission = Submission {
+    ..largest_draft(),
+    url: "https://" + "\u{1}".repeat(1_992),
+    coauthors: List.filled(100, name),
+  }
+
+  escaped = json.pretty(json.encode(submission)).replace("𝔸", `\ud835\udd38`).replace("Z", `\u005a`)
+  id = member.post_json<Entry>("/drafts", escaped).id
+  _ = member.request("/drafts/{id}", web.Request {
+    method: "PUT",
+    body: :bytes("application/json", escaped),
+  })
 }
 
 // Twelve members post all the drafts that they may, and each cites Cy. Every title takes 6,000
@@ -111,6 +137,7 @@ fn main() {
   server = start()
   if ann.get_json<Feed>(path) != feed { panic("the feed has changed in a restart") }
 
+  send_largest_bodies(url)
   flood_a_tray(url)
 
   // On Windows, :term is a kill.
