@@ -13,8 +13,8 @@ pub fn add_routes(edit router: http.Router<Text>) {
   router.read("GET /drafts/:id", show)
   router.write("DELETE /drafts/:id", withdraw)
 
-  // This leaves room for the longest reference list.
-  router.with(http.Options { max_body: 5_000_000 }, group => {
+  // This leaves room for the longest reference list, at up to 12 bytes of JSON for a character.
+  router.with(http.Options { max_body: 13_000_000 }, group => {
     group.write("POST /drafts", post)
     group.write("PUT /drafts/:id", revise)
   })
