@@ -65,7 +65,7 @@ The proofs take the store's and the server library's code on trust. They're abou
 
 **The stored data,** for every route, including any that's added later:
 
-- Nobody but its poster revises a draft, nobody but its poster or a librarian withdraws it, and nobody but a librarian merges references. An author can only take their own name off someone else's draft. These rules share no code with the routes' own checks of who may do what.
+- Nobody but its poster revises a draft, nobody but its poster or a librarian withdraws it, and nobody but a librarian merges references. An author can only take their own name off someone else's draft. A draft is always posted as a new paper, so nobody can take over a withdrawn one, and a paper is added in the name of the member who sent it. These rules share no code with the routes' own checks of who may do what.
 - A paper is never removed, and a reference list names only papers in the catalog.
 - Every chain of merges has an end, which is the paper that the feed and the tray use for each duplicate on it. A live draft is never a duplicate. This is proved of an empty catalog and kept by each change, and isn't tested of data that's read from disk.
 - A member's marks are opened and changed only for that member, and read back as they were saved. What a route is given for one member is the same whatever marks another has.

@@ -159,10 +159,14 @@ pub proof fn merged_papers_are_one(catalog: Catalog, id: PaperId) {
   chain_has_one_end(catalog.merges, id, catalog.canonical(id), catalog.canonical(id))
 }
 
-// Whether this is `earlier` with some papers added, and nothing else changed.
-pub spec fn Catalog.only_adds_papers_to(self, earlier: Catalog) -> Bool {
+// Whether this is `earlier` with some papers added by `member`, and nothing else changed.
+pub spec fn Catalog.only_adds_papers_to(self, earlier: Catalog, member: Str) -> Bool {
   identical(self, Catalog { ..earlier, papers: @papers }) and every id: PaperId {
-    if earlier.papers.row(id) is some(paper) { @papers.row(id) == paper }
+    if earlier.papers.row(id) is some(paper) {
+      @papers.row(id) == paper
+    } else if @papers.row(id) is some(added) {
+      added.added_by == member
+    }
   }
 }
 
@@ -188,7 +192,7 @@ pub spec fn Catalog.is_cited_as(self, id: PaperId, citation: Title) -> Bool {
 
 // Returns the paper that has this citation, and adds it if there's none.
 pub fn Catalog.find_or_add(edit self, citation: Title, member: Str) -> PaperId {
-  claim @is_cited_as(result, citation) and @only_adds_papers_to(old self)
+  claim @is_cited_as(result, citation) and @only_adds_papers_to(old self, member)
   claim every id: PaperId {
     if (old self).has_citation(id, citation) { result == id }
   }

@@ -173,7 +173,7 @@ fn draft_from(edit catalog: Catalog, tx: Tx, submission: Submission, posted_at: 
 
   var references = List<PaperId>()
   for at, entry in submission.references {
-    invariant catalog.only_adds_papers_to(old catalog)
+    invariant catalog.only_adds_papers_to(old catalog, tx.user_id)
     invariant if (old catalog).is_valid() { catalog.is_valid() }
     invariant lists_all(references, submission.references[..at], catalog)
     invariant lists_known(references, submission.references[..at], old catalog)

@@ -58,7 +58,7 @@ pub State is saved_state.Stored {
     proved require kept_papers_stay
 
     own_papers = papers.all_changes(before.catalog.papers, (id, was, now) => {
-      was is none
+      (was is none and now?.added_by == tx.user_id)
         or (before.catalog.drafts.get(id) is some(draft) and draft.posted_by == tx.user_id)
         or (was is some(paper) and now == paper.without_author(tx.user_id))
     })
@@ -70,6 +70,14 @@ pub State is saved_state.Stored {
       drafts.all_changes(before.catalog.drafts, (_, was, now) => may_change_draft(tx, was, now))
     kept_own_drafts = tx.keeps_rule("a draft is changed only by those who may", own_drafts)
     proved require kept_own_drafts
+
+    // Or a member could become the poster of someone else's paper, and then rewrite it.
+    drafts_are_new = drafts.all_changes(
+      before.catalog.drafts,
+      (id, was, _) => was is not none or not before.catalog.papers.has(id),
+    )
+    kept_drafts_are_new = tx.keeps_rule("a draft is posted as a new paper", drafts_are_new)
+    proved require kept_drafts_are_new
 
     known_references = drafts.all_new_values(
       before.catalog.drafts,

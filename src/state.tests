@@ -63,6 +63,21 @@ test "only its poster revises a draft, and can't change its date or its poster" 
   expect not allows(before, before.revised(2, "Draft", later), "ann")
 }
 
+test "nobody takes over a withdrawn draft or a published paper by posting a draft on it" {
+  var before = with_papers(1).with_draft("ann")
+  before.catalog.withdraw(2)
+  id: catalog.PaperId = each(1, 2)
+  paper = before.catalog.paper(id)
+  var after = copy before
+  draft = Draft { posted_by: "bo", posted_at: Moment.epoch(), references: [] }
+  after.catalog.revise(id, paper.title, paper.authors, draft)
+  expect not allows(before, after, "bo")
+}
+
+test "a paper counts toward the quota of the member who adds it" {
+  expect allows(State {}, with_papers(1), "ann") and not allows(State {}, with_papers(1), "bo")
+}
+
 test "only its poster or a librarian withdraws a draft" {
   before = State {}.with_draft("ann")
   var after = copy before
@@ -85,17 +100,19 @@ test "only a librarian merges references, or undoes that" {
 }
 
 test "a draft is never a duplicate" {
-  var before = with_papers(2)
-  before.catalog.merge(2, 1)
-  draft = Draft { posted_by: "ann", posted_at: Moment.epoch(), references: [] }
-  var after = copy before
-  after.catalog.revise(2, "Paper 2", [], draft)
-  expect not allows(before, after, "ann")
+  posted = with_papers(1).with_draft("ann")
+  var merged = copy posted
+  merged.catalog.withdraw(2)
+  merged.catalog.merge(2, 1)
+  expect allows(posted, merged, "ann", role: 1)
 
-  // The same row comes second, as if a merge had skipped its test.
-  var unmerged = copy after
-  _ = unmerged.catalog.unmerge(2)
-  expect allows(with_papers(2), unmerged, "ann") and not allows(unmerged, after, "lib", role: 1)
+  // The draft is there along with its merge, as if a merge had skipped its test.
+  draft = Draft { posted_by: "ann", posted_at: Moment.epoch(), references: [] }
+  both = merged.revised(2, "Draft", draft)
+  expect not allows(posted, both, "ann", role: 1)
+
+  // Here it's the draft that changes, and the merge was there already.
+  expect not allows(both, both.revised(2, "Draft", Draft { ..draft, references: [1] }), "ann")
 }
 
 test "a member posts at most 1,000 drafts" {
