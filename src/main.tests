@@ -485,6 +485,50 @@ test "an old session needs the password to delete the account" {
   })
 }
 
+test "a draft has its own title, authors and date wherever it's shown" {
+  with_server(() => {
+    (ann, bo) = (sign_up("ann"), sign_up("bo"))
+    _ = sign_up("cy")
+    sheaves = post(ann, "Sheaves", ["FAC"])
+    wait(1h)
+    stacks = post(bo, "Stacks", ["{sheaves}"], ["cy"])
+    wait(1h)
+    sent = `{"title":"Knots","abstract":"On knots","url":"https://example.org/k","references":[{"citation":"FAC"}]}`
+    knots = ann.get("/drafts/{bo.post("/drafts", sent).int_at("id")}")
+    expect knots.text_at("abstract") == "On knots"
+      and knots.text_at("url") == "https://example.org/k"
+
+    for (path, entry, title, authors, hour) in [
+      ("/feed", "recommendations.0.", "Knots", `["bo"]`, 11),
+      ("/feed", "tray.0.", "Stacks", `["bo","cy"]`, 10),
+      ("/tray", "items.0.", "Stacks", `["bo","cy"]`, 10),
+      ("/drafts/{stacks}", "", "Stacks", `["bo","cy"]`, 10),
+    ] {
+      shown = ann.get(path)
+      expect shown.text_at("{entry}title") == title and shown.json_at("{entry}authors") == authors
+      expect shown.text_at("{entry}posted_at").starts_with("2027-03-01T{hour}:00")
+    }
+  })
+}
+
+test "a member who leaves loses their marks and their name, and nobody inherits their drafts" {
+  with_server(() => {
+    (ann, bo) = (sign_up("ann"), sign_up("bo"))
+    sheaves = post(ann, "Sheaves", [])
+    stacks = post(bo, "Stacks", ["{sheaves}"])
+    for member in [ann, bo] { mark(member, "saved", sheaves) }
+    expect scenarios.stored_rows("shelves").size == 2
+    expect bo.delete("/me").status() == 204
+    wait(1m)
+    expect scenarios.stored_rows("shelves").size == 1 and marked(ann, "saved") == [sheaves]
+
+    namesake = sign_up("bo")
+    expect tray_of(ann) == [stacks] and ann.get("/drafts/{stacks}").json_at("authors") == "[]"
+    expect marked(namesake, "saved").is_empty() and marked(namesake, "wrote").is_empty()
+    expect namesake.delete("/drafts/{stacks}").status() == 403
+  })
+}
+
 // Sends the action as `by`, and returns the status.
 fn send(by: TestClient, action: Action) -> Int {
   match action {
