@@ -3,7 +3,11 @@
 ## Open questions
 - **Does the tray hold a draft that the reader wrote or dismissed?** The spec says that a citing draft *always* reaches the tray, and that such papers are never *recommended*. I kept both: the tray isn't a recommendation, so it has them, marked `is_own` or `is_dismissed`.
 - **Which way does "date order" run?** I took it as earliest first.
-- **Who is a member?** Anyone who can reach the server can sign up and read every draft, so it belongs on the institute's own network.
+- **Who is a member?** Anyone who can reach the server can sign up and read every draft, so it belongs on the institute's own network. The quotas are for each account, so eleven accounts that fill theirs make the graph too large for anyone's feed, until a librarian withdraws their drafts one by one. Nobody can remove another's account or reset a password. The alternative is that a librarian invites and removes members.
+- **Should a citation find a paper that it doesn't spell exactly?** One that has a draft's title, or differs only by an invisible character such as a soft hyphen, is a second paper, and misses the author's tray until a librarian merges it. Matching more could join two different papers, and that can't be undone.
+- **Is a draft its poster's own, even if they deny it?** A poster who clears `wrote` is no longer an author, and the draft may then be recommended to them. That suits someone who posts for a colleague, though each revision names them again. The alternative is to refuse.
+- **Is a draft that's withdrawn and posted again a new one?** It is, so it comes to the tray unseen, and may be recommended to someone who dismissed the first. Merging the two carries over `wrote`, `saved` and `dismissed`, but not seen.
+- **May the log show that a member marked something?** It does, with the time but not the paper. If they added the paper just before, whoever reads the log may guess which. The alternative is to keep those writes out of the audit log.
 
 ## Rules that must always hold
 1. Every recommendation comes with a path from a paper that I wrote or saved, and each of its links is in a reference list.
@@ -25,4 +29,4 @@
 - Anyone may mark any paper as `wrote`. That's private, and changes only their own feed and tray. Clearing the mark also takes their name off the paper's authors, until its poster names them again.
 - A withdrawn draft loses its abstract, address and reference list. Its title and authors stay, so citations of it still reach their trays.
 - A member who leaves loses their marks and is no longer named, but their drafts stay.
-- A title or citation has at most 1,000 characters, an abstract 10,000, and a draft 1,000 references and 100 coauthors. A member may have 1,000 drafts, add 100,000 papers, and put each mark on 50,000.
+- A title or citation has at most 1,000 characters, an abstract 10,000, and a draft 1,000 references and 100 coauthors. A draft that would take over a second to save is refused, as one with a million characters of musical notation is. A member may have 1,000 drafts, add 100,000 papers, and put each mark on 50,000.

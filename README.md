@@ -59,7 +59,7 @@ The proofs take the store's and the server library's code on trust. They're abou
 
 **Posting and merging,** up to the function that the route calls:
 
-- A draft that's posted or revised is stored with every reference and coauthor that was sent, and no other. A citation that matches a paper in the catalog is stored as that paper. Which spellings match is only tested.
+- A draft that's posted or revised is stored with every reference and coauthor that was sent, and no other. A citation that matches a paper in the catalog is stored as that paper. Which spellings match, and which characters count as spaces, is only tested.
 - A well-formed submission that names only known papers and members is accepted, as is its poster's revision, unless it's over a quota.
 - A merge or an undo changes the one link that the librarian named, and no other.
 
@@ -68,7 +68,7 @@ The proofs take the store's and the server library's code on trust. They're abou
 - Nobody but its poster revises a draft, nobody but its poster or a librarian withdraws it, and nobody but a librarian merges references. An author can only take their own name off someone else's draft. A draft is always posted as a new paper, so nobody can take over a withdrawn one, and a paper is added in the name of the member who sent it. These rules share no code with the routes' own checks of who may do what.
 - A paper is never removed, and a reference list names only papers in the catalog.
 - Every chain of merges has an end, which is the paper that the feed and the tray use for each duplicate on it. A live draft is never a duplicate. This is proved of an empty catalog and kept by each change, and isn't tested of data that's read from disk.
-- A member's marks are opened and changed only for that member, and read back as they were saved. What a route is given for one member is the same whatever marks another has.
+- A member's marks are opened and changed only for that member, and read back as they were saved. What src/state.stet's present functions give a route for one member is the same whatever marks another has. A function that's added there isn't covered until src/privacy.stet calls it.
 
 ## What's checked at every change
 
@@ -77,8 +77,9 @@ The rules above on who may change what, on removed papers and on reference lists
 ## What's only tested
 
 - Against slow models: that the scores are PageRank's (to within 0.00006 of the whole). Through the whole server, that each route passes on what it was sent, sets or clears the right mark, and refuses with the right status.
-- By examples: which citations match, search, the pages of marked papers, the titles and names in replies, their JSON, that the default week is this one, who gets the librarian's role, and that the log doesn't name a marked paper. It does show that a member marked something, and when.
+- By examples: which citations match, search, the pages of marked papers, the titles, names and dates in replies, their JSON, what happens when a member leaves, that the default week is this one, who gets the librarian's role, and that the log doesn't name a marked paper. It does show that a member marked something, and when.
 - In two worlds: that no reply gives away what another member has claimed, saved, dismissed or seen. Unlike the proof, that would catch a route which copied a mark into the catalog. Neither covers how long a reply takes.
+- On the built server: that the largest draft is accepted, and that a tray of 12,000 long titles can be read.
 - By simulation: that an acknowledged draft survives crashes and disk faults, and that requests at the same time don't clash.
 
-Each feed walks the whole graph. With 20,000 drafts of 40 references each, one took 0.7 s on a four-core machine. When many are asked for at once at that size, some get 429 and have to be tried again.
+Each feed walks the whole graph. With 20,000 drafts of 40 references each, one took 0.7 s on a four-core machine. When more than about 30 are asked for at once at that size, some get 429 or 503 and have to be tried again. Past about ten million references in all, a feed needs more than a request's 256 MiB, and gets 507.
