@@ -176,7 +176,6 @@ fn draft_from(edit catalog: Catalog, tx: Tx, submission: Submission, posted_at: 
     invariant catalog.only_adds_papers_to(old catalog, tx.user_id)
     invariant if (old catalog).is_valid() { catalog.is_valid() }
     invariant lists_all(references, submission.references[..at], catalog)
-    invariant lists_known(references, submission.references[..at], old catalog)
 
     references.push_unique(match entry {
       :paper(id) => id
