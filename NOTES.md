@@ -1,13 +1,7 @@
 # Notes
 
 ## Open questions
-- **Does the tray hold a draft that the reader wrote or dismissed?** The spec says that a citing draft *always* reaches the tray, and that such papers are never *recommended*. I kept both: the tray isn't a recommendation, so it has them, marked `is_own` or `is_dismissed`.
-- **Which way does "date order" run?** I took it as earliest first.
 - **Who is a member?** Anyone who can reach the server can sign up and read every draft, so it belongs on the institute's own network. The quotas are for each account, so eleven accounts that fill theirs make the graph too large for anyone's feed, until a librarian withdraws their drafts one by one. Nobody can remove another's account or reset a password. The alternative is that a librarian invites and removes members.
-- **Should a citation find a paper that it doesn't spell exactly?** One that has a draft's title, or differs only by an invisible character such as a soft hyphen, is a second paper, and misses the author's tray until a librarian merges it. Matching more could join two different papers, and that can't be undone.
-- **Is a draft its poster's own, even if they deny it?** A poster who clears `wrote` is no longer an author, and the draft may then be recommended to them. That suits someone who posts for a colleague, though each revision names them again. The alternative is to refuse.
-- **Is a draft that's withdrawn and posted again a new one?** It is, so it comes to the tray unseen, and may be recommended to someone who dismissed the first. Merging the two carries over `wrote`, `saved` and `dismissed`, but not seen.
-- **May the log show that a member marked something?** It does, with the time but not the paper. If they added the paper just before, whoever reads the log may guess which. The alternative is to keep those writes out of the audit log.
 
 ## Rules that must always hold
 1. Every recommendation comes with a path from a paper that I wrote or saved, and each of its links is in a reference list.
@@ -21,12 +15,17 @@
 - A week runs from Monday to Sunday in UTC. A draft is new in the week that it was first posted, and a revision keeps that date.
 - Interest crosses a citation in both directions, and goes back to the reader's papers 15 times in 100. Written and saved papers count equally. Dismissed papers still carry interest, and may be on a path.
 - A draft that's more than six links from the reader's papers isn't recommended. Of its shortest paths, the one shown is the one whose last link carries the most interest.
-- Drafts with the same score and the same time go in the order of their ids.
+- Date order is earliest first. Drafts with the same score and the same time go in the order of their ids.
 - A past week's feed is ranked with today's citations and marks.
+- The tray keeps a citing draft that the reader wrote or dismissed, flagged `is_own` or `is_dismissed`.
 - A draft stays in the feed's tray, whatever the week, until the reader marks it as seen, and then never returns there. If over 500 are unseen, the older ones wait their turn. It leaves the tray if it's withdrawn or stops citing them.
-- Citations that differ only in case or spacing are one paper, and a no-break or thin space is stored as a plain one. All others, and a citation of a draft by its title, wait for the librarian.
+- Citations that differ only in case or spacing are one paper, and a no-break or thin space is stored as a plain one. All others wait for a librarian, including a citation of a draft by its title, and one that differs only by an invisible character.
 - A merge never rewrites a reference list. A reference can be merged into a draft, but a draft can't be merged into anything until it's withdrawn. Undoing a merge takes along what had been merged into that duplicate.
 - Anyone may mark any paper as `wrote`. That's private, and changes only their own feed and tray. Clearing the mark also takes their name off the paper's authors, until its poster names them again.
+- A poster may deny their own draft in that way. It's then not theirs for the feed, and may be recommended to them, until they revise it.
+- The log may show that a member marked something, and when, but not which paper.
 - A withdrawn draft loses its abstract, address and reference list. Its title and authors stay, so citations of it still reach their trays.
+- A draft that's withdrawn and posted again is a new one, so it comes to the tray unseen. Merging the two carries over `wrote`, `saved` and `dismissed`, but not seen.
+- There's no password reset, since a librarian could use it to read someone's marks.
 - A member who leaves loses their marks and is no longer named, but their drafts stay.
 - A title or citation has at most 1,000 characters, an abstract 10,000, and a draft 1,000 references and 100 coauthors. A draft that would take over a second to save is refused, as one with a million characters of musical notation is. A member may have 1,000 drafts, add 100,000 papers, and put each mark on 50,000.
