@@ -16,6 +16,7 @@ import ./accounts
 import ./catalog
 import ./drafts
 import ./feeds
+import ./membership
 import ./merges
 import ./papers
 import ./privacy
@@ -35,6 +36,7 @@ claim never uses members.set_role
 
 fn add_routes(edit router: http.Router<Text>) {
   accounts.add_routes(edit router)
+  membership.add_routes(edit router)
   papers.add_routes(edit router)
   drafts.add_routes(edit router)
   merges.add_routes(edit router)

@@ -23,6 +23,13 @@ fn log_in(name: Str) -> TestClient {
     .with_login(anonymous().post("/login", "name={name}&password={name}+password", :form))
 }
 
+fn send_invitation(by: TestClient, name: Str) -> scenarios.Reply {
+  by.post("/invitations", json.object().put("name", name).finish())
+}
+
+// Returns the code.
+fn invite(name: Str) -> Text { send_invitation(log_in("lib"), name).text_at("code") }
+
 fn add_paper(member: TestClient, citation: Str) -> Int {
   member.post("/papers", json.object().put("citation", citation).finish()).int_at("id")
 }
@@ -529,6 +536,51 @@ test "a member who leaves loses their marks and their name, and nobody inherits 
   })
 }
 
+test "a librarian invites a name for seven days, and it isn't a member's yet" {
+  with_server(() => {
+    (ann, librarian) = (sign_up("ann"), log_in("lib"))
+    sent = send_invitation(librarian, "bo")
+    expect sent.status() == 201 and sent.text_at("name") == "bo"
+    expect sent.is_time_near("expires_at", 7 * day)
+    expect sent.text_at("code").size >= 32 and sent.text_at("code") != invite("bo")
+    expect ann.post("/drafts", draft_json("Sheaves", [], ["bo"])).status() == 400
+    expect send_invitation(ann, "cy").status() == 403
+    expect send_invitation(anonymous(), "cy").status() == 401
+  })
+}
+
+test "a member's name can't be invited, nor can one that no member could have" {
+  with_server(() => {
+    librarian = log_in("lib")
+    for name in ["ann", "ann@example.org"] { _ = sign_up(name) }
+    for name in ["ann", "ANN", "lib", "Ann@Example.org"] {
+      expect send_invitation(librarian, name).status() == 409
+    }
+
+    for name in ["", " bo", "b/o", "..", "b\u{ad}o", "b\0o"] {
+      expect send_invitation(librarian, name).status() == 400
+    }
+
+    for (size, status) in [(64, 201), (65, 400), (60_000, 400)] {
+      expect send_invitation(librarian, "z".repeat(size)).status() == status
+    }
+  })
+}
+
+test "a name has one invitation, however it's spelled, and even if several are sent at once" {
+  with_server(() => {
+    librarian = log_in("lib")
+    names = ["bo", "BO", "Bo", "cy"]
+    _ = simulate(only: [], () => tasks.map_index(4, at => send_invitation(librarian, names[at])))
+    expect scenarios.stored_rows("invitations.by_code").size == 2
+
+    // Those that have expired go too.
+    wait(8 * day)
+    _ = invite("di")
+    expect scenarios.stored_rows("invitations.by_code").size == 1
+  })
+}
+
 // Sends the action as `by`, and returns the status.
 fn send(by: TestClient, action: Action) -> Int {
   match action {
@@ -605,10 +657,11 @@ fn set_up_member(name: Str) -> Customer {
   _ = member.put("/tray/{draft}/seen", "")
   librarian = log_in("lib")
   _ = merge(librarian, add_paper(member, "A paper, by {name}"), paper)
+  _ = send_invitation(librarian, "A guest of {name}")
   Customer {
     people: [member],
     staff: [librarian],
-    staff_only: ["/merges/*"],
+    staff_only: ["/merges/*", "/invitations"],
     leavers: [(spare, spare.new_request("POST", "/logout", ""))],
   }
 }

@@ -4,6 +4,7 @@ import server/private_rows { Private }
 import server/saved_state { Tx }
 import server/store
 import ./catalog { Catalog, Draft }
+import ./invitations { Invitations }
 import ./reader { Mark, Shelf }
 
 const max_papers_per_member = 100_000
@@ -12,6 +13,7 @@ const max_papers_per_mark = 50_000
 
 pub type State {
   pub catalog: Catalog = Catalog(),
+  pub invitations: Invitations = Invitations(),
 
   // By member. It's private, since even a count of its rows would tell who has marked something.
   shelves: store.Table<Text, Private<Shelf>> = store.Table(),
@@ -38,7 +40,8 @@ pub fn State.save_shelf(edit self, tx: Tx, take shelf: Shelf) {
 // The library calls this as a member who has left. What they added to the catalog stays, since
 // other members' work cites it.
 pub fn State.remove_member(edit self, edit tx: Tx, _member_id: Str) {
-  State { catalog: _, shelves: _ } = self  // A new table won't compile until it's listed here.
+  // A new table won't compile until it's listed here.
+  State { catalog: _, invitations: _, shelves: _ } = self
   @shelves.remove(tx.user_id)
 }
 
@@ -49,7 +52,8 @@ pub State is saved_state.Stored {
   // It takes nothing from access.stet, or a slip there would change the rules along with the
   // routes.
   fn rules(before: State, after: State, edit tx: Tx) {
-    State { catalog, shelves } = after  // A new table won't compile until it's listed here.
+    // A new table won't compile until it's listed here.
+    State { catalog, invitations, shelves } = after
     Catalog { papers, drafts, merges } = catalog
 
     papers_stay =
@@ -109,6 +113,14 @@ pub State is saved_state.Stored {
 
     kept_own_shelves = tx.keeps_rule("a member changes only their own shelf", own_shelves)
     proved require kept_own_shelves
+
+    librarian_invites = invitations.by_code.all_changes(
+      before.invitations.by_code,
+      (_, _, now) => now is none or (is_staff(tx) and now?.expires_at == tx.now + 168h),
+    )
+    kept_librarian_invites =
+      tx.keeps_rule("only a librarian invites, and for seven days", librarian_invites)
+    proved require kept_librarian_invites
 
     // An honest request may break these two, so they have messages, which get 409 and not 500.
     few_papers = papers.all_new_values(

@@ -131,6 +131,25 @@ test "an author may take their own name off a paper, and nobody else's" {
   expect not allows(after, before, "bo")
 }
 
+fn State.with_invitation(self, code: u8, name: Str, sent_at: Moment = Moment.epoch()) -> State {
+  var state = copy self
+  _ = state.invitations.add(saved_state.fake_tx("lib", sent_at, 1), [code; 32], name)
+  state
+}
+
+test "only a librarian invites, and for seven days" {
+  invited = State {}.with_invitation(1, "bo")
+  expect allows(State {}, invited, "lib", role: 1)
+  expect not allows(State {}, invited, "ann") and not allows(State {}, invited, "")
+  expect not allows(invited, State {}.with_invitation(1, "cy"), "ann")
+  expect not allows(
+    State {},
+    State {}.with_invitation(1, "bo", Moment.epoch() + 1s),
+    "lib",
+    role: 1,
+  )
+}
+
 fn with_shelf(member: Str, owner: Str) -> State {
   var state = State {}
   state.shelves.put(member, Private(owner, Shelf {}))
