@@ -581,6 +581,14 @@ test "a name has one invitation, however it's spelled, and even if several are s
   })
 }
 
+test "someone whom nobody has invited gets no account" {
+  with_server(() => {
+    joined = anonymous().post("/join", `{"name":"ann","password":"ann password"}`)
+    expect joined.status() == 403 and not joined.contains("token")
+    expect anonymous().post("/login", `{"name":"ann","password":"ann password"}`).status() == 401
+  })
+}
+
 // Sends the action as `by`, and returns the status.
 fn send(by: TestClient, action: Action) -> Int {
   match action {
