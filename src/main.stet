@@ -5,6 +5,7 @@
 import cores
 import settings
 import system
+import server/account
 import server/auth
 import server/config
 import server/http
@@ -30,6 +31,10 @@ claim never uses private_rows.read_as except [access.reader_for, access.writer_f
 // Every reference list is stored by one of these two, which claim that it's the one that was sent.
 claim never uses catalog.Catalog.post except [drafts.add_draft]
 claim never uses catalog.Catalog.revise except [drafts.revise_draft]
+
+// Only `join` signs anyone up, and by the one call that can use up an invitation in the same change.
+claim never uses account.sign_up_with_rules except [members.sign_up_and_log_in]
+claim never uses members.sign_up_and_log_in except [accounts.join]
 
 // No route changes a member's role.
 claim never uses members.set_role

@@ -14,8 +14,15 @@ fn with_server(scene: fn()) {
   scenarios.run(main, settings: ["LIBRARIAN_NAME=lib", "LIBRARIAN_PASSWORD=lib password"], scene)
 }
 
+fn join(name: Str, code: Text?, password: Str = "a long password") -> scenarios.Reply {
+  var body = json.object().put("name", name).put("password", password)
+  if code is some(sent) { body = body.put("code", sent) }
+  anonymous().post("/join", body.finish())
+}
+
 fn sign_up(name: Str) -> TestClient {
-  as_user(name).with_login(anonymous().post("/join", "name={name}&password={name}+password", :form))
+  form = "name={name}&password={name}+password&code={invite(name)}"
+  as_user(name).with_login(anonymous().post("/join", form, :form))
 }
 
 fn log_in(name: Str) -> TestClient {
@@ -589,8 +596,12 @@ test "someone whom nobody has invited gets no account" {
   })
 }
 
-// Sends the action as `by`, and returns the status.
-fn send(by: TestClient, action: Action) -> Int {
+// Each member's latest client, and each code that has been issued.
+data Callers { clients: List<TestClient>, codes: List<Text> = [] }
+
+// Sends the action as `member`, and returns the status.
+fn Callers.send(edit self, member: Member, action: Action) -> Int {
+  by = @clients[Int(member)]
   match action {
     :post(sent) => by.post("/drafts", submission_json(sent)).status()
     :revise(id, sent) => by.put("/drafts/{id}", submission_json(sent)).status()
@@ -600,6 +611,21 @@ fn send(by: TestClient, action: Action) -> Int {
     :mark(word, id) => by.put("/me/{word}/{id}", "").status()
     :unmark(word, id) => by.delete("/me/{word}/{id}").status()
     :see(id) => by.put("/tray/{id}/seen", "").status()
+    :invite(invitee) => {
+      reply = send_invitation(by, invitee.name)
+      if reply.status() == 201 { @codes.push(reply.text_at("code")) }
+      reply.status()
+    }
+    :join(joining) => {
+      password = if joining.has_good_password { "{member} password" } else { "x" }
+      reply = join(member.name, joining.code.map(at => @codes.get(at) else "made up"), password)
+      if reply.status() == 200 {
+        @clients[Int(member)] = as_user(member.name).with_login(reply)
+      }
+
+      reply.status()
+    }
+    :leave => by.call("DELETE", "/me", "password={member}+password", :form).status()
   }
 }
 
@@ -630,15 +656,18 @@ fn expect_as_in(expected: Model, member: Member, client: TestClient) {
   }
 }
 
-// This covers what the proofs don't: that each route passes on what it was sent.
-test "after any requests, restarts and weeks, the server agrees with a plain model" (seed: u64) {
-  set_time_limit(5m)
+fn compare_with_model(seed: u64, members_change: Bool) {
   with_server(() => {
-    clients = [sign_up("ann"), sign_up("bo"), log_in("lib")]
+    var callers = Callers { clients: [sign_up("ann"), sign_up("bo"), log_in("lib")] }
     var rng = random.new(seed), expected = Model()
     for _ in 0..40 {
-      (by, action) = expected.any_request(edit rng)
-      expect send(clients[Int(by)], action) == expected.apply(by, action)
+      (by, action) = if members_change and rng.below(expected.members.size + 1) < 2 {
+        expected.any_request_about_members(edit rng)
+      } else {
+        expected.any_request(edit rng)
+      }
+
+      expect callers.send(by, action) == expected.apply(by, action)
       match rng.below(30) {
         0 => {
           kill()
@@ -651,9 +680,27 @@ test "after any requests, restarts and weeks, the server agrees with a plain mod
         else => {}
       }
 
-      for member in [Member.ann, :bo] { expect_as_in(expected, member, clients[Int(member)]) }
+      for member in [Member.ann, :bo] {
+        client = callers.clients[Int(member)]
+        if expected.members.has(member) {
+          expect_as_in(expected, member, client)
+        } else {
+          expect client.get("/feed").status() == 401
+        }
+      }
     }
   })
+}
+
+// These cover what the proofs don't: that each route passes on what it was sent.
+test "after any requests, restarts and weeks, the server agrees with a plain model" (seed: u64) {
+  set_time_limit(5m)
+  compare_with_model(seed, members_change: false)
+}
+
+test "the server agrees with the model on who is a member, as people come and go" (seed: u64) {
+  set_time_limit(5m)
+  compare_with_model(seed, members_change: true)
 }
 
 // The tests below find every route by themselves, and start from these requests.

@@ -8,6 +8,9 @@ pub type Word = wrote | saved | dismissed
 // A reference that's a number names a paper in the catalog, and any other is a citation.
 pub data Submission { references: List<Text>, coauthors: List<Member> }
 
+// Codes are numbered from 0 as they're issued, and any other number is a made-up one.
+pub data Joining { code: Int?, has_good_password: Bool }
+
 pub type Action =
   | post(Submission)
   | revise(Int, Submission)
@@ -17,8 +20,14 @@ pub type Action =
   | mark(Word, Int)
   | unmark(Word, Int)
   | see(Int)
+  | invite(Member)
+  | join(Joining)
+  | leave
 
-data Draft { poster: Member, week: Int, references: List<Int> }
+data Invitation { invitee: Member, week: Int, is_open: Bool = true }
+
+// It has no poster once they've gone.
+data Draft { poster: Member?, week: Int, references: List<Int> }
 
 data Paper {
   citation: Text? = none,
@@ -29,6 +38,8 @@ data Paper {
 
 pub type Model {
   pub week: Int = 0,
+  pub members: List<Member> = [:ann, :bo, :lib],
+  invitations: List<Invitation> = [],
   papers: Map<Int, Paper> = Map(),
   marks: List<(Member, Word, Int)> = [],
   seen: List<(Member, Int)> = [],
@@ -79,8 +90,9 @@ pub fn Model.recommended(self, member: Member) -> List<Int> {
   near.filter(id => @papers[id].draft?.week == @week and not left_out.has(id))
 }
 
-fn Model.names_unknown_paper(self, submission: Submission) -> Bool {
+fn Model.names_unknown(self, submission: Submission) -> Bool {
   submission.references.any(entry => entry.to_int() is some(id) and not @papers.has(id))
+    or submission.coauthors.any(coauthor => not @members.has(coauthor))
 }
 
 fn Model.add(edit self, take paper: Paper) -> Int {
@@ -101,11 +113,23 @@ fn Model.paper_for(edit self, by: Member, week: Int, submission: Submission) -> 
   Paper { authors: submission.coauthors + [by], draft: Draft { poster: by, week, references } }
 }
 
+// Whoever joins with their name later is someone else.
+fn Model.forget(edit self, member: Member) {
+  @members.retain(other => other != member)
+  @marks.retain(mark => mark.0 != member)
+  @seen.retain(mark => mark.0 != member)
+  for id in @papers.keys() {
+    @papers[id].authors.retain(author => author != member)
+    if edit @papers[id].draft is some(draft) and draft.poster == member { draft.poster = none }
+  }
+}
+
 // Takes the action if it's allowed, and returns the status that the server should send.
 pub fn Model.apply(edit self, by: Member, action: Action) -> Int {
+  if action is not :join(_) and not @members.has(by) { return 401 }
   match action {
     :post(submission) => {
-      if @names_unknown_paper(submission) { return 400 }
+      if @names_unknown(submission) { return 400 }
       paper = @paper_for(by, @week, submission)
       _ = @add(paper)
       return 201
@@ -113,7 +137,7 @@ pub fn Model.apply(edit self, by: Member, action: Action) -> Int {
     :revise(id, submission) => {
       draft = @papers.get(id)?.draft else return 404
       if by != draft.poster { return 403 }
-      if @names_unknown_paper(submission) { return 400 }
+      if @names_unknown(submission) { return 400 }
       paper = @paper_for(by, draft.week, submission)
       @papers[id] = paper
     }
@@ -152,6 +176,28 @@ pub fn Model.apply(edit self, by: Member, action: Action) -> Int {
       if not @tray(by).has(id) { return 404 }
       @seen.push((by, id))
     }
+    :invite(invitee) => {
+      if by != :lib { return 403 }
+      if @members.has(invitee) { return 409 }
+      for edit earlier in @invitations {
+        if earlier.invitee == invitee { earlier.is_open = false }
+      }
+
+      @invitations.push(Invitation { invitee, week: @week })
+      return 201
+    }
+    :join(joining) => {
+      edit invitation = @invitations.get(joining.code else return 403) else return 403
+      if not invitation.is_open or invitation.invitee != by or invitation.week != @week {
+        return 403
+      }
+
+      if not joining.has_good_password { return 400 }
+      invitation.is_open = false
+      @members.push(by)
+      return 200
+    }
+    :leave => @forget(by)
   }
 
   204
@@ -197,6 +243,20 @@ pub fn Model.any_request(self, edit rng: random.Rng) -> (Member, Action) {
     11..=13 => (reader, :mark(word, paper))
     14 => (reader, :unmark(word, @any_id(edit rng, id => @marked(reader, word).has(@same_as(id)))))
     else => (reader, :see(@any_id(edit rng, id => @tray(reader).has(id))))
+  }
+}
+
+// These too are mostly allowed, and a join usually has one of the name's last codes.
+pub fn Model.any_request_about_members(self, edit rng: random.Rng) -> (Member, Action) {
+  person = Member.all[rng.below(2)]
+  staff = if rng.below(8) == 0 { Member.all[rng.below(2)] } else { Member.lib }
+  latest = @invitations.find_last_where(it => it.invitee == person)
+  code: Int? = if rng.below(3) == 0 { rng.below(@invitations.size + 1) } else { latest }
+  joining = Joining { code, has_good_password: rng.below(5) > 0 }
+  match (@members.has(person), rng.below(8)) {
+    (true, 0..=3) => (person, :leave)
+    (true, 4..=5) | (false, 0..=2) => (staff, :invite(person))
+    else => (if rng.below(8) == 0 { Member.all[rng.below(3)] } else { person }, :join(joining))
   }
 }
 
