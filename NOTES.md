@@ -1,7 +1,7 @@
 # Notes
 
 ## Open questions
-- **Who is a member?** Anyone who can reach the server can sign up and read every draft, so it belongs on the institute's own network. The quotas are for each account, so eleven accounts that fill theirs make the graph too large for anyone's feed, until a librarian withdraws their drafts one by one. Nobody can remove another's account or reset a password. The alternative is that a librarian invites and removes members.
+- **Should an invitation end when the librarian who sent it leaves?** It doesn't, since the ticket gives each one seven days. So a librarian who is about to leave could keep a code, and come back as a plain member under that name. Another librarian can end the code by inviting the name again, or remove the account.
 
 ## Rules that must always hold
 1. Every recommendation comes with a path from a paper that I wrote or saved, and each of its links is in a reference list.
@@ -10,6 +10,7 @@
 4. My feed has the week's closest drafts, closest first, and equal scores fall in date order.
 5. Nobody else can rewrite my draft or its reference list. Only a librarian can take it down, or merge references.
 6. Nobody else can see or change what I've claimed, saved, dismissed or seen, and the log doesn't name those papers.
+7. Nobody joins without a librarian's invitation for their name, and one invitation makes at most one account.
 
 ## Other rules
 - A week runs from Monday to Sunday in UTC. A draft is new in the week that it was first posted, and a revision keeps that date.
@@ -26,6 +27,9 @@
 - The log may show that a member marked something, and when, but not which paper.
 - A withdrawn draft loses its abstract, address and reference list. Its title and authors stay, so citations of it still reach their trays.
 - A draft that's withdrawn and posted again is a new one, so it comes to the tray unseen. Merging the two carries over `wrote`, `saved` and `dismissed`, but not seen.
+- An invitation's code works once, for that name alone, for seven days. It's shown once, and is never logged. Inviting the name again ends the earlier code. Someone who's invited isn't a member until they join.
+- Names compare as they do at login. A member's name is spelled as they typed it when they joined.
+- Every bad code gets the same 403, whatever name and password come with it. A refused join doesn't use up the code.
 - There's no password reset, since a librarian could use it to read someone's marks.
 - A member who leaves loses their marks and is no longer named, but their drafts stay.
 - A title or citation has at most 1,000 characters, an abstract 10,000, and a draft 1,000 references and 100 coauthors. A draft that would take over a second to save is refused, as one with a million characters of musical notation is. A member may have 1,000 drafts, add 100,000 papers, and put each mark on 50,000.

@@ -1,8 +1,12 @@
-// Signing up, logging in and leaving.
+// Joining, logging in and leaving.
+import sha256
 import server/account
 import server/http { Anyone, NoLimit, Request, Response, SignedIn }
 import server/members
+import server/rules
+import server/saved_state { Draft }
 import server/verbs { Verbs }
+import ./invitations { Invitations }
 import ./state { database, State }
 
 pub fn add_routes(edit router: http.Router<Text>) {
@@ -20,7 +24,24 @@ pub fn add_routes(edit router: http.Router<Text>) {
 
 // server/members limits these two itself.
 fn join(_: Anyone<NoLimit>, request: Request) -> Response {
-  members.sign_up_by_name(request, database)
+  code = sha256.sha256((account.text_if_sent(request, "code") catch _ { none }) else "")
+
+  // These come before the sign-up's own refusals, which would tell which names are taken.
+  invitation = database.state().invitations.current(code, Clock.now())
+  login = members.login_in(request, "name")
+  if not database.change(rules.no_caller(), (_, tx) => invitation.is_for(tx, login.name)) {
+    fail invitations.refusal()
+  }
+
+  members.sign_up_and_log_in(request, login, database, (Draft { state, tx }, member) => {
+    claim if succeeds { Invitations.redeem returned _ }
+
+    state.invitations.redeem(tx, code)
+    member.to_member().to_response()
+  }) catch problem {
+    // Another request may have used the code while this one's password was being hashed.
+    fail if problem.server_kind() is :name_taken { invitations.refusal() } else { problem }
+  }
 }
 
 fn log_in(_: Anyone<NoLimit>, request: Request) -> Response {

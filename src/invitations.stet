@@ -1,4 +1,5 @@
 // The invitations that librarians have sent, and that haven't been used or replaced.
+import error
 import server/members { Members }
 import server/saved_state { Tx }
 import server/store
@@ -16,6 +17,38 @@ pub type Invitations { pub readonly by_code: store.Table<CodeHash, Invitation> =
 pub Invitations is store.Tables { may edit }
 
 pub fn Invitations.new() -> Invitations { Invitations {} }
+
+// Every bad code gets this, so the reply tells nothing about the code or the name.
+pub fn refusal() -> error.Error {
+  error.new(403, "that isn't a current invitation for that name", code: "not_invited")
+}
+
+pub fn Invitations.current(self, code: CodeHash, now: Moment) -> Invitation {
+  invitation = @by_code.get(code) else fail refusal()
+  if now >= invitation.expires_at { fail refusal() }
+  invitation
+}
+
+// Whether `name` is the invited one, and nobody has it yet.
+pub fn Invitation.is_for(self, tx: Tx, name: Str) -> Bool {
+  invited = FreeName(tx, @name) catch error.Error { status: 409, .. } { return false }
+  invited.is_spelled(name)
+}
+
+// Uses up the invitation of the member who is signing up in this change.
+pub fn Invitations.redeem(edit self, tx: Tx, code: CodeHash) {
+  claim succeeds
+    == ((old @by_code).row(code) is some(invitation)
+      and tx.now < invitation.expires_at
+      and tx.members.any_by_name(invitation.name)?.id == tx.user_id)
+  claim every other: CodeHash {
+    @by_code.row(other) == if succeeds and other == code { none } else { (old @by_code).row(other) }
+  }
+
+  invitation = @current(code, tx.now)
+  if tx.members.any_by_name(invitation.name)?.id != tx.user_id { fail refusal() }
+  @by_code.remove(code)
+}
 
 // A name that a new member could have.
 type FreeName { members_if_joined: Members, id: Text }

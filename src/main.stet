@@ -32,7 +32,8 @@ claim never uses private_rows.read_as except [access.reader_for, access.writer_f
 claim never uses catalog.Catalog.post except [drafts.add_draft]
 claim never uses catalog.Catalog.revise except [drafts.revise_draft]
 
-// Only `join` signs anyone up, and by the one call that can use up an invitation in the same change.
+// Only `join` signs anyone up, and by the one call that can use up an invitation in the same
+// change.
 claim never uses account.sign_up_with_rules except [members.sign_up_and_log_in]
 claim never uses members.sign_up_and_log_in except [accounts.join]
 

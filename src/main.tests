@@ -596,6 +596,135 @@ test "someone whom nobody has invited gets no account" {
   })
 }
 
+test "a code works once, for its name alone, and a refused join doesn't use it up" {
+  with_server(() => {
+    code = invite("ann")
+    expect join("bo", code).status() == 403 and join("ann", code, "x").status() == 400
+    joined = join("ann", code)
+    expect joined.text_at("name") == "ann" and joined.int_at("role") == 0
+    ann = as_user("ann").with_login(joined)
+    expect ann.get("/feed").status() == 200
+    expect join("ann", code).status() == 403
+    expect send_invitation(log_in("lib"), "ann").status() == 409
+
+    expect ann.delete("/me").status() == 204 and join("ann", code).status() == 403
+  })
+}
+
+test "of a name's two codes, only the second works after a restart" {
+  with_server(() => {
+    (first, second) = (invite("bo"), invite("bo"))
+    scenarios.power_loss()
+    start([])
+    expect join("bo", first).status() == 403 and join("bo", second).contains("token")
+  })
+}
+
+test "a code lasts seven days" {
+  with_server(() => {
+    (first, second) = (invite("bo"), invite("cy"))
+    wait(7 * day - 5s)
+    expect join("bo", first).status() == 200
+    wait(6s)
+    expect join("cy", second).status() == 403 and join("cy", invite("cy")).status() == 200
+  })
+}
+
+test "every bad code gets the same reply, whatever the name and the password are" {
+  with_server(() => {
+    expired = invite("cy")
+    wait(6 * day)
+    (used, replaced, _, another) = (invite("ann"), invite("bo"), invite("bo"), invite("di"))
+    expect join("ann", used).status() == 200
+    wait(day + 1s)
+    refusal = join("zed", "made up")
+    expect refusal.status() == 403
+    codes: List<Text?> = [none, "", "\0", expired, used, replaced, another]
+    for code in codes {
+      for name in ["ann", "bo", "cy", "lib", "zed", "", "z".repeat(60_000)] {
+        for password in ["a long password", "x"] {
+          reply = join(name, code, password)
+          expect reply.status() == 403 and reply.body == refusal.body
+        }
+      }
+    }
+
+    for code in ["null", "7", "[]"] {
+      body = "\{\"name\":\"di\",\"password\":\"a long password\",\"code\":{code}}"
+      expect anonymous().post("/join", body).body == refusal.body
+    }
+
+    expect join("di", another).status() == 200
+  })
+}
+
+test "of two joins with one code at the same time, one is refused" {
+  with_server(() => {
+    (code, names) = (invite("cy"), ["cy", "CY"])
+    replies = simulate(only: [], () => tasks.map_index(2, at => join(names[at], code)))
+    expect replies.map(reply => reply.status()).sorted() == [200, 403]
+  })
+}
+
+test "whatever fails as someone joins, they have an account or a code that works, and not both" {
+  with_server(() => {
+    code = invite("bo")
+    reply = simulate(() => join("bo", code, "bo password"))
+    has_account = anonymous().post("/login", "name=bo&password=bo+password", :form).status() == 200
+    if reply.end is :status(200) { expect has_account }
+    if has_account { expect log_in("bo").delete("/me").status() == 204 }
+    expect join("bo", code).status() == if has_account { 403 } else { 200 }
+  })
+}
+
+test "invitations compare names as logging in does" {
+  (name, other, are_same) = each(
+    ("ann", "ANN", true),
+    ("ann@example.org", "Ann@Example.org", true),
+    ("Erdős", "erdo\u{30b}s", true),
+    ("می\u{200c}خواهم", "میخواهم", true),
+    ("Weiß", "Weiss", false),
+    ("Kelvin", "\u{212a}elvin", false),
+    ("a b", "a  b", false),
+  )
+
+  with_server(() => {
+    expect join(other, invite(name)).status() == if are_same { 200 } else { 403 }
+  })
+
+  with_server(() => {
+    (first, second) = (invite(name), invite(other))
+    expect join(name, first).status() == if are_same { 403 } else { 200 }
+    if are_same { expect join(name, second).status() == 200 }
+    login = json.object().put("name", other).put("password", "a long password").finish()
+    expect anonymous().post("/login", login).status() == if are_same { 200 } else { 401 }
+  })
+}
+
+test "a code doesn't open the account of a librarian who is added under its name" {
+  with_server(() => {
+    code = invite("di")
+    kill()
+    start(["LIBRARIAN_NAME=di"])
+    expect join("di", code).status() == 403
+    expect anonymous().post("/login", "name=di&password=lib+password", :form).int_at("role") == 1
+  })
+}
+
+test "a code is neither logged nor stored, even under an idempotency key" {
+  with_server(() => {
+    since = checkpoint()
+    librarian = log_in("lib").with_header("idempotency-key", "key")
+    code = send_invitation(librarian, "bo").text_at("code")
+    expect send_invitation(librarian, "bo").status() == 409
+    expect join("cy", code).status() == 403 and join("bo", code, "x").status() == 400
+    expect join("bo", code).status() == 200 and join("bo", code).status() == 403
+    wait(5s)
+    expect since.was_logged("POST /invitations") and not since.was_logged(code)
+    expect scenarios.count_writes_containing(code) == 0
+  })
+}
+
 // Each member's latest client, and each code that has been issued.
 data Callers { clients: List<TestClient>, codes: List<Text> = [] }
 
@@ -733,6 +862,10 @@ test "members share the catalog, and nothing else" {
     :shared_input("PUT /me/:mark/:paper", "paper"),
     :shared_input("DELETE /me/:mark/:paper", "paper"),
     :shared_reply("GET /me/:mark"),
+
+    // A code works for whoever has it, and this test hands a librarian's fresh one to a leaver.
+    :shared_input("POST /join", "code"),
+    :outlives_removal("POST /join"),
   ])
 }
 

@@ -8,7 +8,9 @@ import time
 import unix
 import web
 
-data Login is Json { name: Text, password: Text }
+data Login is Json { name: Text, password: Text, code: Text? = none }
+data Invitee is Json { name: Text }
+data Invitation is Json { code: Text }
 data Joined is Json { token: Text }
 data Citation is Json { citation: Text }
 
@@ -25,6 +27,7 @@ data Draft is Json { posted_at: Moment, references: List<Entry> }
 data Feed is Json { recommendations: List<Entry>, tray: List<Entry> }
 data Page is Json { items: List<Entry>, next: Int? }
 
+const password = "a long password"
 const member_count = 5
 const drafts_per_member = 1_000
 const references_per_draft = 40
@@ -32,18 +35,33 @@ const references_per_draft = 40
 // Starts the server, and waits until it says that it's ready.
 fn start() -> exec.Child {
   program = settings.program("PROGRAM") else panic("PROGRAM isn't set")
-  options = exec.Start { output: :pipe, error: :inherit, overrides: exec.any_environment() }
+  options = exec.Start {
+    output: :pipe,
+    error: :inherit,
+    overrides: exec.any_environment(),
+    settings: [
+      exec.EnvVar { name: "LIBRARIAN_NAME", value: "lib" },
+      exec.EnvVar { name: "LIBRARIAN_PASSWORD", value: password },
+    ],
+  }
+
   :started(server) = exec.start(program, options) else panic("the server didn't start")
   if Exec.stream(server, :output)?.next() is none { panic("the server didn't start") }
   server
 }
 
-fn sign_up(url: Url, name: Str) -> web.Client {
+fn signed_in(url: Url, path: Url, login: Login) -> web.Client {
   var api = web.Client { site: web.site(url) }
-  login = Login { name, password: "a long password" }
-  token = api.post_json<Joined>("/join", json.encode(login)).token
+  token = api.post_json<Joined>(path, json.encode(login)).token
   api.auth = web.bearer_from_secret(copy token, url)
   api
+}
+
+fn librarian(url: Url) -> web.Client { signed_in(url, "/login", Login { name: "lib", password }) }
+
+fn sign_up(url: Url, name: Str) -> web.Client {
+  sent = librarian(url).post_json<Invitation>("/invitations", json.encode(Invitee { name }))
+  signed_in(url, "/join", Login { name, password, code: sent.code })
 }
 
 // A few papers are cited by many drafts, and most by one or two.
