@@ -30,6 +30,7 @@
 - An invitation's code works once, for that name alone, for seven days. It's shown once, and is never logged. Inviting the name again ends the earlier code. Someone who's invited isn't a member until they join.
 - Names compare as they do at login. A member's name is spelled as they typed it when they joined.
 - Every bad code gets the same 403, whatever name and password come with it. A refused join doesn't use up the code.
+- Members are listed in the order that they joined. Their `drafts` counts the live ones that they posted, even those that they've taken their name off. The list's `next` is a text, and any other `from` gets the first page, as in a search.
 - There's no password reset, since a librarian could use it to read someone's marks.
 - A member who leaves loses their marks and is no longer named, but their drafts stay.
 - A title or citation has at most 1,000 characters, an abstract 10,000, and a draft 1,000 references and 100 coauthors. A draft that would take over a second to save is refused, as one with a million characters of musical notation is. A member may have 1,000 drafts, add 100,000 papers, and put each mark on 50,000.

@@ -725,6 +725,46 @@ test "a code is neither logged nor stored, even under an idempotency key" {
   })
 }
 
+fn member_names(page: scenarios.Reply) -> List<Text> {
+  List.filled_by(page.int_at("items.size"), at => page.text_at("items.{at}.name"))
+}
+
+test "a librarian lists the members, with the live drafts that each has posted" {
+  with_server(() => {
+    (ann, bo, librarian) = (sign_up("ann"), sign_up("bo"), log_in("lib"))
+    _ = invite("cy")
+    ids = List.filled_by(3, _ => post(ann, "Sheaves", [], ["bo"]))
+    expect ann.delete("/drafts/{ids[0]}").status() == 204
+    expect ann.delete("/me/wrote/{ids[1]}").status() == 204
+    listed = librarian.get("/members")
+    expect listed.int_at("items.size") == 3 and not listed.contains("next")
+    expect listed.json_at("items.0") == `{"name":"lib","is_librarian":true,"drafts":0}`
+    expect listed.json_at("items.1") == `{"name":"ann","is_librarian":false,"drafts":2}`
+    expect listed.json_at("items.2") == `{"name":"bo","is_librarian":false,"drafts":0}`
+    expect bo.get("/members").status() == 403 and anonymous().get("/members").status() == 401
+    expect librarian.get("/members?from=nonsense").body == listed.body
+  })
+}
+
+test "the members come in pages, which have each once even if some leave between them" {
+  set_time_limit(120s)
+  with_server(() => {
+    librarian = log_in("lib")
+    names = List.filled_by(502, at => "member{at}")
+    for at, name in names {
+      if at == 499 { expect not librarian.get("/members").contains("next") }
+      code = send_invitation(librarian, name).text_at("code")
+      expect join(name, code, "{name} password").status() == 200
+    }
+
+    first = librarian.get("/members")
+    expect member_names(first) == ["lib"] + names[..499]
+    for name in names[498..500] { expect log_in(name).delete("/me").status() == 204 }
+    second = librarian.get("/members?from={first.text_at("next")}")
+    expect member_names(second) == names[500..] and not second.contains("next")
+  })
+}
+
 // Each member's latest client, and each code that has been issued.
 data Callers { clients: List<TestClient>, codes: List<Text> = [] }
 
@@ -809,6 +849,12 @@ fn compare_with_model(seed: u64, members_change: Bool) {
         else => {}
       }
 
+      listed = callers.clients[Int(Member.lib)].get("/members")
+      expect member_names(listed) == expected.members.map(member => "{member}")
+      for at, member in expected.members {
+        expect listed.int_at("items.{at}.drafts") == expected.drafts_by(member).size
+      }
+
       for member in [Member.ann, :bo] {
         client = callers.clients[Int(member)]
         if expected.members.has(member) {
@@ -845,7 +891,7 @@ fn set_up_member(name: Str) -> Customer {
   Customer {
     people: [member],
     staff: [librarian],
-    staff_only: ["/merges/*", "/invitations"],
+    staff_only: ["/merges/*", "/invitations", "/members/*"],
     leavers: [(spare, spare.new_request("POST", "/logout", ""))],
   }
 }

@@ -38,7 +38,7 @@ data Paper {
 
 pub type Model {
   pub week: Int = 0,
-  pub members: List<Member> = [:ann, :bo, :lib],
+  pub members: List<Member> = [:lib, :ann, :bo],
   invitations: List<Invitation> = [],
   papers: Map<Int, Paper> = Map(),
   marks: List<(Member, Word, Int)> = [],
@@ -62,6 +62,10 @@ pub fn Model.marked(self, member: Member, word: Word) -> List<Int> {
   }
 
   found.sorted()
+}
+
+pub fn Model.drafts_by(self, member: Member) -> List<Int> {
+  @papers.keys().filter(id => @papers[id].draft?.poster == member)
 }
 
 pub fn Model.is_seed(self, member: Member, id: Int) -> Bool {
