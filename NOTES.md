@@ -11,6 +11,8 @@
 5. Nobody else can rewrite my draft or its reference list. Only a librarian can take it down, or merge references.
 6. Nobody else can see or change what I've claimed, saved, dismissed or seen, and the log doesn't name those papers.
 7. Nobody joins without a librarian's invitation for their name, and one invitation makes at most one account.
+8. Neither inviting nor removing gives a librarian a way into an existing member's account or marks.
+9. Removing a member withdraws no draft that someone else posted, and changes nobody else's marks.
 
 ## Other rules
 - A week runs from Monday to Sunday in UTC. A draft is new in the week that it was first posted, and a revision keeps that date.
@@ -31,6 +33,7 @@
 - Names compare as they do at login. A member's name is spelled as they typed it when they joined.
 - Every bad code gets the same 403, whatever name and password come with it. A refused join doesn't use up the code.
 - Members are listed in the order that they joined. Their `drafts` counts the live ones that they posted, even those that they've taken their name off. The list's `next` is a text, and any other `from` gets the first page, as in a search.
-- There's no password reset, since a librarian could use it to read someone's marks.
+- There's no password reset, since a librarian could use it to read someone's marks. A member who's locked out is removed and invited again, as a new member.
 - A member who leaves loses their marks and is no longer named, but their drafts stay.
+- Removing a member does what leaving does. With `drafts=withdraw`, it also withdraws each draft that they posted, even one that they've denied, and none that they only coauthored. A librarian can't be removed, and nor can someone who has only been invited.
 - A title or citation has at most 1,000 characters, an abstract 10,000, and a draft 1,000 references and 100 coauthors. A draft that would take over a second to save is refused, as one with a million characters of musical notation is. A member may have 1,000 drafts, add 100,000 papers, and put each mark on 50,000.

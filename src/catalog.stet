@@ -253,6 +253,10 @@ pub fn Catalog.revise(edit self, id: PaperId, title: Title, authors: [Text], tak
 // The paper stays, with its title and authors, since other drafts may cite it.
 pub fn Catalog.withdraw(edit self, id: PaperId) { @drafts.remove(id) }
 
+pub fn Catalog.withdraw_all_by(edit self, poster: Str) {
+  for id in @drafts.all_with_key(it => it.posted_by, poster).keys() { @withdraw(id) }
+}
+
 pub fn Catalog.paper(self, id: PaperId) -> Paper {
   @papers.get(id) else panic("a paper is never removed")
 }

@@ -3,14 +3,18 @@ import error
 import json { Json }
 import server/auth
 import server/http { Request, Response, Staff }
+import server/members
+import server/saved_state { Tx }
 import server/verbs { Verbs }
 import ./access
+import ./catalog { Catalog, PaperId }
 import ./state { database }
 import ./views { Page, listed_per_page }
 
 pub fn add_routes(edit router: http.Router<Text>) {
   router.write("POST /invitations", invite)
   router.read("GET /members", list)
+  router.write("DELETE /members/:name", remove)
 }
 
 data Invitee is Json { name: Text }
@@ -40,4 +44,44 @@ fn list(_: Staff<Text>, request: Request, start: ListStart) -> Page<MemberView> 
     }),
     next: page.next,
   })
+}
+
+type Withdraw = Text where it == "withdraw", "must be withdraw, or be left out"
+data Removal { drafts: Withdraw? = none }
+Removal is http.Query { null_is_none = false }
+
+// The member's shelf goes afterward, by State.remove_member, as it does when they leave.
+fn remove(caller: Staff<Text>, request: Request, name: Str, removal: Removal) -> Response {
+  database.write(request, caller, (state, tx) => {
+    if not access.is_librarian(tx) { fail error.forbidden() }
+    tx.allow_when_full()  // This is the cure for a member who has filled the server.
+    remove_named(edit state.catalog, edit tx, caller, name, removal)
+    http.empty(204)
+  })
+}
+
+fn remove_named(
+  edit catalog: Catalog,
+  edit tx: Tx,
+  caller: Staff<Text>,
+  name: Str,
+  removal: Removal,
+) {
+  // The named member's drafts all go if that was asked for, and nobody else's ever do.
+  spec named = (old tx).members.any_by_name(name)?.id
+  claim every id: PaperId {
+    was = (old catalog).drafts.row(id)
+    is_withdrawn = succeeds and removal.drafts is not none and was?.posted_by == named
+    catalog.drafts.row(id) == if is_withdrawn { none } else { was }
+  }
+
+  claim identical(catalog.papers, (old catalog).papers)
+    and identical(catalog.merges, (old catalog).merges)
+
+  // by_name would miss a member whose name has an @.
+  member = error.found(tx.members.any_by_name(name))
+
+  // This refuses with 403 if they're a librarian too.
+  members.remove_account(edit tx, member.id, members.as_staff(caller), database)
+  if removal.drafts is not none { catalog.withdraw_all_by(member.id) }
 }

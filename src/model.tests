@@ -3,6 +3,7 @@
 import random
 
 pub type Member = ann | bo | lib
+pub type Drafts = stay | withdraw
 pub type Word = wrote | saved | dismissed
 
 // A reference that's a number names a paper in the catalog, and any other is a citation.
@@ -23,6 +24,7 @@ pub type Action =
   | invite(Member)
   | join(Joining)
   | leave
+  | remove(Member, Drafts)
 
 data Invitation { invitee: Member, week: Int, is_open: Bool = true }
 
@@ -202,6 +204,15 @@ pub fn Model.apply(edit self, by: Member, action: Action) -> Int {
       return 200
     }
     :leave => @forget(by)
+    :remove(member, drafts) => {
+      if by != :lib or member == :lib { return 403 }
+      if not @members.has(member) { return 404 }
+      if drafts is :withdraw {
+        for id in @drafts_by(member) { @papers[id].draft = none }
+      }
+
+      @forget(member)
+    }
   }
 
   204
@@ -258,7 +269,8 @@ pub fn Model.any_request_about_members(self, edit rng: random.Rng) -> (Member, A
   code: Int? = if rng.below(3) == 0 { rng.below(@invitations.size + 1) } else { latest }
   joining = Joining { code, has_good_password: rng.below(5) > 0 }
   match (@members.has(person), rng.below(8)) {
-    (true, 0..=3) => (person, :leave)
+    (true, 0) => (person, :leave)
+    (true, 1..=3) => (staff, :remove(Member.all[rng.below(3)], Drafts.all[rng.below(2)]))
     (true, 4..=5) | (false, 0..=2) => (staff, :invite(person))
     else => (if rng.below(8) == 0 { Member.all[rng.below(3)] } else { person }, :join(joining))
   }

@@ -37,8 +37,8 @@ pub fn State.save_shelf(edit self, tx: Tx, take shelf: Shelf) {
   @shelves.put(tx.user_id, Private(tx.user_id, shelf))
 }
 
-// The library calls this as a member who has left. What they added to the catalog stays, since
-// other members' work cites it.
+// The library calls this as a member who has left or been removed. What they added to the catalog
+// stays, since other members' work cites it.
 pub fn State.remove_member(edit self, edit tx: Tx, _member_id: Str) {
   // A new table won't compile until it's listed here.
   State { catalog: _, invitations: _, shelves: _ } = self
