@@ -4,9 +4,8 @@ import server/account
 import server/http { Anyone, NoLimit, Request, Response, SignedIn }
 import server/members
 import server/rules
-import server/saved_state { Draft }
 import server/verbs { Verbs }
-import ./invitations { Invitations }
+import ./invitations
 import ./state { database, State }
 
 pub fn add_routes(edit router: http.Router<Text>) {
@@ -33,10 +32,13 @@ fn join(_: Anyone<NoLimit>, request: Request) -> Response {
     fail invitations.refusal()
   }
 
-  members.sign_up_and_log_in(request, login, database, (Draft { state, tx }, member) => {
-    claim if succeeds { Invitations.redeem returned _ }
+  members.sign_up_and_log_in(request, login, database, (change, member) => {
+    claim if succeeds {
+      (old change).state.invitations.admit(change.tx, code)
+        and change.state.invitations.by_code.row(code) is none
+    }
 
-    state.invitations.redeem(tx, code)
+    change.state.invitations.redeem(change.tx, code)
     member.to_member().to_response()
   }) catch problem {
     // Another request may have used the code while this one's password was being hashed.

@@ -254,7 +254,20 @@ pub fn Catalog.revise(edit self, id: PaperId, title: Title, authors: [Text], tak
 pub fn Catalog.withdraw(edit self, id: PaperId) { @drafts.remove(id) }
 
 pub fn Catalog.withdraw_all_by(edit self, poster: Str) {
-  for id in @drafts.all_with_key(it => it.posted_by, poster).keys() { @withdraw(id) }
+  claim identical(self, Catalog { ..old self, drafts: @drafts })
+  claim every id: PaperId {
+    was = (old @drafts).row(id)
+    @drafts.row(id) == if was?.posted_by == poster { none } else { was }
+  }
+
+  posted = @drafts.all_with_key(it => it.posted_by, poster).keys()
+  for at, id in posted {
+    invariant every other: PaperId {
+      @drafts.row(other) == if posted[..at].has(other) { none } else { (old @drafts).row(other) }
+    }
+
+    @withdraw(id)
+  }
 }
 
 pub fn Catalog.paper(self, id: PaperId) -> Paper {

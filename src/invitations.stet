@@ -35,12 +35,16 @@ pub fn Invitation.is_for(self, tx: Tx, name: Str) -> Bool {
   invited.is_spelled(name)
 }
 
+// Whether the code is current, and was sent to the name of the member whom the change is for.
+pub spec fn Invitations.admit(self, tx: Tx, code: CodeHash) -> Bool {
+  @by_code.row(code) is some(invitation)
+    and tx.now < invitation.expires_at
+    and tx.members.any_by_name(invitation.name)?.id == tx.user_id
+}
+
 // Uses up the invitation of the member who is signing up in this change.
 pub fn Invitations.redeem(edit self, tx: Tx, code: CodeHash) {
-  claim succeeds
-    == ((old @by_code).row(code) is some(invitation)
-      and tx.now < invitation.expires_at
-      and tx.members.any_by_name(invitation.name)?.id == tx.user_id)
+  claim succeeds == (old self).admit(tx, code)
   claim every other: CodeHash {
     @by_code.row(other) == if succeeds and other == code { none } else { (old @by_code).row(other) }
   }

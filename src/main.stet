@@ -12,11 +12,13 @@ import server/http
 import server/members
 import server/private_rows
 import server/saved_state
+import server/session
 import ./access
 import ./accounts
 import ./catalog
 import ./drafts
 import ./feeds
+import ./invitations
 import ./membership
 import ./merges
 import ./papers
@@ -36,9 +38,15 @@ claim never uses catalog.Catalog.revise except [drafts.revise_draft]
 // change.
 claim never uses account.sign_up_with_rules except [members.sign_up_and_log_in]
 claim never uses members.sign_up_and_log_in except [accounts.join]
+claim never uses members.add_account except [invitations.FreeName.new, members.add_admin_from_env]
 
-// No route changes a member's role.
+// A session begins only with the account, or with its password.
+claim never uses session.begin_with except [members.sign_up_and_log_in, members.log_in_by_name]
+
+// No route changes a member's role, password or name.
 claim never uses members.set_role
+claim never uses members.set_password
+claim never uses members.set_name
 
 fn add_routes(edit router: http.Router<Text>) {
   accounts.add_routes(edit router)
