@@ -1,5 +1,5 @@
 // Runs the built server on a large institute's catalog and the largest draft, kills it, and then
-// sends the largest bodies and floods a tray.
+// sends the largest bodies, floods a tray and removes a member whose quotas are full.
 import exec
 import json { Json }
 import random
@@ -26,6 +26,8 @@ data Entry is Json { id: Int }
 data Draft is Json { posted_at: Moment, references: List<Entry> }
 data Feed is Json { recommendations: List<Entry>, tray: List<Entry> }
 data Page is Json { items: List<Entry>, next: Int? }
+data Member is Json { name: Text, drafts: Int }
+data Members is Json { items: List<Member> }
 
 const password = "a long password"
 const member_count = 5
@@ -130,6 +132,33 @@ fn flood_a_tray(url: Url) {
   if arrived != citing.reversed() { panic("the tray doesn't have each citing draft once") }
 }
 
+// Di posts 1,000 drafts of 1,000 references, which add the 100,000 papers that a member may. They
+// all cite the reader, whose feed has to be as it was once Di is removed.
+fn remove_a_flooder(url: Url, reader: web.Client, feed_path: Url, cited: Citation) {
+  before = reader.request(feed_path, web.Request {}).body
+  di = sign_up(url, "di")
+  var posted = List<Entry>()
+  for number in 0..drafts_per_member {
+    references = List.filled_by(1_000, at => {
+      if at == 0 { cited } else { Citation { citation: "Spam {(number * 999 + at) % 99_000}" } }
+    })
+
+    posted.push(di.post_json<Entry>("/drafts", json.encode(Submission {
+      title: "Spam",
+      references,
+    })))
+  }
+
+  _ = di.request("/me/wrote/{posted[0].id}", web.Request { method: "DELETE" })
+  lib = librarian(url)
+  if lib.get_json<Members>("/members").items.last() != (Member { name: "di", drafts: 1_000 }) {
+    panic("the list doesn't count each of the member's drafts")
+  }
+
+  _ = lib.request("/members/di?drafts=withdraw", web.Request { method: "DELETE" })
+  if reader.request(feed_path, web.Request {}).body != before { panic("the feed isn't as it was") }
+}
+
 fn main() {
   url = settings.url("URL") else panic("URL isn't set")
   var server = start(), rng = random.new(1)
@@ -155,6 +184,7 @@ fn main() {
   server = start()
   if ann.get_json<Feed>(path) != feed { panic("the feed has changed in a restart") }
 
+  remove_a_flooder(url, ann, path, largest_draft().references[999])
   send_largest_bodies(url)
   flood_a_tray(url)
 
