@@ -1,0 +1,2 @@
+G*DâG"!¬>Ω`“"EÄ>[„À
+,)Â•bW’Ãºæ
