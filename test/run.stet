@@ -1,5 +1,6 @@
-// Runs the built server on a large institute's catalog and the largest draft, kills it, and then
-// sends the largest bodies, floods a tray and removes a member whose quotas are full.
+// Runs the built server on a growing catalog. Then runs it on a large institute's catalog and the
+// largest draft, kills it, sends the largest bodies, floods a tray and removes a member whose
+// quotas are full.
 import exec
 import json { Json }
 import random
@@ -35,13 +36,14 @@ const drafts_per_member = 1_000
 const references_per_draft = 40
 
 // Starts the server, and waits until it says that it's ready.
-fn start() -> exec.Child {
+fn start(folder: Setting) -> exec.Child {
   program = settings.program("PROGRAM") else panic("PROGRAM isn't set")
   options = exec.Start {
     output: :pipe,
     error: :inherit,
     overrides: exec.any_environment(),
     settings: [
+      exec.EnvVar { name: "DATA", value: folder },
       exec.EnvVar { name: "LIBRARIAN_NAME", value: "lib" },
       exec.EnvVar { name: "LIBRARIAN_PASSWORD", value: password },
     ],
@@ -159,9 +161,37 @@ fn remove_a_flooder(url: Url, reader: web.Client, feed_path: Url, cited: Citatio
   if reader.request(feed_path, web.Request {}).body != before { panic("the feed isn't as it was") }
 }
 
+// The reply is long, and the walk slows by a few milliseconds at a time. So at some size, a
+// request's 250 ms of CPU time run out just after the walk, as the reply is being written.
+fn read_as_the_catalog_grows(url: Url) {
+  (ann, bo) = (sign_up(url, "ann"), sign_up(url, "bo"))
+  title = "\u{1}".repeat(1_000)
+  thesis = ann.post_json<Entry>("/papers", json.encode(Citation { citation: title }))
+  _ = ann.request("/me/wrote/{thesis.id}", web.Request { method: "PUT" })
+  citing = json.encode(Submission { title, references: [Citation { citation: title }] })
+  for _ in 0..500 { _ = bo.post_json<Entry>("/drafts", citing) }
+
+  references = List.filled_by(1_000, at => Citation { citation: "Paper {at}" })
+  body = json.encode(Submission { title: "Draft", references })
+  for number in 0..5 {
+    member = sign_up(url, "member{number}")
+    for count in 1..=drafts_per_member {
+      _ = member.post_json<Entry>("/drafts", body)
+      if count % 10 != 0 { continue }
+      began = Clock.monotonic()
+      _ = ann.request("/feed", web.Request { effect: :once })
+      if Clock.monotonic() - began > 400ms { return }
+    }
+  }
+}
+
 fn main() {
   url = settings.url("URL") else panic("URL isn't set")
-  var server = start(), rng = random.new(1)
+  var server = start("growing"), rng = random.new(1)
+  read_as_the_catalog_grows(url)
+  _ = exec.stop(server, :kill, 0s)
+
+  server = start("large")
   for number in 0..member_count { post_drafts(sign_up(url, "member{number}"), edit rng) }
 
   // Ann's draft shares a reference with a draft of Bo's, whose largest draft cites her thesis.
@@ -181,7 +211,7 @@ fn main() {
   if feed.tray != [largest] { panic("the citing draft isn't in the tray") }
 
   _ = exec.stop(server, :kill, 0s)
-  server = start()
+  server = start("large")
   if ann.get_json<Feed>(path) != feed { panic("the feed has changed in a restart") }
 
   remove_a_flooder(url, ann, path, largest_draft().references[999])
