@@ -6,7 +6,7 @@ import server/saved_state { Tx }
 import server/verbs { Verbs }
 import ./access
 import ./catalog { Abstract, Catalog, Draft, PaperId, Title, WebAddress }
-import ./state { database }
+import ./state { database, read_json }
 import ./views { Added, Titled }
 
 pub fn add_routes(edit router: http.Router<Text>) {
@@ -202,9 +202,9 @@ data DraftView is Json {
   references: List<Titled>,
 }
 
-fn show(_: SignedIn<Text>, request: Request, id: PaperId) -> DraftView {
+fn show(_: SignedIn<Text>, request: Request, id: PaperId) -> Response {
   members = database.members()
-  database.read(request, state => {
+  read_json(request, state => {
     draft = error.found(state.catalog.drafts.get(id))
     paper = state.catalog.paper(id)
     DraftView {

@@ -10,7 +10,7 @@ import ./catalog { Catalog, PaperId }
 import ./links { Link }
 import ./reader { Reader, is_among }
 import ./recommend { Recommendation }
-import ./state { database }
+import ./state { database, read_json }
 import ./tray
 import ./views { PageSize, PageStart, Titled }
 import ./week { Week }
@@ -114,14 +114,18 @@ fn tray_view(catalog: Catalog, members: Members, reader: Reader, from: PaperId?)
   TrayView { items: tray_entries(catalog, members, reader, page.links), next: page.next }
 }
 
-fn show_tray(caller: SignedIn<Text>, request: Request, start: PageStart) -> TrayView {
+fn show_tray(caller: SignedIn<Text>, request: Request, start: PageStart) -> Response {
   claim before tray_view(_, _, reader, from) { reader.member == caller.id and from == start.from }
   claim if succeeds {
-    any tray_view(_, _, _, _) returned view { view == result }
+    any tray_view(_, _, _, _) returned view {
+      any http.json_of<TrayView>(_, sent) returned reply {
+        sent == view and identical(reply, result)
+      }
+    }
   }
 
   members = database.members()
-  database.read(
+  read_json(
     request,
     state => tray_view(state.catalog, members, access.reader_for(state, caller), start.from),
   )
@@ -225,7 +229,7 @@ fn feed_view(
   }
 }
 
-fn show_feed(caller: SignedIn<Text>, request: Request, wanted: WantedFeed) -> FeedView {
+fn show_feed(caller: SignedIn<Text>, request: Request, wanted: WantedFeed) -> Response {
   claim before feed_view(_, _, reader, shown_week, limit) {
     reader.member == caller.id
       and limit == wanted.limit
@@ -233,13 +237,17 @@ fn show_feed(caller: SignedIn<Text>, request: Request, wanted: WantedFeed) -> Fe
   }
 
   claim if succeeds {
-    any feed_view(_, _, _, _, _) returned view { view == result }
+    any feed_view(_, _, _, _, _) returned view {
+      any http.json_of<FeedView>(_, sent) returned reply {
+        sent == view and identical(reply, result)
+      }
+    }
   }
 
   day = wanted.week else time.date(Clock.now())
   week = error.check_field("week", Week.around(day), "is too early")
   members = database.members()
-  database.read(request, state => {
+  read_json(request, state => {
     feed_view(state.catalog, members, access.reader_for(state, caller), week, wanted.limit)
   })
 }

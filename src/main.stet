@@ -34,6 +34,9 @@ claim never uses private_rows.read_as except [access.reader_for, access.writer_f
 claim never uses catalog.Catalog.post except [drafts.add_draft]
 claim never uses catalog.Catalog.revise except [drafts.revise_draft]
 
+// However long a read takes, there's time to write its reply.
+claim never uses saved_state.Database.read except [state.read_json]
+
 // Only `join` signs anyone up, and by the one call that can use up an invitation in the same
 // change.
 claim never uses account.sign_up_with_rules except [members.sign_up_and_log_in]

@@ -8,7 +8,7 @@ import server/saved_state { Tx }
 import server/verbs { Verbs }
 import ./access
 import ./catalog { Catalog, PaperId }
-import ./state { database }
+import ./state { database, read_json }
 import ./views { Page, listed_per_page }
 
 pub fn add_routes(edit router: http.Router<Text>) {
@@ -34,9 +34,9 @@ data MemberView is Json { name: Text, is_librarian: Bool, drafts: Int }
 data ListStart is http.Query { from: Text = "" }
 
 // In the order that they joined.
-fn list(_: Staff<Text>, request: Request, start: ListStart) -> Page<MemberView> {
+fn list(_: Staff<Text>, request: Request, start: ListStart) -> Response {
   page = database.members().list(after: start.from, limit: listed_per_page)
-  database.read(request, state => Page {
+  read_json(request, state => Page {
     items: page.items.map(member => MemberView {
       name: member.name,
       is_librarian: member.role >= access.librarian_role,

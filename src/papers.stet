@@ -6,7 +6,7 @@ import server/http { Request, Response, SignedIn }
 import server/members { Members }
 import server/verbs { Verbs }
 import ./catalog { Catalog, PaperId, Title, with_plain_spaces }
-import ./state { database }
+import ./state { database, read_json }
 import ./views { Added, Page, PageSize, Titled }
 
 pub fn add_routes(edit router: http.Router<Text>) {
@@ -45,9 +45,9 @@ fn view(catalog: Catalog, members: Members, id: PaperId) -> PaperView {
   }
 }
 
-fn show(_: SignedIn<Text>, request: Request, id: PaperId) -> PaperView {
+fn show(_: SignedIn<Text>, request: Request, id: PaperId) -> Response {
   members = database.members()
-  database.read(request, state => view(state.catalog, members, id))
+  read_json(request, state => view(state.catalog, members, id))
 }
 
 type Words = Text where it.size <= 200, "must have at most 200 bytes"
@@ -55,10 +55,10 @@ data Search is http.Query { q: Words = "", from: Text = "", limit: PageSize = 50
 
 // Lists the papers whose titles have all of the words, newest first. Those that are merged are
 // listed too, since a duplicate may have the spelling that a member looks for.
-fn search(_: SignedIn<Text>, request: Request, wanted: Search) -> Page<PaperView> {
+fn search(_: SignedIn<Text>, request: Request, wanted: Search) -> Response {
   members = database.members()
   query = text_search.fold(with_plain_spaces(wanted.q))
-  database.read(request, state => {
+  read_json(request, state => {
     page = state.catalog.papers.all().reversed().page(wanted.from, wanted.limit, (id, paper) => {
       title = text_search.fold(paper.title)
       if not query.words().all(word => title.contains(word)) { return none }

@@ -6,7 +6,7 @@ import server/verbs { Verbs }
 import ./access
 import ./catalog { PaperId }
 import ./reader { Mark }
-import ./state { database }
+import ./state { database, read_json }
 import ./views { PageStart, Titled, listed_per_page }
 
 pub fn add_routes(edit router: http.Router<Text>) {
@@ -19,10 +19,10 @@ pub fn add_routes(edit router: http.Router<Text>) {
 
 data Marked is Json { items: List<Titled>, next: PaperId? }
 
-fn list(caller: SignedIn<Text>, request: Request, mark: Mark, start: PageStart) -> Marked {
-  claim if succeeds { result.items.size <= 500 }
+fn list(caller: SignedIn<Text>, request: Request, mark: Mark, start: PageStart) -> Response {
+  claim before http.json_of<Marked>(_, sent) { sent.items.size <= 500 }
 
-  database.read(request, state => {
+  read_json(request, state => {
     papers = access.reader_for(state, caller).papers_marked(state.catalog, mark)
     rest = papers.keys().filter(id => id >= (start.from else 1)).sorted()
     Marked {
