@@ -2,6 +2,7 @@
 
 ## Open questions
 - **Should an invitation end when the librarian who sent it leaves?** It doesn't, since the ticket gives each one seven days. So a librarian who is about to leave could keep a code, and come back as a plain member under that name. Another librarian can end the code by inviting the name again, or remove the account.
+- **Should a member whose name has an @ be allowed as a coauthor?** A draft that names one is refused, as it was when anyone could sign up under another's address. They can be invited, listed and removed like anyone else. Now that a librarian vouches for each new name, joining could confirm it.
 
 ## Rules that must always hold
 1. Every recommendation comes with a path from a paper that I wrote or saved, and each of its links is in a reference list.

@@ -1,16 +1,20 @@
 # Preprints Near Your Work
 
-An HTTP service that ranks a mathematics institute's new drafts for each researcher. Members post drafts with their reference lists, and a librarian merges duplicate references. Each reader's weekly feed lists the drafts that are closest to the papers they wrote or saved, by personalized PageRank, with a short citation path for each. Drafts that cite the reader go in a separate tray.
+An HTTP service that ranks a mathematics institute's new drafts for each researcher. Members post drafts with their reference lists, and a librarian decides who is a member and merges duplicate references. Each reader's weekly feed lists the drafts that are closest to the papers they wrote or saved, by personalized PageRank, with a short citation path for each. Drafts that cite the reader go in a separate tray.
 
 ## Running it
 
     stet build
     LIBRARIAN_NAME=librarian LIBRARIAN_PASSWORD='choose your own' tmp/main
 
-It listens on `HOST` and `PORT` (127.0.0.1:8080), and keeps its data in the folder `DATA` (data/). To add another librarian, start it with another name. Here two members post drafts that share a reference, and Ann reads her feed:
+It listens on `HOST` and `PORT` (127.0.0.1:8080), and keeps its data in the folder `DATA` (data/). To add another librarian, start it with another name. Here the librarian invites two people, who join and post drafts that share a reference, and Ann reads her feed:
 
-    join() { curl -s 127.0.0.1:8080/join --json "{\"name\":\"$1\",\"password\":\"a long password\"}" | sed 's/.*"token":"\([^"]*\)".*/\1/'; }
-    ANN=$(join ann); BO=$(join bo)
+    field() { sed "s/.*\"$1\":\"\([^\"]*\)\".*/\1/"; }
+    LIB=$(curl -s 127.0.0.1:8080/login --json '{"name":"librarian","password":"choose your own"}' | field token)
+    invite() { curl -s 127.0.0.1:8080/invitations --oauth2-bearer $LIB --json "{\"name\":\"$1\"}" | field code; }
+    ANN_CODE=$(invite ann); BO_CODE=$(invite bo)
+    join() { curl -s 127.0.0.1:8080/join --json "{\"name\":\"$1\",\"password\":\"a long password\",\"code\":\"$2\"}" | field token; }
+    ANN=$(join ann $ANN_CODE); BO=$(join bo $BO_CODE)
     curl 127.0.0.1:8080/drafts --oauth2-bearer $ANN --json '{"title":"Sheaves","references":[{"citation":"Serre, FAC"}]}'
     curl 127.0.0.1:8080/drafts --oauth2-bearer $BO --json '{"title":"Stacks","references":[{"citation":"Serre, FAC"}]}'
     curl 127.0.0.1:8080/feed --oauth2-bearer $ANN
@@ -28,11 +32,15 @@ It listens on `HOST` and `PORT` (127.0.0.1:8080), and keeps its data in the fold
 
 ## Routes
 
-All but `/join`, `/login` and `/healthz` need a bearer token. A write that repeats an `Idempotency-Key` header is done once.
+All but `/join`, `/login` and `/healthz` need a bearer token. A write that repeats an `Idempotency-Key` header is done once. A code is shown only once, so a repeated invitation gets 409.
 
 | Route | What it does |
 |-|-|
-| `POST /join`, `POST /login` | Takes `{name, password}`, and returns a `token` |
+| `POST /invitations` | For a librarian: invites `{name}`, and returns `{name, code, expires_at}`. The code works once, for that name, for seven days |
+| `GET /members` | For a librarian: lists each member's `{name, is_librarian, drafts}` |
+| `DELETE /members/:name` | For a librarian: ends a member's account. With `?drafts=withdraw`, it also withdraws every draft that they posted |
+| `POST /join` | Takes `{name, password, code}`, and returns a `token` |
+| `POST /login` | Takes `{name, password}`, and returns a `token` |
 | `POST /logout`, `DELETE /me` | Ends the session, or the account |
 | `POST /drafts` | Posts `{title, references, abstract?, url?, coauthors?}`. A reference is `{"citation": text}` or `{"paper": id}`, and a coauthor is a member's name |
 | `GET`, `PUT`, `DELETE /drafts/:id` | Shows, revises or withdraws a draft |
@@ -43,7 +51,7 @@ All but `/join`, `/login` and `/healthz` need a bearer token. A write that repea
 | `GET /tray`, `PUT /tray/:draft/seen` | Lists the drafts that cite the reader, newest first, or marks one as seen |
 | `PUT`, `DELETE /merges/:id` | For a librarian: merges a duplicate by `{"into": id}`, or undoes that |
 
-`GET /tray` and `GET /me/:mark` list 500 entries at a time. If there are more, send the reply's `next` as `from`. The feed has the 500 newest unseen drafts of the tray, and if there are more, a `tray_next` to send to `GET /tray`.
+`GET /tray`, `GET /members` and `GET /me/:mark` list 500 entries at a time. If there are more, send the reply's `next` as `from`. The feed has the 500 newest unseen drafts of the tray, and if there are more, a `tray_next` to send to `GET /tray`.
 
 ## What's proved
 
@@ -63,23 +71,36 @@ The proofs take the store's and the server library's code on trust. They're abou
 - A well-formed submission that names only known papers and members is accepted, as is its poster's revision, unless it's over a quota.
 - A merge or an undo changes the one link that the librarian named, and no other.
 
+**Joining and removing,** up to the function that the route calls:
+
+- A join is saved only if its code is stored, hasn't expired and was sent to the new member's name. That change removes the code, so it makes at most one account. No other route calls the library's sign-up. Which spellings are one name, and that a new invitation ends the earlier one, is only tested.
+- A removal with `drafts=withdraw` withdraws every draft that the named member posted. No removal withdraws anyone else's, or changes a paper or a merge.
+- No route calls the library to set a member's password, name or role, or begins a session except by joining or logging in. That a namesake gets nothing of a removed member's is only tested.
+
 **The stored data,** for every route, including any that's added later:
 
 - Nobody but its poster revises a draft, nobody but its poster or a librarian withdraws it, and nobody but a librarian merges references. An author can only take their own name off someone else's draft. A draft is always posted as a new paper, so nobody can take over a withdrawn one, and a paper is added in the name of the member who sent it. These rules share no code with the routes' own checks of who may do what.
+- Nobody but a librarian adds an invitation, and it expires seven days later.
 - A paper is never removed, and a reference list names only papers in the catalog.
 - Every chain of merges has an end, which is the paper that the feed and the tray use for each duplicate on it. A live draft is never a duplicate. This is proved of an empty catalog and kept by each change, and isn't tested of data that's read from disk.
 - A member's marks are opened and changed only for that member, and read back as they were saved. What src/state.stet's present functions give a route for one member is the same whatever marks another has. A function that's added there isn't covered until src/privacy.stet calls it.
 
 ## What's checked at every change
 
-The rules above on who may change what, on removed papers and on reference lists are checked as the server runs too, as is that a draft isn't a duplicate. The quotas are only checked. A change that breaks one saves nothing.
+The rules above on who may change what, on adding invitations, on removed papers and on reference lists are checked as the server runs too, as is that a draft isn't a duplicate. The quotas are only checked. A change that breaks one saves nothing.
 
 ## What's only tested
 
-- Against slow models: that the scores are PageRank's (to within 0.00006 of the whole). Through the whole server, that each route passes on what it was sent, sets or clears the right mark, and refuses with the right status.
-- By examples: which citations match, search, the pages of marked papers, the titles, names and dates in replies, their JSON, what happens when a member leaves, that the default week is this one, who gets the librarian's role, and that the log doesn't name a marked paper. It does show that a member marked something, and when.
+- Against slow models: that the scores are PageRank's (to within 0.00006 of the whole). Through the whole server, that each route passes on what it was sent, sets or clears the right mark, and refuses with the right status, as people are invited, join, leave and are removed.
+- By examples: which citations match, search, the pages of marked papers and of members, the titles, names and dates in replies, their JSON, what happens when a member leaves or is removed, that every bad code gets the same reply, that a code is neither logged nor stored, that the default week is this one, who gets the librarian's role, and that the log doesn't name a marked paper. It does show that a member marked something, and when.
 - In two worlds: that no reply gives away what another member has claimed, saved, dismissed or seen. Unlike the proof, that would catch a route which copied a mark into the catalog. Neither covers how long a reply takes.
-- On the built server: that the largest draft is accepted, and that a tray of 12,000 long titles can be read.
-- By simulation: that an acknowledged draft survives crashes and disk faults, and that requests at the same time don't clash.
+- On the built server: that the largest draft is accepted, that a tray of 12,000 long titles can be read, that the feed answers at each size of a growing catalog, that a member with full quotas can be removed, and that data from before invitations gives the same replies.
+- By simulation: that an acknowledged draft survives crashes and disk faults, that a join or a removal is saved whole or not at all, and that requests at the same time don't clash.
+
+## Limits
 
 Each feed walks the whole graph. With 20,000 drafts of 40 references each, one took 0.7 s on a four-core machine. When more than about 30 are asked for at once at that size, some get 429 or 503 and have to be tried again. Past about ten million references in all, a feed needs more than a request's 256 MiB, and gets 507.
+
+- The quotas are for each member, so enough invited members can still make the graph too large. Eleven who fill theirs will do it. Removing them with `?drafts=withdraw` brings the feed back.
+- The drafts of a member who has already left, or who was removed without `?drafts=withdraw`, are withdrawn one by one.
+- Each invitation is compared with all that are still open, which took 14 ms with 5,000 of them.
