@@ -663,6 +663,7 @@ test "of two joins with one code at the same time, one is refused" {
     (code, names) = (invite("cy"), ["cy", "CY"])
     replies = simulate(only: [], () => tasks.map_index(2, at => join(names[at], code)))
     expect replies.map(reply => reply.status()).sorted() == [200, 403]
+    expect log_in("lib").get("/members").int_at("items.size") == 2
   })
 }
 
@@ -958,8 +959,8 @@ fn compare_with_model(seed: u64, members_change: Bool) {
     var callers = Callers { clients: [sign_up("ann"), sign_up("bo"), log_in("lib")] }
     var rng = random.new(seed), expected = Model()
     for _ in 0..40 {
-      (by, action) = if members_change and rng.below(expected.members.size + 1) < 2 {
-        expected.any_request_about_members(edit rng)
+      (by, action) = if members_change {
+        expected.any_request_as_members_change(edit rng)
       } else {
         expected.any_request(edit rng)
       }

@@ -261,8 +261,9 @@ pub fn Model.any_request(self, edit rng: random.Rng) -> (Member, Action) {
   }
 }
 
-// These too are mostly allowed, and a join usually has one of the name's last codes.
-pub fn Model.any_request_about_members(self, edit rng: random.Rng) -> (Member, Action) {
+// At least half of these are about who is a member, and a join usually has the name's last code.
+pub fn Model.any_request_as_members_change(self, edit rng: random.Rng) -> (Member, Action) {
+  if rng.below(@members.size + 1) >= 2 { return @any_request(edit rng) }
   person = Member.all[rng.below(2)]
   staff = if rng.below(8) == 0 { Member.all[rng.below(2)] } else { Member.lib }
   latest = @invitations.find_last_where(it => it.invitee == person)
@@ -293,4 +294,23 @@ test "the model's requests lead to chains of merges, full trays and feeds" {
   }
 
   expect chains >= 10 and trays >= 20 and feeds >= 10
+}
+
+test "the model's requests lead to joins, refused codes and removals that withdraw drafts" {
+  var joins = 0, refusals = 0, withdrawals = 0
+  for seed in 0..20 {
+    var rng = random.new(u64(seed)), model = Model {}
+    for _ in 0..40 {
+      (by, action) = model.any_request_as_members_change(edit rng)
+      has_drafts = action is :remove(member, :withdraw) and not model.drafts_by(member).is_empty()
+      match (action, model.apply(by, action)) {
+        (:join(_), 200) => joins += 1
+        (:join(_), 403) => refusals += 1
+        (_, 204) if has_drafts => withdrawals += 1
+        else => {}
+      }
+    }
+  }
+
+  expect joins >= 20 and refusals >= 20 and withdrawals >= 3
 }
