@@ -21,7 +21,7 @@ pub fn add_routes(edit router: http.Router<Text>) {
   members.on_removed(edit router, database, State.remove_member)
 }
 
-// server/members limits these two itself.
+// server/members limits these two itself. A wrong code isn't limited, since none can be guessed.
 fn join(_: Anyone<NoLimit>, request: Request) -> Response {
   code = sha256.sha256((account.text_if_sent(request, "code") catch _ { none }) else "")
 
