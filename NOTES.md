@@ -1,19 +1,22 @@
 # Notes
 
 ## Open questions
-- **Should an invitation end when the librarian who sent it leaves?** It doesn't, since the ticket gives each one seven days. So a librarian who is about to leave could keep a code, and come back as a plain member under that name. Another librarian can end the code by inviting the name again, or remove the account.
-- **Should a member whose name has an @ be allowed as a coauthor?** A draft that names one is refused, as it was when anyone could sign up under another's address. They can be invited, listed and removed like anyone else. Now that a librarian vouches for each new name, joining could confirm it.
+- **Are two citations with no letters or digits alike?** Read to the letter, they compare equal. But then `\EGA` and `\SGA` would be suggested as one paper, so they aren't. For the same reason, a DOI needs something after its `/`.
+- **Should `\&` count as `&`?** It's a TeX command, so it's dropped as the ticket says, and the surname in `Atiyah \& Singer, …` is Singer. BibTeX writes it that way, so keeping it would find more duplicates.
 
 ## Rules that must always hold
 1. Every recommendation comes with a path from a paper that I wrote or saved, and each of its links is in a reference list.
 2. A draft that cites me always reaches my tray, exactly once.
 3. I'm never recommended a paper that I wrote or dismissed, even under a duplicate reference.
 4. My feed has the week's closest drafts, closest first, and equal scores fall in date order.
-5. Nobody else can rewrite my draft or its reference list. Only a librarian can take it down, or merge references.
+5. Nobody else can rewrite my draft or its reference list. Only a librarian can take it down, merge references or keep them apart.
 6. Nobody else can see or change what I've claimed, saved, dismissed or seen, and the log doesn't name those papers.
 7. Nobody joins without a librarian's invitation for their name, and one invitation makes at most one account.
 8. Neither inviting nor removing gives a librarian a way into an existing member's account or marks.
 9. Removing a member withdraws no draft that someone else posted, and changes nobody else's marks.
+10. Two papers that are kept apart never become one, by any chain of merges.
+11. A batch of merges is done whole or not at all, even in a crash.
+12. Every suggestion is a merge that would be accepted on its own, and nothing is merged until a librarian asks.
 
 ## Other rules
 - A week runs from Monday to Sunday in UTC. A draft is new in the week that it was first posted, and a revision keeps that date.
@@ -25,13 +28,19 @@
 - A draft stays in the feed's tray, whatever the week, until the reader marks it as seen, and then never returns there. If over 500 are unseen, the older ones wait their turn. It leaves the tray if it's withdrawn or stops citing them.
 - Citations that differ only in case or spacing are one paper, and a no-break or thin space is stored as a plain one. All others wait for a librarian, including a citation of a draft by its title, and one that differs only by an invisible character.
 - A merge never rewrites a reference list. A reference can be merged into a draft, but a draft can't be merged into anything until it's withdrawn. Undoing a merge takes along what had been merged into that duplicate.
+- Merged papers count as the one that they ended in, which is alike to whatever any of them is. Live drafts rank first, then other papers, each by lowest id. A paper that's neither merged nor a live draft is suggested once, if it's alike to a higher-ranked one that it isn't kept apart from. Among those, `into` has the best reason, and then the highest rank.
+- In finding a surname, words lie between spaces, `~` and `&`, so a hyphen, an apostrophe or a brace doesn't end one. A year is a run of exactly four digits. An arXiv number may have spaces before it, and `math.AG/0211159` is `math/0211159`.
+- A withdrawn draft has no `url`, so it's alike to others only by its title.
+- A batch's pairs are done in order, as single merges are, and are undone singly. A pair that's already merged as named changes nothing. An id below 1 makes the whole batch a 400, with no `index`.
+- Keeping two papers apart also keeps apart whatever is merged with either, for as long as it's merged. The record stays on the two that were named, and only those two undo it. A merge gets `kept_apart` only if it has no other refusal.
+- The `next` of `GET /apart` is a text, and any other `from` gets the first page.
 - Anyone may mark any paper as `wrote`. That's private, and changes only their own feed and tray. Clearing the mark also takes their name off the paper's authors, until its poster names them again.
 - A poster may deny their own draft in that way. It's then not theirs for the feed, and may be recommended to them, until they revise it.
 - The log may show that a member marked something, and when, but not which paper.
 - A withdrawn draft loses its abstract, address and reference list. Its title and authors stay, so citations of it still reach their trays.
 - A draft that's withdrawn and posted again is a new one, so it comes to the tray unseen. Merging the two carries over `wrote`, `saved` and `dismissed`, but not seen.
-- An invitation's code works once, for that name alone, for seven days. It's shown once, and is never logged. Inviting the name again ends the earlier code. Someone who's invited isn't a member until they join.
-- Names compare as they do at login. A member's name is spelled as they typed it when they joined.
+- An invitation's code works once, for that name alone, for seven days, even if its librarian leaves. It's shown once, and is never logged. Inviting the name again ends the earlier code. Someone who's invited isn't a member until they join.
+- Names compare as they do at login. A member's name is spelled as they typed it when they joined. Any member can be named as a coauthor, even if their name has an @.
 - Every bad code gets the same 403, whatever name and password come with it. A refused join doesn't use up the code.
 - Members are listed in the order that they joined. Their `drafts` counts the live ones that they posted, even those that they've taken their name off. The list's `next` is a text, and any other `from` gets the first page, as in a search.
 - There's no password reset, since a librarian could use it to read someone's marks. A member who's locked out is removed and invited again, as a new member.
