@@ -89,7 +89,8 @@ spec fn lists_known(listed: [PaperId], sent: [Reference], earlier: Catalog) -> B
 spec fn names_all(authors: [Text], tx: Tx, coauthors: [Text]) -> Bool {
   every member: Text {
     authors.has(member)
-      == (member == tx.user_id or any name in coauthors { tx.members.by_name(name)?.id == member })
+      == (member == tx.user_id
+        or any name in coauthors { tx.members.any_by_name(name)?.id == member })
   }
 }
 
@@ -111,7 +112,7 @@ spec fn Submission.is_stored_at(
 }
 
 spec fn Submission.is_acceptable(self, tx: Tx, catalog: Catalog) -> Bool {
-  (every name in @coauthors { tx.members.by_name(name) is not none })
+  (every name in @coauthors { tx.members.any_by_name(name) is not none })
     and every entry in @references {
       if entry is :paper(id) { catalog.papers.row(id) is not none }
     }
@@ -142,14 +143,15 @@ pub fn revise_draft(edit catalog: Catalog, tx: Tx, id: PaperId, submission: Subm
 
 // The poster comes first.
 fn authors_of(tx: Tx, submission: Submission) -> List<Text> {
-  claim succeeds == every name in submission.coauthors { tx.members.by_name(name) is not none }
+  claim succeeds == every name in submission.coauthors { tx.members.any_by_name(name) is not none }
   claim if succeeds { names_all(result, tx, submission.coauthors) }
 
   var authors: List<Text> = [tx.user_id]
   for at, name in submission.coauthors {
     invariant names_all(authors, tx, submission.coauthors[..at])
 
-    member = error.check_field("coauthors", tx.members.by_name(name), "must all be members")
+    // by_name would miss a member whose name has an @.
+    member = error.check_field("coauthors", tx.members.any_by_name(name), "must all be members")
     authors.push_unique(member.id)
   }
 

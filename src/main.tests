@@ -143,6 +143,19 @@ test "a draft is shown with its authors and its reference list" {
   })
 }
 
+test "a member with an @ in their name can be a coauthor, once they've joined" {
+  with_server(() => {
+    ann = sign_up("ann")
+    _ = invite("cy@example.org")
+    expect ann.post("/drafts", draft_json("Sheaves", [], ["cy@example.org"])).status() == 400
+    cy = sign_up("cy@example.org")
+    id = post(ann, "Sheaves", [], ["cy@example.org"])
+    expect marked(cy, "wrote") == [id]
+    expect ann.put("/drafts/{id}", draft_json("Stacks", [], ["CY@example.org"])).status() == 204
+    expect ann.get("/drafts/{id}").json_at("authors") == `["ann","cy@example.org"]`
+  })
+}
+
 test "a draft that names an unknown paper or member is refused, and leaves nothing behind" {
   with_server(() => {
     ann = sign_up("ann")
@@ -627,6 +640,15 @@ test "a code lasts seven days" {
     expect join("bo", first).status() == 200
     wait(6s)
     expect join("cy", second).status() == 403 and join("cy", invite("cy")).status() == 200
+  })
+}
+
+test "a code keeps its seven days when its librarian leaves" {
+  with_server(() => {
+    code = invite("bo")
+    expect log_in("lib").delete("/me").status() == 204
+    wait(6 * day)
+    expect join("bo", code).status() == 200
   })
 }
 
