@@ -71,6 +71,30 @@ fn ids_in(reply: scenarios.Reply, list: Str) -> List<Int> {
   List.filled_by(reply.int_at("{list}.size"), at => reply.int_at("{list}.{at}.id"))
 }
 
+// Each page's entries, as `describe` words them.
+fn pages_of(
+  member: TestClient,
+  path: Str,
+  describe: fn(scenarios.Reply, Str) -> Text,
+) -> List<List<Text>> {
+  var pages = List<List<Text>>(), query = ""
+  loop {
+    page = member.get("{path}{query}")
+    pages.push(List.filled_by(page.int_at("items.size"), at => describe(page, "items.{at}")))
+    if not page.contains(`"next"`) { return pages }
+    query = "?from={page.json_at("next").trim_chars(`"`)}"
+  }
+}
+
+// A duplicate and what it goes into, as in "4>2".
+fn merge_text(page: scenarios.Reply, item: Str) -> Text {
+  "{page.int_at("{item}.duplicate.id")}>{page.int_at("{item}.into.id")}"
+}
+
+fn merges_listed(librarian: TestClient) -> List<Text> {
+  pages_of(librarian, "/merges", merge_text).flat_map(page => page)
+}
+
 fn marked(member: TestClient, word: Str) -> List<Int> { ids_in(member.get("/me/{word}"), "items") }
 
 fn tray_of(member: TestClient) -> List<Int> { ids_in(member.get("/tray"), "items") }
@@ -239,6 +263,33 @@ test "of two opposite merges at the same time, one is refused" {
     statuses =
       simulate(only: [], () => tasks.map_index(2, i => merge(librarian, ids[i], ids[1 - i])))
     expect statuses.sorted() == [204, 409]
+  })
+}
+
+test "a librarian lists the merges as they were named" {
+  with_server(() => {
+    (ann, librarian) = (sign_up("ann"), log_in("lib"))
+    expect librarian.get("/merges").body == `{"items":[]}`
+    for citation in ["FAC", "F.A.C.", "Faisceaux"] { _ = add_paper(ann, citation) }
+    expect merge(librarian, 3, 2) == 204 and merge(librarian, 2, 1) == 204
+    expect merges_listed(librarian) == ["3>2", "2>1"]
+    expect librarian.get("/merges").json_at("items.0")
+      == `{"duplicate":{"id":3,"title":"Faisceaux"},"into":{"id":2,"title":"F.A.C."}}`
+    expect ann.get("/merges").status() == 403 and anonymous().get("/merges").status() == 401
+  })
+}
+
+test "the merges come in pages, which have each once" {
+  set_time_limit(120s)
+  with_server(() => {
+    librarian = log_in("lib")
+    citations = List.filled_by(502, at => "Paper {at}")
+    _ = post(librarian, "Survey", citations.map(citation => citation[..]))
+    for id in 2..=501 { expect merge(librarian, id, 1) == 204 }
+    all = List.filled_by(501, at => "{502 - at}>1")
+    expect pages_of(librarian, "/merges", merge_text) == [all[1..]]
+    expect merge(librarian, 502, 1) == 204
+    expect pages_of(librarian, "/merges", merge_text) == [all[..500], all[500..]]
   })
 }
 
@@ -1005,6 +1056,8 @@ fn compare_with_model(seed: u64, members_change: Bool) {
       for at, member in expected.members {
         expect listed.int_at("items.{at}.drafts") == expected.drafts_by(member).size
       }
+
+      expect merges_listed(callers.clients[Int(Member.lib)]) == expected.merges()
 
       for member in [Member.ann, :bo] {
         client = callers.clients[Int(member)]

@@ -5,11 +5,31 @@ import server/http { Request, Response, Staff }
 import server/verbs { Verbs }
 import ./access
 import ./catalog { MergeRefusal, PaperId }
-import ./state { database }
+import ./state { database, read_json }
+import ./views { Named, PageStart, listed_per_page }
 
 pub fn add_routes(edit router: http.Router<Text>) {
+  router.read("GET /merges", list)
   router.write("PUT /merges/:id", merge)
   router.write("DELETE /merges/:id", undo)
+}
+
+data MergeView is Json { duplicate: Named, into: Named }
+data Merged is Json { items: List<MergeView>, next: PaperId? }
+
+// The highest duplicate comes first.
+fn list(_: Staff<Text>, request: Request, start: PageStart) -> Response {
+  read_json(request, state => {
+    from = start.from else state.catalog.papers.size()
+    rest = state.catalog.merges.all().through(from).reversed().limit(listed_per_page + 1).to_list()
+    Merged {
+      items: rest.first_items(listed_per_page).map(((duplicate, merged)) => MergeView {
+        duplicate: views.named(state.catalog, duplicate),
+        into: views.named(state.catalog, merged.into),
+      }),
+      next: rest.get(listed_per_page)?.0,
+    }
+  })
 }
 
 data Target is Json { into: PaperId }

@@ -66,6 +66,10 @@ pub fn Model.marked(self, member: Member, word: Word) -> List<Int> {
   found.sorted()
 }
 
+pub fn Model.merges(self) -> List<Text> {
+  @papers.filter_map((id, paper) => paper.into.map(into => "{id}>{into}")).reversed()
+}
+
 pub fn Model.drafts_by(self, member: Member) -> List<Int> {
   @papers.keys().filter(id => @papers[id].draft?.poster == member)
 }

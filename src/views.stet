@@ -12,6 +12,13 @@ pub fn titled(catalog: Catalog, id: PaperId) -> Titled {
   Titled { id, title: catalog.paper(id).title, merged_into: catalog.merges.get(id)?.canonical }
 }
 
+// The librarian's lists show a paper as it was named, and not what it's merged into.
+pub data Named is Json { id: PaperId, title: Text }
+
+pub fn named(catalog: Catalog, id: PaperId) -> Named {
+  Named { id, title: catalog.paper(id).title }
+}
+
 // Those who have left are no longer named.
 pub fn author_names(members: Members, paper: Paper) -> List<Text> {
   paper.authors.filter_map(id => members.get(id)?.name)
