@@ -1,6 +1,7 @@
 // The institute's catalog, which every member may read: each paper that anyone has mentioned.
 part proofs/catalog
 
+import json { Json }
 import unicode
 import server/store
 
@@ -336,6 +337,49 @@ pub fn Catalog.merge(edit self, duplicate: PaperId, into: PaperId) {
     succeeds == (before.canonical(into) != duplicate)
   }
 
+  var batch = Batch {}
+  @link(edit batch, duplicate, into)
+  @refresh_duplicates_of(batch.ends.keys())
+}
+
+pub data Pair is Json { duplicate: PaperId, into: PaperId }
+pub data BatchRefusal { index: Size, reason: MergeRefusal }
+
+// Merges each pair in order, or none if one is refused.
+pub fn Catalog.merge_all(edit self, pairs: [Pair]) {
+  earlier = copy @merges
+  var batch = Batch {}
+  for index, pair in pairs {
+    @link(edit batch, pair.duplicate, pair.into) catch reason {
+      @merges = earlier
+      fail BatchRefusal { index, reason }
+    }
+  }
+
+  @refresh_duplicates_of(batch.ends.keys())
+}
+
+// The merges whose links are stored, but that `canonical` doesn't follow yet. It's brought up to
+// date once, or a chain of 1,000 merges would rewrite each of a paper's duplicates 1,000 times.
+type Batch {
+  // Where the chain now ends for each paper that the batch has merged.
+  ends: Map<PaperId, PaperId> = Map(),
+}
+
+fn Batch.end_of(self, catalog: Catalog, id: PaperId) -> PaperId {
+  stored = catalog.canonical(id)
+  @ends.get(stored) else stored
+}
+
+fn Batch.add(edit self, duplicate: PaperId, canonical: PaperId) {
+  for _, edit end in @ends {
+    if end == duplicate { end = canonical }
+  }
+
+  @ends[duplicate] = canonical
+}
+
+fn Catalog.link(edit self, edit batch: Batch, duplicate: PaperId, into: PaperId) {
   if not @papers.has(duplicate) or not @papers.has(into) { fail MergeRefusal.unknown_paper }
   if @drafts.has(duplicate) { fail MergeRefusal.is_draft }
   if @merges.get(duplicate) is some(earlier) {
@@ -343,15 +387,10 @@ pub fn Catalog.merge(edit self, duplicate: PaperId, into: PaperId) {
     fail MergeRefusal.already_merged
   }
 
-  canonical = @canonical(into)
+  canonical = batch.end_of(self, into)
   if canonical == duplicate { fail MergeRefusal.same_paper }
   @merges.insert(duplicate, Merge { into, canonical })
-  prove if (old self).follows_merges() { @is_stale_only_at(duplicate) } by {
-    chain_step(old @merges, duplicate, duplicate)
-    other_chains_stay(old @merges, @merges, duplicate, duplicate)
-  }
-
-  @refresh_duplicates_of(duplicate)
+  batch.add(duplicate, canonical)
 }
 
 // What was merged into `duplicate` goes with it. Returns false if it wasn't merged.
@@ -365,30 +404,31 @@ pub fn Catalog.unmerge(edit self, duplicate: PaperId) -> Bool {
 
   merge = @merges.get(duplicate) else return false
   @merges.remove(duplicate)
-  prove if (old self).follows_merges() { @is_stale_only_at(merge.canonical) } by {
+  prove if (old self).follows_merges() { @is_stale_only_at([merge.canonical]) } by {
     other_chains_stay(old @merges, @merges, duplicate, merge.canonical)
   }
 
-  @refresh_duplicates_of(merge.canonical)
+  @refresh_duplicates_of([merge.canonical])
   true
 }
 
-// Whether each duplicate has the end of its chain, apart from those that have `former`.
-spec fn Catalog.is_stale_only_at(self, former: PaperId) -> Bool {
+// Whether each duplicate has the end of its chain, apart from those that have one of `formers`.
+spec fn Catalog.is_stale_only_at(self, formers: [PaperId]) -> Bool {
   every id: PaperId {
-    if @merges.row(id) is some(merge) and merge.canonical != former {
+    if @merges.row(id) is some(merge) and not formers.has(merge.canonical) {
       chain_ends_at(@merges, id, merge.canonical)
     }
   }
 }
 
-// Follows the chain again for each paper whose chain used to end at `former`.
-fn Catalog.refresh_duplicates_of(edit self, former: PaperId) {
-  claim if (old self).is_stale_only_at(former) { @follows_merges() }
+// Follows the chain again for each paper whose chain used to end at one of `formers`.
+fn Catalog.refresh_duplicates_of(edit self, formers: [PaperId]) {
+  claim if (old self).is_stale_only_at(formers) { @follows_merges() }
   claim has_same_links(old @merges, @merges)
   claim identical(self, Catalog { ..old self, merges: @merges })
 
-  stale = @duplicates_of(former)
+  stale = formers.flat_map(former => @duplicates_of(former))
+  var known = Map<PaperId, PaperId>()
   for at, id in stale {
     invariant has_same_links(old @merges, @merges)
     invariant every other: PaperId {
@@ -401,7 +441,7 @@ fn Catalog.refresh_duplicates_of(edit self, former: PaperId) {
       }
     }
 
-    last = @end_of_chain(id)
+    last = @end_of_chain(id, edit known)
     _ = @merges.update(id, merge => { merge.canonical = last })
   }
 
@@ -411,10 +451,11 @@ fn Catalog.refresh_duplicates_of(edit self, former: PaperId) {
   }
 }
 
-fn Catalog.end_of_chain(self, id: PaperId) -> PaperId {
+// `known` has the ends that have been found, so that a long chain is only followed once.
+fn Catalog.end_of_chain(self, id: PaperId, edit known: Map<PaperId, PaperId>) -> PaperId {
   claim chain_ends_at(@merges, id, result)
 
-  var last = id
+  var last = id, passed = List<PaperId>()
   while @merges.get(last) is some(next) {
     invariant every end: PaperId {
       if chain_ends_at(@merges, last, end) { chain_ends_at(@merges, id, end) }
@@ -426,8 +467,10 @@ fn Catalog.end_of_chain(self, id: PaperId) -> PaperId {
       chain_step(@merges, last, end)
     }
 
-    last = next.into
+    passed.push(last)
+    last = known.get(last) else next.into
   }
 
+  for paper in passed { known[paper] = last }
   last
 }

@@ -57,29 +57,63 @@ test "a merge that would lose a draft or make a cycle is refused" {
 }
 
 type FewIds = Int where 1 <= it <= 5
-type MergeStep = merge(FewIds, FewIds) | unmerge(FewIds)
+type MergeStep = merge(FewIds, FewIds) | merge_all(List<(FewIds, FewIds)>) | unmerge(FewIds)
 
-fn end_of_chain(merged_into: Map<Int, Int>, id: Int) -> Int {
-  end_of_chain(merged_into, merged_into.get(id) else return id)
+// The merges as the librarian named them, with nothing worked out ahead.
+data PlainMerges { merged_into: Map<Int, Int> = Map() }
+
+fn PlainMerges.end_of(self, id: Int) -> Int { @end_of(@merged_into.get(id) else return id) }
+
+fn PlainMerges.merge(edit self, duplicate: Int, into: Int) -> MergeRefusal? {
+  if @merged_into.get(duplicate) is some(earlier) {
+    return if earlier == into { none } else { :already_merged }
+  }
+
+  if @end_of(into) == duplicate { return :same_paper }
+  @merged_into[duplicate] = into
+  none
+}
+
+fn PlainMerges.merge_all(edit self, pairs: [Pair]) -> BatchRefusal? {
+  var trial = copy self
+  for index, pair in pairs {
+    if trial.merge(pair.duplicate, pair.into) is some(reason) {
+      return BatchRefusal { index, reason }
+    }
+  }
+
+  self = trial
+  none
+}
+
+fn expect_same_batch(edit catalog: Catalog, edit plain: PlainMerges, pairs: [Pair]) {
+  expected = plain.merge_all(pairs)
+  catalog.merge_all(pairs) catch refusal {
+    expect expected == refusal
+    return
+  }
+
+  expect expected is none
 }
 
 test "after any merges and undos, each paper is the one at the end of its chain" (
   steps: List<MergeStep>,
 ) {
-  var catalog = with_papers(5), merged_into = Map<Int, Int>()
+  var catalog = with_papers(5), plain = PlainMerges {}
   for step in steps {
     match step {
       :merge(duplicate, into) => {
-        catalog.merge(duplicate, into) catch _ {}
-        if not merged_into.has(duplicate) and end_of_chain(merged_into, into) != duplicate {
-          merged_into[duplicate] = into
-        }
+        var refusal: MergeRefusal? = none
+        catalog.merge(duplicate, into) catch reason { refusal = reason }
+        expect refusal == plain.merge(duplicate, into)
       }
-      :unmerge(id) => expect catalog.unmerge(id) == (merged_into.swap_remove(id) is not none)
+      :merge_all(sent) => {
+        pairs = sent.map(((duplicate, into)) => Pair { duplicate, into })
+        expect_same_batch(edit catalog, edit plain, pairs)
+      }
+      :unmerge(id) => expect catalog.unmerge(id) == (plain.merged_into.swap_remove(id) is not none)
     }
 
-    for id in 1..=5 {
-      expect catalog.canonical(id) == end_of_chain(merged_into, id)
-    }
+    for id in 1..=5 { expect catalog.canonical(id) == plain.end_of(id) }
   }
 }

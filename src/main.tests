@@ -62,6 +62,15 @@ fn merge(member: TestClient, duplicate: Int, into: Int) -> Int {
   member.put("/merges/{duplicate}", json.object().put("into", into).finish()).status()
 }
 
+fn merge_all(member: TestClient, pairs: [(Int, Int)]) -> scenarios.Reply {
+  member.post("/merges", batch_json(pairs))
+}
+
+fn batch_json(pairs: [(Int, Int)]) -> Text {
+  entries = pairs.map(pair => json.object().put("duplicate", pair.0).put("into", pair.1).finish())
+  "\{\"merges\":[{entries.join(",")}]}"
+}
+
 fn mark(member: TestClient, word: Str, id: Int) {
   expect member.put("/me/{word}/{id}", "").status() == 204
 }
@@ -290,6 +299,73 @@ test "the merges come in pages, which have each once" {
     expect pages_of(librarian, "/merges", merge_text) == [all[1..]]
     expect merge(librarian, 502, 1) == 204
     expect pages_of(librarian, "/merges", merge_text) == [all[..500], all[500..]]
+  })
+}
+
+test "a batch is done in order, can be sent again, and is undone singly" {
+  with_server(() => {
+    (ann, librarian) = (sign_up("ann"), log_in("lib"))
+    _ = post(ann, "Sheaves", ["A", "B", "C", "D"])
+    pairs = [(4, 3), (3, 2), (4, 3), (2, 1)]
+    expect merge_all(ann, pairs).status() == 403 and merge_all(anonymous(), pairs).status() == 401
+    for _ in 0..2 {
+      expect merge_all(librarian, pairs).status() == 204
+      expect merges_listed(librarian) == ["4>3", "3>2", "2>1"]
+      expect ids_in(ann.get("/papers/1"), "duplicates") == [2, 3, 4]
+    }
+
+    expect librarian.delete("/merges/3").status() == 204
+    expect ann.get("/papers/4").int_at("merged_into") == 3
+  })
+}
+
+test "a refused batch gets the single merge's reply with its index, and merges nothing" {
+  (duplicate, into, status, code) = each(
+    (3, 9, 404, "not_found"),
+    (4, 3, 409, "is_draft"),
+    (2, 3, 409, "already_merged"),
+    (1, 2, 409, "same_paper"),
+  )
+
+  with_server(() => {
+    librarian = log_in("lib")
+    _ = post(librarian, "Sheaves", ["A", "B", "C"])
+    reply = merge_all(librarian, [(2, 1), (duplicate, into), (3, 3)])
+    expect reply.status() == status and reply.text_at("error") == code
+    expect merges_listed(librarian).is_empty()
+
+    expect merge(librarian, 2, 1) == 204
+    single = librarian.put("/merges/{duplicate}", json.object().put("into", into).finish())
+    expect reply.body == single.body.trim_suffix("}") + `,"index":1}`
+  })
+}
+
+test "a batch has 1 to 1,000 pairs" {
+  set_time_limit(120s)
+  with_server(() => {
+    librarian = log_in("lib")
+    citations = List.filled_by(1_000, at => "Paper {at}")
+    draft = post(librarian, "Survey", citations.map(citation => citation[..]))
+    chain = List.filled_by(1_000, at => (at + 1, at + 2))
+    expect merge_all(librarian, []).status() == 400
+    expect merge_all(librarian, chain + [(1, 2)]).status() == 400
+    expect merge_all(librarian, [(1, 2), (0, 2)]).status() == 400
+    indented = json.pretty(batch_json(chain)).replace("  ", "    ")
+    expect librarian.post("/merges", indented).status() == 204
+    expect librarian.get("/papers/{draft}").int_at("duplicates.size") == 1_000
+  })
+}
+
+test "whatever fails, a batch is saved whole or not at all" {
+  with_server(() => {
+    librarian = log_in("lib")
+    _ = post(librarian, "Sheaves", ["A", "B", "C", "D"])
+    reply = simulate(() => merge_all(librarian, [(4, 3), (3, 2), (2, 1)]))
+    saved = merges_listed(librarian)
+    if reply.end is :status(204) or not saved.is_empty() {
+      expect saved == ["4>3", "3>2", "2>1"]
+      expect ids_in(librarian.get("/papers/1"), "duplicates") == [2, 3, 4]
+    }
   })
 }
 
@@ -976,6 +1052,7 @@ fn Callers.send(edit self, member: Member, action: Action) -> Int {
     :revise(id, sent) => by.put("/drafts/{id}", submission_json(sent)).status()
     :withdraw(id) => by.delete("/drafts/{id}").status()
     :merge(duplicate, into) => merge(by, duplicate, into)
+    :merge_all(pairs) => merge_all(by, pairs).status()
     :unmerge(id) => by.delete("/merges/{id}").status()
     :mark(word, id) => by.put("/me/{word}/{id}", "").status()
     :unmark(word, id) => by.delete("/me/{word}/{id}").status()

@@ -4,7 +4,7 @@ import json { Json }
 import server/http { Request, Response, Staff }
 import server/verbs { Verbs }
 import ./access
-import ./catalog { MergeRefusal, PaperId }
+import ./catalog { BatchRefusal, MergeRefusal, Pair, PaperId }
 import ./state { database, read_json }
 import ./views { Named, PageStart, listed_per_page }
 
@@ -12,6 +12,9 @@ pub fn add_routes(edit router: http.Router<Text>) {
   router.read("GET /merges", list)
   router.write("PUT /merges/:id", merge)
   router.write("DELETE /merges/:id", undo)
+
+  // This leaves room for the largest batch, even if its JSON is indented.
+  router.with(http.Options { max_body: 1_000_000 }, group => group.write("POST /merges", merge_all))
 }
 
 data MergeView is Json { duplicate: Named, into: Named }
@@ -40,6 +43,29 @@ fn merge(caller: Staff<Text>, request: Request, id: PaperId, target: Target) -> 
     state.catalog.merge(id, target.into) catch refusal { fail explain(refusal) }
     http.empty(204)
   })
+}
+
+type Pairs = List<Pair> where 1 <= it.size <= 1_000, "must have 1 to 1,000 entries"
+data Batch is Json { merges: Pairs }
+
+fn merge_all(caller: Staff<Text>, request: Request, batch: Batch) -> Response {
+  database.write(request, caller, (state, tx) => {
+    if not access.is_librarian(tx) { fail error.forbidden() }
+    state.catalog.merge_all(batch.merges) catch refusal { return refuse_batch(request, refusal) }
+    http.empty(204)
+  })
+}
+
+data Refusal is Json { error: Text, message: Text, index: Int? }
+
+// The reply that the pair would get as a single merge, and its `index`.
+fn refuse_batch(request: Request, refusal: BatchRefusal) -> Response {
+  single = http.coded_errors(request, explain(refusal.reason))
+  fields = json.decode<Refusal>(single.bytes() else panic("an error has a body")) catch _ {
+    panic("an error has a code and a message")
+  }
+
+  http.json(single.status, json.encode(Refusal { ..fields, index: refusal.index }))
 }
 
 fn explain(refusal: MergeRefusal) -> error.Error {

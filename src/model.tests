@@ -17,6 +17,7 @@ pub type Action =
   | revise(Int, Submission)
   | withdraw(Int)
   | merge(Int, Int)
+  | merge_all(List<(Int, Int)>)
   | unmerge(Int)
   | mark(Word, Int)
   | unmark(Word, Int)
@@ -166,6 +167,15 @@ pub fn Model.apply(edit self, by: Member, action: Action) -> Int {
       if @papers[duplicate].draft is not none or @same_as(into) == duplicate { return 409 }
       @papers[duplicate].into = into
     }
+    :merge_all(pairs) => {
+      var trial = copy self
+      for (duplicate, into) in pairs {
+        status = trial.apply(by, :merge(duplicate, into))
+        if status != 204 { return status }
+      }
+
+      @papers = trial.papers
+    }
     :unmerge(id) => {
       if by != :lib { return 403 }
       if @papers.get(id)?.into is none { return 404 }
@@ -253,7 +263,8 @@ pub fn Model.any_request(self, edit rng: random.Rng) -> (Member, Action) {
   draft = @any_id(edit rng, id => @papers[id].draft?.poster == anyone)
   duplicate = @any_id(edit rng, id => @papers[id].into is not none)
   unmerged = @any_id(edit rng, id => @papers[id].draft is none and @papers[id].into is none)
-  match rng.below(16) {
+  other = @any_id(edit rng, id => @papers[id].draft is none and @papers[id].into is none)
+  match rng.below(17) {
     0..=3 => (anyone, :post(@any_submission(edit rng)))
     4..=5 => (anyone, :revise(draft, @any_submission(edit rng)))
     6 => (if rng.below(3) == 0 { Member.lib } else { anyone }, :withdraw(draft))
@@ -261,6 +272,7 @@ pub fn Model.any_request(self, edit rng: random.Rng) -> (Member, Action) {
     10 => (staff, :unmerge(duplicate))
     11..=13 => (reader, :mark(word, paper))
     14 => (reader, :unmark(word, @any_id(edit rng, id => @marked(reader, word).has(@same_as(id)))))
+    15 => (staff, :merge_all([(unmerged, other), (other, paper)]))
     else => (reader, :see(@any_id(edit rng, id => @tray(reader).has(id))))
   }
 }
@@ -276,6 +288,7 @@ pub fn Model.any_request_as_members_change(self, edit rng: random.Rng) -> (Membe
   match (@members.has(person), rng.below(8)) {
     (true, 0) => (person, :leave)
     (true, 1..=3) => (staff, :remove(Member.all[rng.below(3)], Drafts.all[rng.below(2)]))
+    (true, 4..=5) if not @drafts_by(person).is_empty() => (staff, :remove(person, :withdraw))
     (true, 4..=5) | (false, 0..=2) => (staff, :invite(person))
     else => (if rng.below(8) == 0 { Member.all[rng.below(3)] } else { person }, :join(joining))
   }
