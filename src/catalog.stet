@@ -101,6 +101,9 @@ pub type Catalog {
   pub readonly papers: store.Table<PaperId, Paper, store.InMemory, PaperIndexes> = store.Table(),
   pub readonly drafts: store.Table<PaperId, Draft, store.InMemory, DraftIndexes> = store.Table(),
   pub readonly merges: store.Table<PaperId, Merge, store.InMemory, MergeIndexes> = store.Table(),
+
+  // The pairs that a librarian has said are different papers, each with its higher id first.
+  pub readonly apart: store.Table<(PaperId, PaperId), ()> = store.Table(),
 }
 
 pub Catalog is store.Tables { may edit }
@@ -318,7 +321,7 @@ pub fn Catalog.remove_author(edit self, id: PaperId, member: Str) {
   }
 }
 
-pub type MergeRefusal = unknown_paper | is_draft | already_merged | same_paper
+pub type MergeRefusal = unknown_paper | is_draft | already_merged | same_paper | kept_apart
 
 pub fn Catalog.merge(edit self, duplicate: PaperId, into: PaperId) {
   claim if (old self).is_valid() { @is_valid() }
@@ -337,7 +340,7 @@ pub fn Catalog.merge(edit self, duplicate: PaperId, into: PaperId) {
     succeeds == (before.canonical(into) != duplicate)
   }
 
-  var batch = Batch {}
+  var batch = Batch { apart: @ends_kept_apart() }
   @link(edit batch, duplicate, into)
   @refresh_duplicates_of(batch.ends.keys())
 }
@@ -348,7 +351,7 @@ pub data BatchRefusal { index: Size, reason: MergeRefusal }
 // Merges each pair in order, or none if one is refused.
 pub fn Catalog.merge_all(edit self, pairs: [Pair]) {
   earlier = copy @merges
-  var batch = Batch {}
+  var batch = Batch { apart: @ends_kept_apart() }
   for index, pair in pairs {
     @link(edit batch, pair.duplicate, pair.into) catch reason {
       @merges = earlier
@@ -364,6 +367,9 @@ pub fn Catalog.merge_all(edit self, pairs: [Pair]) {
 type Batch {
   // Where the chain now ends for each paper that the batch has merged.
   ends: Map<PaperId, PaperId> = Map(),
+
+  // Where the chains now end for each pair that's kept apart.
+  apart: List<(PaperId, PaperId)>,
 }
 
 fn Batch.end_of(self, catalog: Catalog, id: PaperId) -> PaperId {
@@ -377,6 +383,10 @@ fn Batch.add(edit self, duplicate: PaperId, canonical: PaperId) {
   }
 
   @ends[duplicate] = canonical
+  for edit pair in @apart {
+    if pair.0 == duplicate { pair.0 = canonical }
+    if pair.1 == duplicate { pair.1 = canonical }
+  }
 }
 
 fn Catalog.link(edit self, edit batch: Batch, duplicate: PaperId, into: PaperId) {
@@ -389,6 +399,10 @@ fn Catalog.link(edit self, edit batch: Batch, duplicate: PaperId, into: PaperId)
 
   canonical = batch.end_of(self, into)
   if canonical == duplicate { fail MergeRefusal.same_paper }
+  if batch.apart.has((duplicate, canonical)) or batch.apart.has((canonical, duplicate)) {
+    fail MergeRefusal.kept_apart
+  }
+
   @merges.insert(duplicate, Merge { into, canonical })
   batch.add(duplicate, canonical)
 }
@@ -410,6 +424,30 @@ pub fn Catalog.unmerge(edit self, duplicate: PaperId) -> Bool {
 
   @refresh_duplicates_of([merge.canonical])
   true
+}
+
+pub fn Catalog.keep_apart(edit self, one: PaperId, other: PaperId) {
+  if not @papers.has(one) or not @papers.has(other) { fail MergeRefusal.unknown_paper }
+  if @canonical(one) == @canonical(other) { fail MergeRefusal.same_paper }
+  @apart.put(higher_first(one, other), ())
+}
+
+// Returns false if there's no record of just these two.
+pub fn Catalog.undo_apart(edit self, one: PaperId, other: PaperId) -> Bool {
+  pair = higher_first(one, other)
+  if not @apart.has(pair) { return false }
+  @apart.remove(pair)
+  true
+}
+
+fn higher_first(one: PaperId, other: PaperId) -> (PaperId, PaperId) {
+  if one > other { (one, other) } else { (other, one) }
+}
+
+// The canonical papers of each pair that's kept apart, since whatever is merged with either is
+// apart too.
+pub fn Catalog.ends_kept_apart(self) -> List<(PaperId, PaperId)> {
+  @apart.all().keys().map(pair => (@canonical(pair.0), @canonical(pair.1)))
 }
 
 // Whether each duplicate has the end of its chain, apart from those that have one of `formers`.

@@ -56,11 +56,22 @@ test "a merge that would lose a draft or make a cycle is refused" {
   expect catalog.canonical(1) == draft and catalog.duplicates_of(draft) == [1, 2]
 }
 
+// No function of the catalog would put these together, so state.tests breaks a rule with it.
+pub fn with_merges_of(take catalog: Catalog, other: Catalog) -> Catalog {
+  Catalog { ..catalog, merges: copy other.merges }
+}
+
 type FewIds = Int where 1 <= it <= 5
-type MergeStep = merge(FewIds, FewIds) | merge_all(List<(FewIds, FewIds)>) | unmerge(FewIds)
+
+type MergeStep =
+  | merge(FewIds, FewIds)
+  | merge_all(List<(FewIds, FewIds)>)
+  | unmerge(FewIds)
+  | keep_apart(FewIds, FewIds)
+  | undo_apart(FewIds, FewIds)
 
 // The merges as the librarian named them, with nothing worked out ahead.
-data PlainMerges { merged_into: Map<Int, Int> = Map() }
+data PlainMerges { merged_into: Map<Int, Int> = Map(), apart: Set<(Int, Int)> = Set() }
 
 fn PlainMerges.end_of(self, id: Int) -> Int { @end_of(@merged_into.get(id) else return id) }
 
@@ -71,7 +82,9 @@ fn PlainMerges.merge(edit self, duplicate: Int, into: Int) -> MergeRefusal? {
 
   if @end_of(into) == duplicate { return :same_paper }
   @merged_into[duplicate] = into
-  none
+  if @apart.all(((a, b)) => @end_of(a) != @end_of(b)) { return none }
+  _ = @merged_into.swap_remove(duplicate)
+  :kept_apart
 }
 
 fn PlainMerges.merge_all(edit self, pairs: [Pair]) -> BatchRefusal? {
@@ -112,6 +125,15 @@ test "after any merges and undos, each paper is the one at the end of its chain"
         expect_same_batch(edit catalog, edit plain, pairs)
       }
       :unmerge(id) => expect catalog.unmerge(id) == (plain.merged_into.swap_remove(id) is not none)
+      :keep_apart(a, b) => if plain.end_of(a) == plain.end_of(b) {
+        expect catalog.keep_apart(a, b) fails :same_paper
+      } else {
+        catalog.keep_apart(a, b)
+        _ = plain.apart.add((min(a, b), max(a, b)))
+      }
+      :undo_apart(a, b) => {
+        expect catalog.undo_apart(a, b) == plain.apart.swap_remove((min(a, b), max(a, b)))
+      }
     }
 
     for id in 1..=5 { expect catalog.canonical(id) == plain.end_of(id) }

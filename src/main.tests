@@ -71,6 +71,10 @@ fn batch_json(pairs: [(Int, Int)]) -> Text {
   "\{\"merges\":[{entries.join(",")}]}"
 }
 
+fn keep_apart(member: TestClient, a: Int, b: Int) -> Int {
+  member.put("/apart/{a}/{b}", "").status()
+}
+
 fn mark(member: TestClient, word: Str, id: Int) {
   expect member.put("/me/{word}/{id}", "").status() == 204
 }
@@ -102,6 +106,14 @@ fn merge_text(page: scenarios.Reply, item: Str) -> Text {
 
 fn merges_listed(librarian: TestClient) -> List<Text> {
   pages_of(librarian, "/merges", merge_text).flat_map(page => page)
+}
+
+fn apart_text(page: scenarios.Reply, item: Str) -> Text {
+  "{page.int_at("{item}.a.id")}/{page.int_at("{item}.b.id")}"
+}
+
+fn apart_listed(librarian: TestClient) -> List<Text> {
+  pages_of(librarian, "/apart", apart_text).flat_map(page => page)
 }
 
 fn marked(member: TestClient, word: Str) -> List<Int> { ids_in(member.get("/me/{word}"), "items") }
@@ -325,11 +337,13 @@ test "a refused batch gets the single merge's reply with its index, and merges n
     (4, 3, 409, "is_draft"),
     (2, 3, 409, "already_merged"),
     (1, 2, 409, "same_paper"),
+    (3, 1, 409, "kept_apart"),
   )
 
   with_server(() => {
     librarian = log_in("lib")
     _ = post(librarian, "Sheaves", ["A", "B", "C"])
+    expect keep_apart(librarian, 2, 3) == 204
     reply = merge_all(librarian, [(2, 1), (duplicate, into), (3, 3)])
     expect reply.status() == status and reply.text_at("error") == code
     expect merges_listed(librarian).is_empty()
@@ -366,6 +380,60 @@ test "whatever fails, a batch is saved whole or not at all" {
       expect saved == ["4>3", "3>2", "2>1"]
       expect ids_in(librarian.get("/papers/1"), "duplicates") == [2, 3, 4]
     }
+  })
+}
+
+test "a librarian keeps two papers apart, in either order, and undoes that" {
+  with_server(() => {
+    (ann, librarian) = (sign_up("ann"), log_in("lib"))
+    _ = post(ann, "Sheaves", ["A", "B", "C"])
+    expect keep_apart(librarian, 2, 1) == 204 and keep_apart(librarian, 1, 2) == 204
+    expect librarian.get("/apart").body
+      == `{"items":[{"a":{"id":1,"title":"A"},"b":{"id":2,"title":"B"}}]}`
+    expect keep_apart(librarian, 1, 9) == 404 and keep_apart(librarian, 9, 9) == 404
+    expect keep_apart(ann, 1, 3) == 403 and ann.delete("/apart/1/2").status() == 403
+
+    // What's merged with either is apart too, but the record is of the two that were named.
+    expect merge(librarian, 1, 3) == 204 and keep_apart(librarian, 1, 3) == 409
+    expect merge(librarian, 2, 3) == 409 and merge(librarian, 3, 2) == 409
+    expect librarian.delete("/apart/2/3").status() == 404 and apart_listed(librarian) == ["1/2"]
+    expect librarian.delete("/apart/2/1").status() == 204 and merge(librarian, 2, 3) == 204
+  })
+}
+
+test "the pairs that are kept apart come in pages, even if a page ends within one paper's" {
+  set_time_limit(120s)
+  with_server(() => {
+    librarian = log_in("lib")
+    citations = List.filled_by(301, at => "Paper {at}" + "𝔸".repeat(990))
+    _ = post(librarian, "Survey", citations.map(citation => citation[..]))
+    var all = List<Text>()
+    for b in [302, 301] {
+      for a in reverse 1..=300 {
+        if all.size == 500 { expect pages_of(librarian, "/apart", apart_text) == [all] }
+        expect keep_apart(librarian, a, b) == 204
+        all.push("{a}/{b}")
+      }
+    }
+
+    expect pages_of(librarian, "/apart", apart_text) == [all[..500], all[500..]]
+  })
+}
+
+test "of a batch, a merge and a record at the same time, one is refused and the rest are whole" {
+  with_server(() => {
+    librarian = log_in("lib")
+    _ = post(librarian, "Sheaves", ["A", "B", "C", "D"])
+    calls = [
+      librarian.new_request("POST", "/merges", batch_json([(4, 3), (3, 2)])),
+      librarian.new_request("PUT", "/merges/2", `{"into":1}`),
+      librarian.new_request("PUT", "/apart/1/4", ""),
+    ]
+
+    statuses = simulate(only: [], () => tasks.map_index(3, at => calls[at].send().status()))
+    expect statuses.sorted() == [204, 204, 409]
+    expect (merges_listed(librarian) + apart_listed(librarian)).join(" ")
+      == ["2>1 1/4", "4>3 3>2 1/4", "4>3 3>2 2>1"][statuses.find(409) else panic("one is refused")]
   })
 }
 
@@ -1054,6 +1122,8 @@ fn Callers.send(edit self, member: Member, action: Action) -> Int {
     :merge(duplicate, into) => merge(by, duplicate, into)
     :merge_all(pairs) => merge_all(by, pairs).status()
     :unmerge(id) => by.delete("/merges/{id}").status()
+    :keep_apart(a, b) => keep_apart(by, a, b)
+    :undo_apart(a, b) => by.delete("/apart/{a}/{b}").status()
     :mark(word, id) => by.put("/me/{word}/{id}", "").status()
     :unmark(word, id) => by.delete("/me/{word}/{id}").status()
     :see(id) => by.put("/tray/{id}/seen", "").status()
@@ -1128,13 +1198,15 @@ fn compare_with_model(seed: u64, members_change: Bool) {
         else => {}
       }
 
-      listed = callers.clients[Int(Member.lib)].get("/members")
+      librarian = callers.clients[Int(Member.lib)]
+      listed = librarian.get("/members")
       expect member_names(listed) == expected.members.map(member => "{member}")
       for at, member in expected.members {
         expect listed.int_at("items.{at}.drafts") == expected.drafts_by(member).size
       }
 
-      expect merges_listed(callers.clients[Int(Member.lib)]) == expected.merges()
+      expect merges_listed(librarian) == expected.merges()
+      expect apart_listed(librarian) == expected.kept_apart()
 
       for member in [Member.ann, :bo] {
         client = callers.clients[Int(member)]
@@ -1168,11 +1240,13 @@ fn set_up_member(name: Str) -> Customer {
   _ = member.put("/tray/{draft}/seen", "")
   librarian = log_in("lib")
   _ = merge(librarian, add_paper(member, "A paper, by {name}"), paper)
+  _ = merge_all(librarian, [(add_paper(member, "A paper; by {name}"), paper)])
+  _ = keep_apart(librarian, paper, draft)
   _ = send_invitation(librarian, "A guest of {name}")
   Customer {
     people: [member],
     staff: [librarian],
-    staff_only: ["/merges/*", "/invitations", "/members/*"],
+    staff_only: ["/merges/*", "/apart/*", "/invitations", "/members/*"],
     leavers: [(spare, spare.new_request("POST", "/logout", ""))],
   }
 }

@@ -9,7 +9,7 @@ import server/verbs { Verbs }
 import ./access
 import ./catalog { Catalog, PaperId }
 import ./state { database, read_json }
-import ./views { Page, listed_per_page }
+import ./views { ListStart, Page, listed_per_page }
 
 pub fn add_routes(edit router: http.Router<Text>) {
   router.write("POST /invitations", invite)
@@ -31,7 +31,6 @@ fn invite(caller: Staff<Text>, request: Request, invitee: Invitee) -> Response {
 }
 
 data MemberView is Json { name: Text, is_librarian: Bool, drafts: Int }
-data ListStart is http.Query { from: Text = "" }
 
 // In the order that they joined.
 fn list(_: Staff<Text>, request: Request, start: ListStart) -> Response {

@@ -1,4 +1,4 @@
-// The librarian's routes, which merge duplicate references and undo that.
+// The librarian's routes, which merge duplicate references or keep papers apart, and undo either.
 import error
 import json { Json }
 import server/http { Request, Response, Staff }
@@ -6,12 +6,15 @@ import server/verbs { Verbs }
 import ./access
 import ./catalog { BatchRefusal, MergeRefusal, Pair, PaperId }
 import ./state { database, read_json }
-import ./views { Named, PageStart, listed_per_page }
+import ./views { ListStart, Named, Page, PageStart, listed_per_page }
 
 pub fn add_routes(edit router: http.Router<Text>) {
   router.read("GET /merges", list)
   router.write("PUT /merges/:id", merge)
   router.write("DELETE /merges/:id", undo)
+  router.read("GET /apart", list_apart)
+  router.write("PUT /apart/:a/:b", keep_apart)
+  router.write("DELETE /apart/:a/:b", undo_apart)
 
   // This leaves room for the largest batch, even if its JSON is indented.
   router.with(http.Options { max_body: 1_000_000 }, group => group.write("POST /merges", merge_all))
@@ -74,6 +77,7 @@ fn explain(refusal: MergeRefusal) -> error.Error {
     :is_draft => error.conflict("a draft can't be merged into another paper", code: "is_draft")
     :already_merged => error.conflict("undo its earlier merge first", code: "already_merged")
     :same_paper => error.conflict("they're already one paper", code: "same_paper")
+    :kept_apart => error.conflict("it would join papers that are kept apart", code: "kept_apart")
   }
 }
 
@@ -81,6 +85,39 @@ fn undo(caller: Staff<Text>, request: Request, id: PaperId) -> Response {
   database.write(request, caller, (state, tx) => {
     if not access.is_librarian(tx) { fail error.forbidden() }
     if not state.catalog.unmerge(id) { fail error.not_found() }
+    http.empty(204)
+  })
+}
+
+data ApartView is Json { a: Named, b: Named }
+
+// `a` has the lower id. The highest `b` comes first, and then the highest `a`.
+fn list_apart(_: Staff<Text>, request: Request, start: ListStart) -> Response {
+  read_json(request, state => {
+    pairs = state.catalog.apart.all().reversed()
+    page = pairs.page(start.from, listed_per_page, (pair, _) => some(pair))
+    Page {
+      items: page.items.map(((b, a)) => ApartView {
+        a: views.named(state.catalog, a),
+        b: views.named(state.catalog, b),
+      }),
+      next: page.next,
+    }
+  })
+}
+
+fn keep_apart(caller: Staff<Text>, request: Request, a: PaperId, b: PaperId) -> Response {
+  database.write(request, caller, (state, tx) => {
+    if not access.is_librarian(tx) { fail error.forbidden() }
+    state.catalog.keep_apart(a, b) catch refusal { fail explain(refusal) }
+    http.empty(204)
+  })
+}
+
+fn undo_apart(caller: Staff<Text>, request: Request, a: PaperId, b: PaperId) -> Response {
+  database.write(request, caller, (state, tx) => {
+    if not access.is_librarian(tx) { fail error.forbidden() }
+    if not state.catalog.undo_apart(a, b) { fail error.not_found() }
     http.empty(204)
   })
 }

@@ -19,6 +19,8 @@ pub type Action =
   | merge(Int, Int)
   | merge_all(List<(Int, Int)>)
   | unmerge(Int)
+  | keep_apart(Int, Int)
+  | undo_apart(Int, Int)
   | mark(Word, Int)
   | unmark(Word, Int)
   | see(Int)
@@ -44,6 +46,7 @@ pub type Model {
   pub members: List<Member> = [:lib, :ann, :bo],
   invitations: List<Invitation> = [],
   papers: Map<Int, Paper> = Map(),
+  apart: List<(Int, Int)> = [],  // the lower id first
   marks: List<(Member, Word, Int)> = [],
   seen: List<(Member, Int)> = [],
 }
@@ -69,6 +72,10 @@ pub fn Model.marked(self, member: Member, word: Word) -> List<Int> {
 
 pub fn Model.merges(self) -> List<Text> {
   @papers.filter_map((id, paper) => paper.into.map(into => "{id}>{into}")).reversed()
+}
+
+pub fn Model.kept_apart(self) -> List<Text> {
+  @apart.sorted_by(((a, b)) => (-b, -a)).map(((a, b)) => "{a}/{b}")
 }
 
 pub fn Model.drafts_by(self, member: Member) -> List<Int> {
@@ -166,6 +173,10 @@ pub fn Model.apply(edit self, by: Member, action: Action) -> Int {
 
       if @papers[duplicate].draft is not none or @same_as(into) == duplicate { return 409 }
       @papers[duplicate].into = into
+      if @apart.any(((a, b)) => @same_as(a) == @same_as(b)) {
+        @papers[duplicate].into = none
+        return 409
+      }
     }
     :merge_all(pairs) => {
       var trial = copy self
@@ -180,6 +191,16 @@ pub fn Model.apply(edit self, by: Member, action: Action) -> Int {
       if by != :lib { return 403 }
       if @papers.get(id)?.into is none { return 404 }
       @papers[id].into = none
+    }
+    :keep_apart(a, b) => {
+      if by != :lib { return 403 }
+      if not @papers.has(a) or not @papers.has(b) { return 404 }
+      if @same_as(a) == @same_as(b) { return 409 }
+      @apart.push_unique((min(a, b), max(a, b)))
+    }
+    :undo_apart(a, b) => {
+      if by != :lib { return 403 }
+      _ = @apart.remove(@apart.find((min(a, b), max(a, b))) else return 404)
     }
     :mark(word, id) => {
       if not @papers.has(id) { return 404 }
@@ -264,7 +285,7 @@ pub fn Model.any_request(self, edit rng: random.Rng) -> (Member, Action) {
   duplicate = @any_id(edit rng, id => @papers[id].into is not none)
   unmerged = @any_id(edit rng, id => @papers[id].draft is none and @papers[id].into is none)
   other = @any_id(edit rng, id => @papers[id].draft is none and @papers[id].into is none)
-  match rng.below(17) {
+  match rng.below(19) {
     0..=3 => (anyone, :post(@any_submission(edit rng)))
     4..=5 => (anyone, :revise(draft, @any_submission(edit rng)))
     6 => (if rng.below(3) == 0 { Member.lib } else { anyone }, :withdraw(draft))
@@ -273,6 +294,11 @@ pub fn Model.any_request(self, edit rng: random.Rng) -> (Member, Action) {
     11..=13 => (reader, :mark(word, paper))
     14 => (reader, :unmark(word, @any_id(edit rng, id => @marked(reader, word).has(@same_as(id)))))
     15 => (staff, :merge_all([(unmerged, other), (other, paper)]))
+    16 => (staff, :keep_apart(paper, other))
+    17 => {
+      (a, b) = @apart.last() else (paper, other)
+      (staff, if rng.below(2) == 0 { Action.undo_apart(b, a) } else { :merge(a, b) })
+    }
     else => (reader, :see(@any_id(edit rng, id => @tray(reader).has(id))))
   }
 }

@@ -5,7 +5,7 @@ import server/http { Request, Response }
 import server/private_rows { Private }
 import server/saved_state { Tx }
 import server/store
-import ./catalog { Catalog, Draft }
+import ./catalog { Catalog, Draft, PaperId }
 import ./invitations { Invitations }
 import ./reader { Mark, Shelf }
 
@@ -65,7 +65,7 @@ pub State is saved_state.Stored {
   fn rules(before: State, after: State, edit tx: Tx) {
     // A new table won't compile until it's listed here.
     State { catalog, invitations, shelves } = after
-    Catalog { papers, drafts, merges } = catalog
+    Catalog { papers, drafts, merges, apart } = catalog
 
     papers_stay =
       papers.all_changes(before.catalog.papers, (_, was, now) => was is none or now is not none)
@@ -106,6 +106,23 @@ pub State is saved_state.Stored {
     librarian_merges = merges.all_changes(before.catalog.merges, (_, _, _) => is_staff(tx))
     kept_librarian_merges = tx.keeps_rule("only a librarian merges references", librarian_merges)
     proved require kept_librarian_merges
+
+    librarian_parts = apart.all_changes(before.catalog.apart, (_, _, _) => is_staff(tx))
+    kept_librarian_parts = tx.keeps_rule("only a librarian keeps papers apart", librarian_parts)
+    proved require kept_librarian_parts
+
+    // Only a change to the merges has to look at every pair, so posting doesn't slow down.
+    has_same_merges = merges.all_changes(before.catalog.merges, (_, _, _) => false)
+    pairs_are_two = if has_same_merges {
+      apart.all_changes(
+        before.catalog.apart,
+        (pair, _, now) => now is none or are_two(catalog, pair),
+      )
+    } else {
+      apart.all().keys().all(pair => are_two(catalog, pair))
+    }
+
+    tx.guard_rule("papers that are kept apart are never one", pairs_are_two)
 
     // The feed would list a paper twice, or miss a draft whose links had gone to another paper.
     drafts_are_unmerged = merges.all_changes(
@@ -165,6 +182,10 @@ pub State is saved_state.Stored {
 
 // Everyone who signs up has the role 0. Only main gives a higher one, to a librarian.
 fn is_staff(tx: Tx) -> Bool { tx.role > 0 }
+
+fn are_two(catalog: Catalog, pair: (PaperId, PaperId)) -> Bool {
+  catalog.canonical(pair.0) != catalog.canonical(pair.1)
+}
 
 fn may_change_draft(tx: Tx, was: Draft?, now: Draft?) -> Bool {
   match (was, now) {

@@ -99,6 +99,23 @@ test "only a librarian merges references, or undoes that" {
   expect allows(merged, apart, "lib", role: 1) and not allows(merged, apart, "ann")
 }
 
+test "only a librarian keeps papers apart, or undoes that" {
+  plain = with_papers(2)
+  var apart = copy plain
+  apart.catalog.keep_apart(1, 2)
+  expect allows(plain, apart, "lib", role: 1) and not allows(plain, apart, "ann")
+  expect allows(apart, plain, "lib", role: 1) and not allows(apart, plain, "ann")
+}
+
+test "papers that are kept apart are never one" {
+  var apart = with_papers(3), merged = with_papers(3)
+  apart.catalog.keep_apart(1, 2)
+  for id in [1, 2] { merged.catalog.merge(id, 3) }
+  both = State { catalog: catalog.with_merges_of(copy apart.catalog, merged.catalog) }
+  expect allows(apart, merged, "lib", role: 1) and allows(merged, apart, "lib", role: 1)
+  expect not allows(apart, both, "lib", role: 1) and not allows(merged, both, "lib", role: 1)
+}
+
 test "a draft is never a duplicate" {
   posted = with_papers(1).with_draft("ann")
   var merged = copy posted

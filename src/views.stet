@@ -30,6 +30,8 @@ pub type PageSize = Int where 1 <= it <= 200
 pub data Page<T> { items: List<T>, next: Text? }
 pub Page<T: Json> is Json
 
+pub data ListStart is http.Query { from: Text = "" }
+
 // Other members can make a reader's tray, and their list of papers, too long for one reply. So
 // those come in pages of this size, whose `next` is the id that the following page starts at.
 pub const listed_per_page = 500
