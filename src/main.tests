@@ -108,6 +108,14 @@ fn merges_listed(librarian: TestClient) -> List<Text> {
   pages_of(librarian, "/merges", merge_text).flat_map(page => page)
 }
 
+fn suggestion_text(page: scenarios.Reply, item: Str) -> Text {
+  "{merge_text(page, item)} {page.text_at("{item}.reason")}"
+}
+
+fn suggested(librarian: TestClient) -> List<Text> {
+  pages_of(librarian, "/duplicates", suggestion_text).flat_map(page => page)
+}
+
 fn apart_text(page: scenarios.Reply, item: Str) -> Text {
   "{page.int_at("{item}.a.id")}/{page.int_at("{item}.b.id")}"
 }
@@ -434,6 +442,19 @@ test "of a batch, a merge and a record at the same time, one is refused and the 
     expect statuses.sorted() == [204, 204, 409]
     expect (merges_listed(librarian) + apart_listed(librarian)).join(" ")
       == ["2>1 1/4", "4>3 3>2 1/4", "4>3 3>2 2>1"][statuses.find(409) else panic("one is refused")]
+  })
+}
+
+test "a librarian is shown a duplicate, and nothing is merged until they ask" {
+  with_server(() => {
+    (ann, librarian) = (sign_up("ann"), log_in("lib"))
+    expect librarian.get("/duplicates").body == `{"items":[]}`
+    _ = post(ann, "Sheaves", ["A 10.1000/a", "B 10.1000/A"])
+    expect librarian.get("/duplicates").body
+      == `{"items":[{"duplicate":{"id":2,"title":"B 10.1000/A"},"into":{"id":1,"title":"A 10.1000/a"},"reason":"doi"}]}`
+    expect ann.get("/duplicates").status() == 403 and anonymous().get("/duplicates").status() == 401
+    expect merges_listed(librarian).is_empty()
+    expect merge(librarian, 2, 1) == 204 and suggested(librarian).is_empty()
   })
 }
 
@@ -1242,11 +1263,12 @@ fn set_up_member(name: Str) -> Customer {
   _ = merge(librarian, add_paper(member, "A paper, by {name}"), paper)
   _ = merge_all(librarian, [(add_paper(member, "A paper; by {name}"), paper)])
   _ = keep_apart(librarian, paper, draft)
+  for style in ["doi:", "https://doi.org/"] { _ = add_paper(member, "{style}10.1000/{name}") }
   _ = send_invitation(librarian, "A guest of {name}")
   Customer {
     people: [member],
     staff: [librarian],
-    staff_only: ["/merges/*", "/apart/*", "/invitations", "/members/*"],
+    staff_only: ["/merges/*", "/duplicates", "/apart/*", "/invitations", "/members/*"],
     leavers: [(spare, spare.new_request("POST", "/logout", ""))],
   }
 }

@@ -1,10 +1,13 @@
-// The librarian's routes, which merge duplicate references or keep papers apart, and undo either.
+// The librarian's routes, which suggest duplicate references, merge them or keep them apart, and
+// undo either.
 import error
 import json { Json }
 import server/http { Request, Response, Staff }
 import server/verbs { Verbs }
 import ./access
-import ./catalog { BatchRefusal, MergeRefusal, Pair, PaperId }
+import ./catalog { BatchRefusal, Catalog, MergeRefusal, Pair, PaperId }
+import ./clues { Reason }
+import ./duplicates
 import ./state { database, read_json }
 import ./views { ListStart, Named, Page, PageStart, listed_per_page }
 
@@ -18,6 +21,28 @@ pub fn add_routes(edit router: http.Router<Text>) {
 
   // This leaves room for the largest batch, even if its JSON is indented.
   router.with(http.Options { max_body: 1_000_000 }, group => group.write("POST /merges", merge_all))
+
+  // This reads the whole catalog, so a large one needs more than the usual CPU limit.
+  router.with(http.Options { slow: :finish }, group => group.read("GET /duplicates", suggest))
+}
+
+data SuggestionView is Json { duplicate: Named, into: Named, reason: Reason }
+data Suggested is Json { items: List<SuggestionView>, next: PaperId? }
+
+fn suggest(_: Staff<Text>, request: Request, start: PageStart) -> Response {
+  read_json(request, state => suggested(state.catalog, start.from))
+}
+
+fn suggested(catalog: Catalog, from: PaperId?) -> Suggested {
+  rest = duplicates.suggestions(catalog).filter(it => it.duplicate <= (from else it.duplicate))
+  Suggested {
+    items: rest.first_items(listed_per_page).map(it => SuggestionView {
+      duplicate: views.named(catalog, it.duplicate),
+      into: views.named(catalog, it.into),
+      reason: it.reason,
+    }),
+    next: rest.get(listed_per_page)?.duplicate,
+  }
 }
 
 data MergeView is Json { duplicate: Named, into: Named }

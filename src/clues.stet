@@ -1,0 +1,82 @@
+// What a paper's title and address give away about which paper it is. It's all a guess, and
+// README.md gives its limits.
+import json { Json }
+import unicode
+import ./catalog { Paper }
+
+// Why two papers are alike, best first.
+pub type Reason = doi | arxiv
+pub Reason is Json
+
+pub type Clues { dois: List<Text>, arxiv_numbers: List<Text> }
+
+// `url` is that of the paper's draft, if it's live.
+pub fn Clues.new(paper: Paper, url: Str) -> Clues {
+  source = if paper.origin is :cited { paper.title[..] } else { url }
+  Clues { dois: dois_in(source), arxiv_numbers: arxiv_numbers_in(source) }
+}
+
+// Two papers are alike for that reason if they share one of these.
+pub fn Clues.keys(self, reason: Reason) -> List<Str> {
+  match reason {
+    :doi => @dois.map(doi => doi[..])
+    :arxiv => @arxiv_numbers.map(number => number[..])
+  }
+}
+
+const digits = ascii_set("0123456789")
+const doi_closers = ascii_set(".;)")
+
+fn dois_in(text: Str) -> List<Text> {
+  var dois = List<Text>(), rest = text
+  while rest.cut_text("10.").1 is some(after) {
+    rest = after
+    slash = after.skip(0, digits)
+    if slash < 4 or after.get(slash) != '/' { continue }
+    (found, following) =
+      unicode.split_prefix_where(after, char => not char.is_space() and char is not ',' | '{' | '}')
+    doi = found.trim_chars(doi_closers)
+    if doi.size > slash + 1 { dois.push("10." + unicode.fold_simple(doi)) }
+    rest = following
+  }
+
+  dois
+}
+
+fn arxiv_numbers_in(text: Str) -> List<Text> {
+  lower = text.lower_ascii()
+  var numbers = List<Text>(), rest = lower[..]
+  while rest.cut_text("arxiv").1 is some(after) {
+    rest = after
+    start = after.strip_prefix(":").map(spaced => unicode.trim(spaced))
+      else after.strip_prefix(".org/abs/")
+      else after.strip_prefix(".org/pdf/")
+      else continue
+    numbers.push(new_arxiv_number(start) else old_arxiv_number(start) else continue)
+  }
+
+  numbers
+}
+
+// As in 1111.4914 or 2601.01234.
+fn new_arxiv_number(text: Str) -> Text? {
+  if text.skip(0, digits) != 4 or text.get(4) != '.' { return none }
+  end = text.skip(5, digits)
+  if end is 9 | 10 { text[..end] } else { none }
+}
+
+const archive_letters = ascii_set_where(byte => byte is 'a'..='z' | '-')
+
+// As in math/0211159, which is also written with its subject, as math.DG/0211159.
+fn old_arxiv_number(text: Str) -> Text? {
+  archive = text[..text.skip(0, archive_letters)]
+  slash = if text.get(archive.size) == '.' {
+    text.skip(archive.size + 1, archive_letters)
+  } else {
+    archive.size
+  }
+
+  if archive.is_empty() or text.get(slash) != '/' { return none }
+  end = text.skip(slash + 1, digits)
+  if end == slash + 8 { archive + text[slash..end] } else { none }
+}

@@ -1,0 +1,55 @@
+import ./catalog { Draft, Title, WebAddress }
+
+fn with_citations(citations: [Str]) -> Catalog {
+  var catalog = Catalog()
+  for citation in citations { _ = catalog.find_or_add(citation, "ann") }
+  catalog
+}
+
+fn post(edit catalog: Catalog, title: Title, url: WebAddress? = none) -> PaperId {
+  draft = Draft { url, posted_by: "ann", posted_at: Moment.epoch(), references: [] }
+  catalog.post(title, ["ann"], draft)
+}
+
+fn listed(catalog: Catalog) -> Text {
+  suggestions(catalog).map(it => "{it.duplicate}>{it.into} {it.reason}").join(", ")
+}
+
+test "a paper is listed once, with the best reason and then the highest rank" {
+  catalog = with_citations([
+    "arXiv:1111.4914",
+    "10.1000/a",
+    "10.1000/b",
+    "arXiv:1111.4914 10.1000/b 10.1000/a",
+    "arXiv:1111.4914v2",
+  ])
+
+  expect listed(catalog) == "5>1 arxiv, 4>2 doi"
+}
+
+test "live drafts rank first and are never listed, and give numbers only in their address" {
+  var catalog = with_citations(["10.1000/a"])
+  for _ in 0..2 { _ = post(edit catalog, "Draft", "https://doi.org/10.1000/a") }
+  _ = post(edit catalog, "10.1000/a")
+  expect listed(catalog) == "1>2 doi"
+  catalog.withdraw(2)
+  catalog.withdraw(4)
+  expect listed(catalog) == "1>3 doi"
+}
+
+test "merged papers count as the one that they ended in, and have its rank" {
+  var catalog = with_citations(["10.1000/a", "See 10.1000/a", "FAC"])
+  catalog.merge(1, 3)
+  expect listed(catalog) == "3>2 doi"
+  catalog.merge(2, 3)
+  expect listed(catalog) == ""
+}
+
+test "a paper goes to the next one if it's kept apart from the best, or from its duplicate" {
+  var catalog = with_citations(["A 10.1000/a", "B 10.1000/a", "C 10.1000/a", "FAC"])
+  catalog.merge(4, 1)
+  catalog.keep_apart(3, each(1, 4))
+  expect listed(catalog) == "3>2 doi, 2>1 doi"
+  catalog.keep_apart(2, 3)
+  expect listed(catalog) == "2>1 doi"
+}
