@@ -1,27 +1,70 @@
 // What a paper's title and address give away about which paper it is. It's all a guess, and
 // README.md gives its limits.
+import bitset { BitSet }
 import json { Json }
 import unicode
-import ./catalog { Paper }
+import ./catalog { Origin, Paper }
+import ./wording { Wording }
 
 // Why two papers are alike, best first.
-pub type Reason = doi | arxiv
+pub type Reason = doi | arxiv | wording
 pub Reason is Json
 
-pub type Clues { dois: List<Text>, arxiv_numbers: List<Text> }
+// Two papers match in one of these ways if they share one of its years, and one's key is a key or a
+// mention of the other.
+pub table Way       | reason: Reason {
+  same_doi          | :doi
+  same_arxiv_number | :arxiv
+  same_letters      | :wording
+  longest_phrase    | :wording
+}
+
+// Only a phrase has a surname.
+pub data Key { text: Str, surname: Str = "" }
+
+pub type Clues { origin: Origin, dois: List<Text>, arxiv_numbers: List<Text>, wording: Wording }
 
 // `url` is that of the paper's draft, if it's live.
 pub fn Clues.new(paper: Paper, url: Str) -> Clues {
   source = if paper.origin is :cited { paper.title[..] } else { url }
-  Clues { dois: dois_in(source), arxiv_numbers: arxiv_numbers_in(source) }
+  Clues {
+    origin: paper.origin,
+    dois: dois_in(source),
+    arxiv_numbers: arxiv_numbers_in(source),
+    wording: Wording(paper.title),
+  }
 }
 
-// Two papers are alike for that reason if they share one of these.
-pub fn Clues.keys(self, reason: Reason) -> List<Str> {
-  match reason {
-    :doi => @dois.map(doi => doi[..])
-    :arxiv => @arxiv_numbers.map(number => number[..])
+pub fn Clues.keys(self, way: Way) -> List<Key> {
+  match way {
+    :same_doi => @dois.map(text => Key { text })
+    :same_arxiv_number => @arxiv_numbers.map(text => Key { text })
+    :same_letters => {
+      if @origin is :posted or @wording.letters.is_empty() { return [] }
+      [Key { text: @wording.letters }]
+    }
+    :longest_phrase => @with_surname(@wording.longest_phrases())
   }
+}
+
+pub fn Clues.mentions(self, way: Way) -> List<Key> {
+  match way {
+    :same_doi | :same_arxiv_number | :same_letters => []
+    :longest_phrase => @with_surname(@wording.phrases())
+  }
+}
+
+fn Clues.with_surname(self, phrases: [Str]) -> List<Key> {
+  if @origin is :posted { return [] }
+  surname = @wording.surname else return []
+  phrases.map(text => Key { text, surname })
+}
+
+const any_year = BitSet.of([0])
+
+// They aren't part of a key, since one citation can have 160 years and as many longest phrases.
+pub fn Clues.years(self, way: Way) -> read BitSet {
+  if way is :longest_phrase { @wording.years } else { any_year }
 }
 
 const digits = ascii_set("0123456789")

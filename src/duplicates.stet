@@ -1,7 +1,8 @@
 // Suggests merges. Nothing is stored for this, so posting a draft pays nothing for it. Each search
 // reads the whole catalog, and only compares papers that share a key.
+import bitset { BitSet }
 import ./catalog { Catalog, PaperId }
-import ./clues { Clues, Reason }
+import ./clues { Clues, Key, Reason, Way }
 
 pub data Suggestion { duplicate: PaperId, into: PaperId, reason: Reason }
 
@@ -9,8 +10,10 @@ pub data Suggestion { duplicate: PaperId, into: PaperId, reason: Reason }
 pub fn suggestions(catalog: Catalog) -> List<Suggestion> {
   var search = Search(catalog)
   entries = entries_of(catalog, search.ranked)
-  for reason in Reason.all {
-    for _, ranks in sharers_by_key(entries, reason) { search.compare(catalog, ranks, reason) }
+  for way in Way.all {
+    for _, sharers in sharers_by_key(entries, way) {
+      if sharers.size > 1 { search.compare(catalog, entries, sharers, way) }
+    }
   }
 
   search.best.filter_map(found => found?.suggestion).sorted_by(it => -it.duplicate)
@@ -39,14 +42,51 @@ fn entries_of(catalog: Catalog, ranked: [PaperId]) -> List<Entry> {
   entries
 }
 
-// The ranks of the papers that have each key, in order.
-fn sharers_by_key(entries: [Entry], reason: Reason) -> Map<Str, List<Size>> {
-  var sharers = Map<Str, List<Size>>()
-  for entry in entries {
-    for key in entry.clues.keys(reason) { sharers.get_or_insert(key, []).push(entry.rank) }
+// An entry that has a key, or else only mentions it.
+data Sharer { entry: u32, has_key: Bool }
+
+// Each key's sharers are in the order of their ranks. Most mentions are nobody's key, and so take
+// no room.
+fn sharers_by_key(entries: [Entry], way: Way) -> Map<Key, List<Sharer>> {
+  var by_key = Map<Key, List<Sharer>>()
+  for at, entry in entries {
+    for key in entry.clues.keys(way) {
+      by_key.get_or_insert(key, []).push(Sharer { entry: u32(at), has_key: true })
+    }
   }
 
-  sharers
+  for at, entry in entries {
+    for key in entry.clues.mentions(way) {
+      mention = Sharer { entry: u32(at), has_key: false }
+      if edit by_key.get(key) is some(sharers) and sharers.last() != mention {
+        sharers.push(mention)
+      }
+    }
+  }
+
+  for _, edit sharers in by_key { sharers.sort_by_int(sharer => sharer.entry) }
+  by_key
+}
+
+data Candidate { rank: Size, years: BitSet }
+
+// The sharers so far that a later one could be merged into, in the order of their ranks.
+type Candidates {
+  list: List<Candidate> = [],
+
+  // The years of those that nothing is kept apart from. A later candidate with only these would
+  // never be chosen, and leaving it out keeps the list short however many papers share the key.
+  settled_years: BitSet = BitSet(),
+}
+
+fn Candidates.add(edit self, rank: Size, years: BitSet, is_kept_apart: Bool) {
+  if @settled_years.has_all(years) { return }
+  if not is_kept_apart { @settled_years.add_all(years) }
+  if edit @list.last() is some(last) and last.rank == rank {
+    last.years.add_all(years)
+  } else {
+    @list.push(Candidate { rank, years })
+  }
 }
 
 data Found { suggestion: Suggestion, into_rank: Size }
@@ -54,21 +94,33 @@ data Found { suggestion: Suggestion, into_rank: Size }
 type Search {
   ranked: List<PaperId>,
   apart: Set<(PaperId, PaperId)>,
-  best: List<Found?>,  // by the duplicate's rank
+  kept_apart: Set<PaperId>,  // those in any of the pairs
+  best: List<Found?>,        // by the duplicate's rank
 }
 
 fn Search.new(catalog: Catalog) -> Search {
   ranked = ranked_papers(catalog)
   best = List<Found?>.filled(ranked.size, none)
-  Search { ranked, apart: Set.of(catalog.ends_kept_apart()), best }
+  pairs = catalog.ends_kept_apart()
+  kept_apart = Set.of(pairs.map(pair => pair.0) + pairs.map(pair => pair.1))
+  Search { ranked, apart: Set.of(pairs), kept_apart, best }
 }
 
-// Offers each of the alike papers to the earlier ones, until one may take it.
-fn Search.compare(edit self, catalog: Catalog, ranks: [Size], reason: Reason) {
-  for at, rank in ranks {
-    if catalog.drafts.has(@ranked[rank]) { continue }
-    into_rank = ranks[..at].first_where(other => @may_be_one(rank, other)) else continue
-    @suggest(rank, into_rank, reason)
+// Offers each sharer to the earlier ones that it matches, until one may take it.
+fn Search.compare(edit self, catalog: Catalog, entries: [Entry], sharers: [Sharer], way: Way) {
+  var all = Candidates {}, with_key = Candidates {}
+  for sharer in sharers {
+    entry = entries[sharer.entry]
+    (paper, years) = (@ranked[entry.rank], entry.clues.years(way))
+    earlier = if sharer.has_key { all.list[..] } else { with_key.list[..] }
+    if not catalog.drafts.has(paper)
+        and earlier.first_where(it => it.years.has_any(years) and @may_be_one(entry.rank, it.rank))
+          is some(into) {
+      @suggest(entry.rank, into.rank, way.reason)
+    }
+
+    all.add(entry.rank, years, @kept_apart.has(paper))
+    if sharer.has_key { with_key.add(entry.rank, years, @kept_apart.has(paper)) }
   }
 }
 

@@ -53,3 +53,36 @@ test "a paper goes to the next one if it's kept apart from the best, or from its
   catalog.keep_apart(2, 3)
   expect listed(catalog) == "2>1 doi"
 }
+
+test "citations are alike if they share a surname, a year and a longest phrase of either" {
+  (other, is_alike) = each(
+    ("Serre (1955): Faisceaux coherents", true),
+    ("Serre, Faisceaux coherents, Annals of Mathematics of Princeton, 1954, 1955", true),
+    ("Serre, FAC, 1955", true),  // Its longest phrase is the surname.
+    ("Serre, Ann Math, 1955", true),
+    ("Serre, Ann Math, 1955, Theoreme de dualite", false),
+    ("Serre, Faisceaux coherents, 1956", false),
+    ("Serre, Faisceaux coherents", false),
+    ("Cartan, Faisceaux coherents, 1955", false),
+    ("Serre, Faisceaux, coherents, 1955", false),
+  )
+
+  first = "J.-P. Serre, Faisceaux cohérents, Ann Math, 1955"
+  catalog = with_citations(each([first, other], [other, first]))
+  expect listed(catalog) == if is_alike { "2>1 wording" } else { "" }
+}
+
+test "citations that compare equal need no surname or year, but do need a letter or a digit" {
+  expect listed(with_citations(["E.G.A. 4", `\emph{EGA} 4`, `\EGA`, `\SGA`])) == "2>1 wording"
+}
+
+test "merged papers don't pool their surnames, years and phrases" {
+  var catalog = with_citations([
+    "Serre, Faisceaux coherents, 1956",
+    "Serre, Theoreme de dualite, 1955",
+    "Serre, Faisceaux coherents, 1955",
+  ])
+
+  catalog.merge(2, 1)
+  expect listed(catalog) == ""
+}

@@ -458,6 +458,25 @@ test "a librarian is shown a duplicate, and nothing is merged until they ask" {
   })
 }
 
+test "suggestions come in pages, which have each once" {
+  set_time_limit(120s)
+  with_server(() => {
+    (ann, librarian) = (sign_up("ann"), log_in("lib"))
+    for page in 1..=1_201 {
+      _ = add_paper(ann, "Hartshorne, Algebraic geometry, 1977, p. {page}")
+      if page == 501 {
+        expect pages_of(librarian, "/duplicates", suggestion_text).size == 1
+      }
+    }
+
+    all = List.filled_by(1_200, at => "{1_201 - at}>1 wording")
+    expect pages_of(librarian, "/duplicates", suggestion_text)
+      == [all[..500], all[500..1_000], all[1_000..]]
+    for citation in ["Serre, FAC", "Serre, FAC.", "Serre, GAGA"] { _ = add_paper(ann, citation) }
+    expect suggested(librarian) == ["1203>1202 wording"] + all
+  })
+}
+
 test "a mark follows its paper through a merge, and back" {
   with_server(() => {
     (ann, librarian) = (sign_up("ann"), log_in("lib"))
