@@ -4,10 +4,10 @@ import bitset { BitSet }
 import json { Json }
 import unicode
 import ./catalog { Origin, Paper }
-import ./wording { Wording }
+import ./wording { Titles, Wording }
 
 // Why two papers are alike, best first.
-pub type Reason = doi | arxiv | wording
+pub type Reason = doi | arxiv | wording | title
 pub Reason is Json
 
 // Two papers match in one of these ways if they share one of its years, and one's key is a key or a
@@ -17,6 +17,7 @@ pub table Way       | reason: Reason {
   same_arxiv_number | :arxiv
   same_letters      | :wording
   longest_phrase    | :wording
+  posted_title      | :title
 }
 
 // Only a phrase has a surname.
@@ -44,13 +45,18 @@ pub fn Clues.keys(self, way: Way) -> List<Key> {
       [Key { text: @wording.letters }]
     }
     :longest_phrase => @with_surname(@wording.longest_phrases())
+    :posted_title => {
+      if @origin is :cited or not @wording.is_long_enough_title() { return [] }
+      [Key { text: @wording.letters }]
+    }
   }
 }
 
-pub fn Clues.mentions(self, way: Way) -> List<Key> {
+pub fn Clues.mentions(self, way: Way, titles: Titles) -> List<Key> {
   match way {
     :same_doi | :same_arxiv_number | :same_letters => []
     :longest_phrase => @with_surname(@wording.phrases())
+    :posted_title => @wording.runs_like(titles).map(text => Key { text })
   }
 }
 

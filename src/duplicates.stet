@@ -3,6 +3,7 @@
 import bitset { BitSet }
 import ./catalog { Catalog, PaperId }
 import ./clues { Clues, Key, Reason, Way }
+import ./wording { Titles }
 
 pub data Suggestion { duplicate: PaperId, into: PaperId, reason: Reason }
 
@@ -10,9 +11,11 @@ pub data Suggestion { duplicate: PaperId, into: PaperId, reason: Reason }
 pub fn suggestions(catalog: Catalog) -> List<Suggestion> {
   var search = Search(catalog)
   entries = entries_of(catalog, search.ranked)
+  titles = Titles(entries.flat_map(entry => entry.clues.keys(:posted_title).map(key => key.text)))
   for way in Way.all {
-    for _, sharers in sharers_by_key(entries, way) {
-      if sharers.size > 1 { search.compare(catalog, entries, sharers, way) }
+    for _, sharers in sharers_by_key(entries, way, titles) {
+      is_shared = sharers.first()?.entry != sharers.last()?.entry
+      if is_shared { search.compare(catalog, entries, sharers, way) }
     }
   }
 
@@ -47,7 +50,7 @@ data Sharer { entry: u32, has_key: Bool }
 
 // Each key's sharers are in the order of their ranks. Most mentions are nobody's key, and so take
 // no room.
-fn sharers_by_key(entries: [Entry], way: Way) -> Map<Key, List<Sharer>> {
+fn sharers_by_key(entries: [Entry], way: Way, titles: Titles) -> Map<Key, List<Sharer>> {
   var by_key = Map<Key, List<Sharer>>()
   for at, entry in entries {
     for key in entry.clues.keys(way) {
@@ -56,7 +59,7 @@ fn sharers_by_key(entries: [Entry], way: Way) -> Map<Key, List<Sharer>> {
   }
 
   for at, entry in entries {
-    for key in entry.clues.mentions(way) {
+    for key in entry.clues.mentions(way, titles) {
       mention = Sharer { entry: u32(at), has_key: false }
       if edit by_key.get(key) is some(sharers) and sharers.last() != mention {
         sharers.push(mention)

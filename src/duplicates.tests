@@ -86,3 +86,31 @@ test "merged papers don't pool their surnames, years and phrases" {
   catalog.merge(2, 1)
   expect listed(catalog) == ""
 }
+
+test "a posted title of twelve letters and digits is found as a phrase or a run of phrases" {
+  (title, citation, is_alike) = each(
+    ("Tame stacks: II", "Ann, Tame stacks II, 2026", true),
+    ("Tame stacks II", "Ann (Tame. Stacks: II)", true),
+    ("Tame stacks II", "Ann, Tame stacks III", false),
+    ("Tame stacks II", "Ann, On tame stacks II", false),
+    ("Tame stacks: I", "Ann, Tame stacks: I", false),
+    ("Ручные стеки 1", "Ann, Ручные стеки 1", true),
+    ("Ручные стеки", "Ann, Ручные стеки", false),
+  )
+
+  var catalog = with_citations([citation])
+  id = post(edit catalog, title)
+  expect listed(catalog) == if is_alike { "1>2 title" } else { "" }
+  catalog.withdraw(id)
+  expect listed(catalog) == if is_alike { "2>1 title" } else { "" }
+}
+
+test "a withdrawn draft is alike to one that's posted again under a longer or a shorter title" {
+  var catalog = Catalog()
+  titles = ["Sheaves on stacks", "Sheaves on stacks (revised)"]
+  for title in titles { _ = post(edit catalog, title) }
+  expect listed(catalog) == ""
+  id: PaperId = each(1, 2)
+  catalog.withdraw(id)
+  expect listed(catalog) == "{id}>{3 - id} title"
+}

@@ -40,6 +40,39 @@ pub fn Wording.longest_phrases(self) -> List<Str> {
   phrases.filter(phrase => phrase.char_count() == longest)
 }
 
+// A shorter title, such as "Stacks", would be found in too many others.
+const shortest_title = 12
+
+pub fn Wording.is_long_enough_title(self) -> Bool { @letters.char_count() >= shortest_title }
+
+// The sizes of the titles that begin with each opening. A citation can have 125,000 runs of
+// phrases, and this rules out nearly all of them without reading each.
+pub type Titles { sizes_by_opening: Map<[u8], BitSet> = Map() }
+
+pub fn Titles.new(titles: [Str]) -> Titles {
+  var known = Titles {}
+  for title in titles {
+    known.sizes_by_opening.get_or_insert(title.bytes[..shortest_title], BitSet()).add(title.size)
+  }
+
+  known
+}
+
+// Each phrase or run of phrases that may be one of the titles.
+pub fn Wording.runs_like(self, titles: Titles) -> List<Str> {
+  var runs = List<Str>()
+  for at in 0..@phrase_ends.size {
+    start = @phrase_start(at)
+    opening = @letters.bytes.slice(start, start + shortest_title) else break
+    sizes = titles.sizes_by_opening.get(opening) else continue
+    for end in @phrase_ends[at..] {
+      if sizes.has(Int(end) - start) { runs.push(@letters[start..end]) }
+    }
+  }
+
+  runs
+}
+
 // A command is a backslash with its letters, or with one other character.
 fn without_tex(text: Str) -> Text {
   var plain = "", rest = text
