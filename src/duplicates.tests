@@ -1,3 +1,4 @@
+import random
 import ./catalog { Draft, Title, WebAddress }
 
 fn with_citations(citations: [Str]) -> Catalog {
@@ -113,4 +114,149 @@ test "a withdrawn draft is alike to one that's posted again under a longer or a 
   id: PaperId = each(1, 2)
   catalog.withdraw(id)
   expect listed(catalog) == "{id}>{3 - id} title"
+}
+
+// A slow model, written from the ticket, which compares every two papers and calls none of the
+// search's code. It only reads what `any_text` writes, so the spellings are tested by examples.
+data PlainPaper { id: PaperId, is_posted: Bool, phrases: List<Text>, numbers: List<Text> }
+
+fn plain_paper(catalog: Catalog, id: PaperId) -> PlainPaper {
+  paper = catalog.paper(id)
+  is_posted = paper.origin is :posted
+  source: Text = if is_posted { catalog.drafts.get(id)?.url else "" } else { paper.title }
+  phrases = paper.title.replace(".", ",").replace(":", ",").split(',').list()
+  PlainPaper {
+    id,
+    is_posted,
+    phrases: phrases.map(it => it.replace(" ", "").replace("/", "")).filter(it => it != ""),
+    numbers: source.replace("https://", "").replace(",", " ").words().map(word => copy word),
+  }
+}
+
+fn PlainPaper.surname(self) -> Text? {
+  @phrases.first_where(phrase => phrase.bytes.count(byte => byte.is_letter()) >= 2)
+}
+
+fn PlainPaper.has_longest_phrase_in(self, other: PlainPaper) -> Bool {
+  @phrases.any(phrase => @phrases.all(it => it.size <= phrase.size) and other.phrases.has(phrase))
+}
+
+fn PlainPaper.has_title_in(self, other: PlainPaper) -> Bool {
+  title = @phrases.join("")
+  for start in 0..other.phrases.size {
+    for end in start..=other.phrases.size {
+      if @is_posted and title.size >= 12 and other.phrases[start..end].join("") == title {
+        return true
+      }
+    }
+  }
+
+  false
+}
+
+const plain_reasons: List<Text> = ["doi", "arxiv", "wording", "title"]
+
+// A position in `plain_reasons`.
+fn plain_reason(a: PlainPaper, b: PlainPaper) -> Size? {
+  shared = a.numbers.filter(number => b.numbers.has(number))
+  if shared.any(number => number.starts_with("10.")) { return 0 }
+  if shared.any(number => number.starts_with("arxiv:")) { return 1 }
+  has_same_reference = a.surname() is not none
+    and a.surname() == b.surname()
+    and ["1955", "1968"].any(year => a.phrases.has(year) and b.phrases.has(year))
+    and (a.has_longest_phrase_in(b) or b.has_longest_phrase_in(a))
+  are_citations = not a.is_posted and not b.is_posted
+  if are_citations and (a.phrases.join("") == b.phrases.join("") or has_same_reference) { return 2 }
+  if a.has_title_in(b) or b.has_title_in(a) { 3 } else { none }
+}
+
+fn plain_listed(catalog: Catalog) -> Text {
+  papers = catalog.papers.all().keys().map(id => plain_paper(catalog, id))
+  var lines = List<Text>()
+  for paper in reverse papers {
+    if catalog.merges.has(paper.id) or catalog.drafts.has(paper.id) { continue }
+    var choices = List<(Size, Bool, PaperId)>()
+    for a in papers.filter(it => catalog.canonical(it.id) == paper.id) {
+      for b in papers {
+        into = catalog.canonical(b.id)
+        is_apart = catalog.apart.all().keys().any(((x, y)) => {
+          Set.of([catalog.canonical(x), catalog.canonical(y)]) == Set.of([paper.id, into])
+        })
+
+        if is_apart or not (catalog.drafts.has(into) or into < paper.id) { continue }
+        choices.push((plain_reason(a, b) else continue, not catalog.drafts.has(into), into))
+      }
+    }
+
+    (reason, _, into) = choices.min() else continue
+    lines.push("{paper.id}>{into} {plain_reasons[reason]}")
+  }
+
+  lines.join(", ")
+}
+
+fn any_of(edit rng: random.Rng, choices: [Str]) -> Text { choices[rng.below(choices.size)] }
+
+fn any_number(edit rng: random.Rng) -> Text {
+  any_of(edit rng, ["10.1000/a", "10.1000/b", "arxiv:1111.4914", "arxiv:1111.4915"])
+}
+
+fn any_text(edit rng: random.Rng) -> Text {
+  var phrases = List<Text>()
+  if rng.below(4) > 0 {
+    phrases.push(any_of(edit rng, ["serre", "serre", "j.serre", "weil"]))
+  }
+
+  for _ in 0..=rng.below(2) {
+    phrases.push(any_of(edit rng, ["sheaves", "schemes", "stacks", "tamestacks", "tame, stacks"]))
+  }
+
+  for _ in 0..rng.below(3) {
+    phrases.push(any_of(edit rng, ["1955", "1968", "1955", "7"]))
+  }
+
+  if rng.below(5) == 0 { phrases.push(any_number(edit rng)) }
+  phrases.join(", ")
+}
+
+fn change_at_random(edit catalog: Catalog, edit rng: random.Rng) {
+  (a, b) = (1 + rng.below(catalog.papers.size() + 1), 1 + rng.below(catalog.papers.size() + 1))
+  offered = rng.choice(suggestions(catalog)).map(it => (it.duplicate, it.into)) else (a, b)
+  match rng.below(16) {
+    0..=6 => _ = catalog.find_or_add(any_text(edit rng), "ann")
+    7 => _ = post(edit catalog, any_text(edit rng), "https://" + any_number(edit rng))
+    8 => _ = post(edit catalog, any_of(edit rng, ["sheaves, stacks", "serre, schemes", "stacks"]))
+    9 => catalog.withdraw(rng.choice(catalog.drafts.all().keys()) else a)
+    10 => catalog.merge(a, b) catch _ {}
+    11 => catalog.merge(offered.0, offered.1) catch _ {}
+    12 => _ = catalog.unmerge(a)
+    else => catalog.keep_apart(offered.0, offered.1) catch _ {}
+  }
+}
+
+test "the suggestions are those of a slow model, and each would be accepted on its own" (
+  seed: u64,
+) {
+  set_time_limit(120s)
+  var catalog = Catalog(), rng = random.new(seed)
+  for _ in 0..3 {
+    for _ in 0..15 { change_at_random(edit catalog, edit rng) }
+    expect listed(catalog) == plain_listed(catalog)
+    for suggestion in suggestions(catalog) {
+      var trial = copy catalog
+      trial.merge(suggestion.duplicate, suggestion.into)
+      expect trial.merges.size() == catalog.merges.size() + 1
+    }
+  }
+}
+
+test "the random catalogs have suggestions for every reason" {
+  var reasons = List<Reason>()
+  for seed in 0..20 {
+    var catalog = Catalog(), rng = random.new(u64(seed))
+    for _ in 0..45 { change_at_random(edit catalog, edit rng) }
+    reasons.extend(suggestions(catalog).map(it => it.reason))
+  }
+
+  expect Reason.all.all(reason => reasons.count(it => it == reason) >= 10)
 }
