@@ -22,8 +22,11 @@ pub fn add_routes(edit router: http.Router<Text>) {
   // This leaves room for the largest batch, even if its JSON is indented.
   router.with(http.Options { max_body: 1_000_000 }, group => group.write("POST /merges", merge_all))
 
-  // This reads the whole catalog, so a large one needs more than the usual CPU limit.
-  router.with(http.Options { slow: :finish }, group => group.read("GET /duplicates", suggest))
+  // This reads the whole catalog, so a large one needs more than the usual CPU time and memory.
+  router.with(
+    http.Options { slow: :finish, memory: 2 << 30 },
+    group => group.read("GET /duplicates", suggest),
+  )
 }
 
 data SuggestionView is Json { duplicate: Named, into: Named, reason: Reason }

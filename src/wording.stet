@@ -66,7 +66,8 @@ pub fn Wording.runs_like(self, titles: Titles) -> List<Str> {
     opening = @letters.bytes.slice(start, start + shortest_title) else break
     sizes = titles.sizes_by_opening.get(opening) else continue
     for end in @phrase_ends[at..] {
-      if sizes.has(Int(end) - start) { runs.push(@letters[start..end]) }
+      size = sizes.first_from(Int(end) - start) else break
+      if start + size == end { runs.push(@letters[start..end]) }
     }
   }
 
