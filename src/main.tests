@@ -1366,6 +1366,8 @@ fn set_up_member(name: Str) -> Customer {
   _ = keep_apart(librarian, paper, draft)
   for style in ["doi:", "https://doi.org/"] { _ = add_paper(member, "{style}10.1000/{name}") }
   _ = send_invitation(librarian, "A guest of {name}")
+  _ = sign_up("former-{name}")
+  _ = librarian.delete("/members/former-{name}")
   Customer {
     people: [member],
     staff: [librarian],
