@@ -8,65 +8,17 @@ import settings
 import time
 import unix
 import web
+import ./harness { Citation, Entry, Submission, librarian, sign_up, start }
 
-data Login is Json { name: Text, password: Text, code: Text? = none }
-data Invitee is Json { name: Text }
-data Invitation is Json { code: Text }
-data Joined is Json { token: Text }
-data Citation is Json { citation: Text }
-
-data Submission is Json {
-  title: Text,
-  abstract: Text = "",
-  url: Text? = none,
-  coauthors: List<Text> = [],
-  references: List<Citation>,
-}
-
-data Entry is Json { id: Int }
 data Draft is Json { posted_at: Moment, references: List<Entry> }
 data Feed is Json { recommendations: List<Entry>, tray: List<Entry> }
 data Page is Json { items: List<Entry>, next: Int? }
 data Member is Json { name: Text, drafts: Int }
 data Members is Json { items: List<Member> }
 
-const password = "a long password"
 const member_count = 5
 const drafts_per_member = 1_000
 const references_per_draft = 40
-
-// Starts the server, and waits until it says that it's ready.
-fn start(folder: Setting) -> exec.Child {
-  program = settings.program("PROGRAM") else panic("PROGRAM isn't set")
-  options = exec.Start {
-    output: :pipe,
-    error: :inherit,
-    overrides: exec.any_environment(),
-    settings: [
-      exec.EnvVar { name: "DATA", value: folder },
-      exec.EnvVar { name: "LIBRARIAN_NAME", value: "lib" },
-      exec.EnvVar { name: "LIBRARIAN_PASSWORD", value: password },
-    ],
-  }
-
-  :started(server) = exec.start(program, options) else panic("the server didn't start")
-  if Exec.stream(server, :output)?.next() is none { panic("the server didn't start") }
-  server
-}
-
-fn signed_in(url: Url, path: Url, login: Login) -> web.Client {
-  var api = web.Client { site: web.site(url) }
-  token = api.post_json<Joined>(path, json.encode(login)).token
-  api.auth = web.bearer_from_secret(copy token, url)
-  api
-}
-
-fn librarian(url: Url) -> web.Client { signed_in(url, "/login", Login { name: "lib", password }) }
-
-fn sign_up(url: Url, name: Str) -> web.Client {
-  sent = librarian(url).post_json<Invitation>("/invitations", json.encode(Invitee { name }))
-  signed_in(url, "/join", Login { name, password, code: sent.code })
-}
 
 // A few papers are cited by many drafts, and most by one or two.
 fn post_drafts(member: web.Client, edit rng: random.Rng) {

@@ -1,0 +1,58 @@
+// What the scripts share: starting the built server, and signing in to it.
+import exec
+import json { Json }
+import settings
+import web
+
+data Login is Json { name: Text, password: Text, code: Text? = none }
+data Invitee is Json { name: Text }
+data Invitation is Json { code: Text }
+data Joined is Json { token: Text }
+pub data Citation is Json { citation: Text }
+
+pub data Submission is Json {
+  title: Text,
+  abstract: Text = "",
+  url: Text? = none,
+  coauthors: List<Text> = [],
+  references: List<Citation>,
+}
+
+pub data Entry is Json { id: Int }
+
+const password = "a long password"
+
+// Starts the server, and waits until it says that it's ready.
+pub fn start(folder: Setting) -> exec.Child {
+  program = settings.program("PROGRAM") else panic("PROGRAM isn't set")
+  options = exec.Start {
+    output: :pipe,
+    error: :inherit,
+    overrides: exec.any_environment(),
+    settings: [
+      exec.EnvVar { name: "DATA", value: folder },
+      exec.EnvVar { name: "LIBRARIAN_NAME", value: "lib" },
+      exec.EnvVar { name: "LIBRARIAN_PASSWORD", value: password },
+    ],
+  }
+
+  :started(server) = exec.start(program, options) else panic("the server didn't start")
+  if Exec.stream(server, :output)?.next() is none { panic("the server didn't start") }
+  server
+}
+
+fn signed_in(url: Url, path: Url, login: Login) -> web.Client {
+  var api = web.Client { site: web.site(url) }
+  token = api.post_json<Joined>(path, json.encode(login)).token
+  api.auth = web.bearer_from_secret(copy token, url)
+  api
+}
+
+pub fn librarian(url: Url) -> web.Client {
+  signed_in(url, "/login", Login { name: "lib", password })
+}
+
+pub fn sign_up(url: Url, name: Str) -> web.Client {
+  sent = librarian(url).post_json<Invitation>("/invitations", json.encode(Invitee { name }))
+  signed_in(url, "/join", Login { name, password, code: sent.code })
+}
