@@ -138,9 +138,40 @@ pub spec fn Catalog.follows_merges(self) -> Bool {
   every id: PaperId { chain_ends_at(@merges, id, @canonical(id)) }
 }
 
+// Whether no two papers that are kept apart have become one.
+pub spec fn Catalog.keeps_pairs_apart(self) -> Bool {
+  every pair: (PaperId, PaperId) {
+    if @apart.row(pair) is not none { @canonical(pair.0) != @canonical(pair.1) }
+  }
+}
+
+// Whether a pair that's kept apart has its first paper merged with `one`, and its second with
+// `other`.
+pub spec fn Catalog.has_apart_ends(self, one: PaperId, other: PaperId) -> Bool {
+  any pair: (PaperId, PaperId) {
+    @apart.row(pair) is not none and @canonical(pair.0) == one and @canonical(pair.1) == other
+  }
+}
+
+// Any reference that isn't merged yet can be merged into any other paper, unless they're kept
+// apart.
+pub spec fn Catalog.allows_merge(self, duplicate: PaperId, into: PaperId) -> Bool {
+  @papers.row(duplicate) is not none
+    and @papers.row(into) is not none
+    and @drafts.row(duplicate) is none
+    and @merges.row(duplicate) is none
+    and @canonical(into) != duplicate
+    and not @has_apart_ends(duplicate, @canonical(into))
+    and not @has_apart_ends(@canonical(into), duplicate)
+}
+
 // What State.rules proves of the stored catalog, and the feed and the tray rely on.
 pub spec fn Catalog.is_valid(self) -> Bool {
-  @follows_merges() and every id: PaperId {
+  @follows_merges() and @keeps_pairs_apart() and @has_valid_rows()
+}
+
+pub spec fn Catalog.has_valid_rows(self) -> Bool {
+  every id: PaperId {
     (@papers.row(id) is not none) == (id <= @papers.size())
       and (if @drafts.row(id) is not none {
         @papers.row(id)?.origin == :posted and @merges.row(id) is none
@@ -331,35 +362,46 @@ pub fn Catalog.merge(edit self, duplicate: PaperId, into: PaperId) {
       == if succeeds and id == duplicate { some(into) } else { (old @merges).row(id)?.into }
   }
 
-  // Any reference that isn't merged yet can be merged into any other paper.
-  spec before = old self
-  claim if before.papers.has(duplicate)
-      and before.papers.has(into)
-      and not before.drafts.has(duplicate)
-      and not before.merges.has(duplicate) {
-    succeeds == (before.canonical(into) != duplicate)
+  claim if (old @merges).row(duplicate) is none {
+    succeeds == (old self).allows_merge(duplicate, into)
   }
 
-  var batch = Batch { apart: @ends_kept_apart() }
+  var batch = Batch(self)
   @link(edit batch, duplicate, into)
-  @refresh_duplicates_of(batch.ends.keys())
+  @finish(batch)
 }
 
 pub data Pair is Json { duplicate: PaperId, into: PaperId }
 pub data BatchRefusal { index: Size, reason: MergeRefusal }
 
+// Whether each pair is linked as it was named, and no other link has changed.
+spec fn makes_links(pairs: [Pair], was: Merges, now: Merges) -> Bool {
+  (every pair in pairs { now.row(pair.duplicate)?.into == pair.into }) and every id: PaperId {
+    now.row(id)?.into == was.row(id)?.into
+      or (was.row(id) is none and any pair in pairs { pair.duplicate == id })
+  }
+}
+
 // Merges each pair in order, or none if one is refused.
 pub fn Catalog.merge_all(edit self, pairs: [Pair]) {
+  claim if (old self).is_valid() { @is_valid() }
+  claim identical(self, Catalog { ..old self, merges: @merges })
+  claim if succeeds { makes_links(pairs, old @merges, @merges) } else { identical(self, old self) }
+
   earlier = copy @merges
-  var batch = Batch { apart: @ends_kept_apart() }
+  var batch = Batch(self)
   for index, pair in pairs {
+    invariant identical(self, Catalog { ..old self, merges: @merges })
+    invariant makes_links(pairs[..index], old @merges, @merges)
+    invariant if (old self).is_valid() { batch.describes(self) }
+
     @link(edit batch, pair.duplicate, pair.into) catch reason {
       @merges = earlier
       fail BatchRefusal { index, reason }
     }
   }
 
-  @refresh_duplicates_of(batch.ends.keys())
+  @finish(batch)
 }
 
 // The merges whose links are stored, but that `canonical` doesn't follow yet. It's brought up to
@@ -372,12 +414,53 @@ type Batch {
   apart: List<(PaperId, PaperId)>,
 }
 
+// Whether the catalog is valid, if the batch's ends are read in place of the stored ones.
+spec fn Batch.describes(self, catalog: Catalog) -> Bool {
+  catalog.has_valid_rows()
+    and (every id: PaperId { chain_ends_at(catalog.merges, id, @end_of(catalog, id)) })
+    and (every id: PaperId {
+      if @ends.has(id) { catalog.merges.row(id) is not none }
+    })
+    and every pair: (PaperId, PaperId) {
+      if catalog.apart.row(pair) is not none {
+        (one, other) = (@end_of(catalog, pair.0), @end_of(catalog, pair.1))
+        one != other and @apart.has((one, other))
+      }
+    }
+}
+
+fn Batch.new(catalog: Catalog) -> Batch {
+  claim if catalog.is_valid() { result.describes(catalog) }
+
+  Batch { apart: catalog.ends_kept_apart() }
+}
+
 fn Batch.end_of(self, catalog: Catalog, id: PaperId) -> PaperId {
   stored = catalog.canonical(id)
   @ends.get(stored) else stored
 }
 
+// Where a chain that ended at `end` does once `duplicate` is merged.
+spec fn moved(end: PaperId, duplicate: PaperId, canonical: PaperId) -> PaperId {
+  if end == duplicate { canonical } else { end }
+}
+
 fn Batch.add(edit self, duplicate: PaperId, canonical: PaperId) {
+  claim every id: PaperId {
+    @ends.get(id)
+      == if id == duplicate {
+        some(canonical)
+      } else if (old @ends).get(id) is some(end) {
+        some(moved(end, duplicate, canonical))
+      } else {
+        none
+      }
+  }
+
+  claim every pair in old @apart {
+    @apart.has((moved(pair.0, duplicate, canonical), moved(pair.1, duplicate, canonical)))
+  }
+
   for _, edit end in @ends {
     if end == duplicate { end = canonical }
   }
@@ -390,6 +473,10 @@ fn Batch.add(edit self, duplicate: PaperId, canonical: PaperId) {
 }
 
 fn Catalog.link(edit self, edit batch: Batch, duplicate: PaperId, into: PaperId) {
+  claim if (old batch).describes(old self) { batch.describes(self) }
+  claim identical(self, Catalog { ..old self, merges: @merges })
+  claim if fails { identical(self, old self) }
+
   if not @papers.has(duplicate) or not @papers.has(into) { fail MergeRefusal.unknown_paper }
   if @drafts.has(duplicate) { fail MergeRefusal.is_draft }
   if @merges.get(duplicate) is some(earlier) {
@@ -405,6 +492,27 @@ fn Catalog.link(edit self, edit batch: Batch, duplicate: PaperId, into: PaperId)
 
   @merges.insert(duplicate, Merge { into, canonical })
   batch.add(duplicate, canonical)
+  prove if (old batch).describes(old self) { batch.describes(self) } by {
+    chain_has_one_end(old @merges, into, canonical, canonical)
+    link_moves_ends(old @merges, @merges, duplicate, into, canonical)
+    prove every id: PaperId {
+      batch.end_of(self, id) == moved((old batch).end_of(old self, id), duplicate, canonical)
+    }
+  }
+}
+
+fn Catalog.finish(edit self, batch: Batch) {
+  claim if batch.describes(old self) { @is_valid() }
+  claim has_same_links(old @merges, @merges)
+  claim identical(self, Catalog { ..old self, merges: @merges })
+
+  @refresh_duplicates_of(batch.ends.keys())
+  prove if batch.describes(old self) { @keeps_pairs_apart() } by {
+    same_links_same_ends(old @merges, @merges)
+    prove every id: PaperId { @canonical(id) == batch.end_of(old self, id) } by {
+      chain_has_one_end(@merges, id, @canonical(id), batch.end_of(old self, id))
+    }
+  }
 }
 
 // What was merged into `duplicate` goes with it. Returns false if it wasn't merged.
@@ -423,10 +531,40 @@ pub fn Catalog.unmerge(edit self, duplicate: PaperId) -> Bool {
   }
 
   @refresh_duplicates_of([merge.canonical])
+  prove if (old self).is_valid() { @keeps_pairs_apart() } by {
+    prove every id: PaperId {
+      (old self).canonical(@canonical(id)) == (old self).canonical(id)
+    } by {
+      more_links_go_on(
+        @merges,
+        old @merges,
+        id,
+        @canonical(id),
+        (old self).canonical(@canonical(id)),
+      )
+      chain_has_one_end(
+        old @merges,
+        id,
+        (old self).canonical(id),
+        (old self).canonical(@canonical(id)),
+      )
+    }
+  }
+
   true
 }
 
 pub fn Catalog.keep_apart(edit self, one: PaperId, other: PaperId) {
+  claim succeeds
+    == (@papers.has(one) and @papers.has(other) and @canonical(one) != @canonical(other))
+  claim if succeeds {
+    @apart.row((one, other)) is not none or @apart.row((other, one)) is not none
+  }
+
+  claim every pair: (PaperId, PaperId) {
+    if (old @apart).row(pair) is not none { @apart.row(pair) is not none }
+  }
+
   if not @papers.has(one) or not @papers.has(other) { fail MergeRefusal.unknown_paper }
   if @canonical(one) == @canonical(other) { fail MergeRefusal.same_paper }
   @apart.put(higher_first(one, other), ())
@@ -434,6 +572,10 @@ pub fn Catalog.keep_apart(edit self, one: PaperId, other: PaperId) {
 
 // Returns false if there's no record of just these two.
 pub fn Catalog.undo_apart(edit self, one: PaperId, other: PaperId) -> Bool {
+  claim every kept: (PaperId, PaperId) {
+    kept == (one, other) or kept == (other, one) or @apart.row(kept) == (old @apart).row(kept)
+  }
+
   pair = higher_first(one, other)
   if not @apart.has(pair) { return false }
   @apart.remove(pair)
@@ -447,6 +589,10 @@ fn higher_first(one: PaperId, other: PaperId) -> (PaperId, PaperId) {
 // The canonical papers of each pair that's kept apart, since whatever is merged with either is
 // apart too.
 pub fn Catalog.ends_kept_apart(self) -> List<(PaperId, PaperId)> {
+  claim every one: PaperId, other: PaperId {
+    result.has((one, other)) == @has_apart_ends(one, other)
+  }
+
   @apart.all().keys().map(pair => (@canonical(pair.0), @canonical(pair.1)))
 }
 
@@ -469,6 +615,7 @@ fn Catalog.refresh_duplicates_of(edit self, formers: [PaperId]) {
   var known = Map<PaperId, PaperId>()
   for at, id in stale {
     invariant has_same_links(old @merges, @merges)
+    invariant are_ends(known, old @merges)
     invariant every other: PaperId {
       if @merges.row(other) is some(merge) {
         if stale[..at].has(other) {
@@ -479,6 +626,7 @@ fn Catalog.refresh_duplicates_of(edit self, formers: [PaperId]) {
       }
     }
 
+    proof same_links_same_ends(old @merges, @merges)
     last = @end_of_chain(id, edit known)
     _ = @merges.update(id, merge => { merge.canonical = last })
   }
@@ -489,26 +637,48 @@ fn Catalog.refresh_duplicates_of(edit self, formers: [PaperId]) {
   }
 }
 
+spec fn are_ends(known: Map<PaperId, PaperId>, merges: Merges) -> Bool {
+  every id: PaperId {
+    if known.get(id) is some(end) { chain_ends_at(merges, id, end) }
+  }
+}
+
 // `known` has the ends that have been found, so that a long chain is only followed once.
 fn Catalog.end_of_chain(self, id: PaperId, edit known: Map<PaperId, PaperId>) -> PaperId {
-  claim chain_ends_at(@merges, id, result)
+  claim if are_ends(old known, @merges) {
+    chain_ends_at(@merges, id, result) and are_ends(known, @merges)
+  }
 
   var last = id, passed = List<PaperId>()
   while @merges.get(last) is some(next) {
-    invariant every end: PaperId {
-      if chain_ends_at(@merges, last, end) { chain_ends_at(@merges, id, end) }
+    invariant last == id or passed.has(id)
+    invariant if are_ends(known, @merges) {
+      every paper in passed, end: PaperId {
+        if chain_ends_at(@merges, last, end) { chain_ends_at(@merges, paper, end) }
+      }
     }
 
+    following = known.get(last) else next.into
     prove every end: PaperId {
-      chain_ends_at(@merges, last, end) == chain_ends_at(@merges, next.into, end)
+      if are_ends(known, @merges) and chain_ends_at(@merges, following, end) {
+        chain_ends_at(@merges, last, end)
+      }
     } by {
       chain_step(@merges, last, end)
+      chain_step(@merges, following, end)
+      chain_has_one_end(@merges, last, following, following)
     }
 
     passed.push(last)
-    last = known.get(last) else next.into
+    last = following
   }
 
-  for paper in passed { known[paper] = last }
+  proof chain_step(@merges, last, last)
+  for paper in passed {
+    invariant if are_ends(old known, @merges) { are_ends(known, @merges) }
+
+    known[paper] = last
+  }
+
   last
 }

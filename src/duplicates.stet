@@ -9,11 +9,19 @@ pub data Suggestion { duplicate: PaperId, into: PaperId, reason: Reason }
 
 // The highest duplicate comes first.
 pub fn suggestions(catalog: Catalog) -> List<Suggestion> {
+  claim if catalog.is_valid() {
+    every it in result { catalog.allows_merge(it.duplicate, it.into) }
+  }
+
   var search = Search(catalog)
   entries = entries_of(catalog, search.ranked)
   titles = Titles(entries.flat_map(entry => entry.clues.keys(:posted_title).map(key => key.text)))
   for way in Way.all {
+    invariant if catalog.is_valid() { search.is_true_of(catalog) }
+
     for _, sharers in sharers_by_key(entries, way, titles) {
+      invariant if catalog.is_valid() { search.is_true_of(catalog) }
+
       is_shared = sharers.first()?.entry != sharers.last()?.entry
       if is_shared { search.compare(catalog, entries, sharers, way) }
     }
@@ -22,9 +30,17 @@ pub fn suggestions(catalog: Catalog) -> List<Suggestion> {
   search.best.filter_map(found => found?.suggestion).sorted_by(it => -it.duplicate)
 }
 
+spec fn are_unmerged(papers: [PaperId], catalog: Catalog) -> Bool {
+  every id in papers {
+    catalog.papers.row(id) is not none and catalog.merges.row(id) is none
+  }
+}
+
 // The papers that aren't merged: live drafts and then the others, each by lowest id. A paper's rank
 // is its position here, so the highest rank is 0.
 fn ranked_papers(catalog: Catalog) -> List<PaperId> {
+  claim if catalog.is_valid() { are_unmerged(result, catalog) }
+
   others = catalog.papers.all().keys().filter(id => not catalog.drafts.has(id))
   (catalog.drafts.all().keys() + others).filter(id => not catalog.merges.has(id))
 }
@@ -101,7 +117,21 @@ type Search {
   best: List<Found?>,        // by the duplicate's rank
 }
 
+spec fn Search.is_true_of(self, catalog: Catalog) -> Bool {
+  are_unmerged(@ranked, catalog)
+    and (every one: PaperId, other: PaperId {
+      @apart.has((one, other)) == catalog.has_apart_ends(one, other)
+    })
+    and every found in @best {
+      if found is some(it) {
+        catalog.allows_merge(it.suggestion.duplicate, it.suggestion.into)
+      }
+    }
+}
+
 fn Search.new(catalog: Catalog) -> Search {
+  claim if catalog.is_valid() { result.is_true_of(catalog) }
+
   ranked = ranked_papers(catalog)
   best = List<Found?>.filled(ranked.size, none)
   pairs = catalog.ends_kept_apart()
@@ -111,8 +141,12 @@ fn Search.new(catalog: Catalog) -> Search {
 
 // Offers each sharer to the earlier ones that it matches, until one may take it.
 fn Search.compare(edit self, catalog: Catalog, entries: [Entry], sharers: [Sharer], way: Way) {
+  claim if (old self).is_true_of(catalog) { @is_true_of(catalog) }
+
   var all = Candidates {}, with_key = Candidates {}
   for sharer in sharers {
+    invariant if (old self).is_true_of(catalog) { @is_true_of(catalog) }
+
     entry = entries[sharer.entry]
     (paper, years) = (@ranked[entry.rank], entry.clues.years(way))
     earlier = if sharer.has_key { all.list[..] } else { with_key.list[..] }

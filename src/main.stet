@@ -34,6 +34,10 @@ claim never uses private_rows.read_as except [access.reader_for, access.writer_f
 claim never uses catalog.Catalog.post except [drafts.add_draft]
 claim never uses catalog.Catalog.revise except [drafts.revise_draft]
 
+// Nothing is merged but by the two routes through which a librarian asks for it.
+claim never uses catalog.Catalog.merge except [merges.merge]
+claim never uses catalog.Catalog.merge_all except [merges.merge_all]
+
 // However long a read takes, there's time to write its reply.
 claim never uses saved_state.Database.read except [state.read_json]
 

@@ -37,6 +37,10 @@ fn suggest(_: Staff<Text>, request: Request, start: PageStart) -> Response {
 }
 
 fn suggested(catalog: Catalog, from: PaperId?) -> Suggested {
+  claim if catalog.is_valid() {
+    every shown in result.items { catalog.allows_merge(shown.duplicate.id, shown.into.id) }
+  }
+
   rest = duplicates.suggestions(catalog).filter(it => it.duplicate <= (from else it.duplicate))
   Suggested {
     items: rest.first_items(listed_per_page).map(it => SuggestionView {

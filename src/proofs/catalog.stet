@@ -103,3 +103,69 @@ proof fn same_links_same_ends(was: Merges, now: Merges) {
     chain_ends_at(was, id, end) == chain_ends_at(now, id, end)
   }
 }
+
+proof fn chain_goes_on(
+  was: Merges,
+  now: Merges,
+  id: PaperId,
+  end: PaperId,
+  last: PaperId,
+  steps: Int,
+) {
+  require every other: PaperId {
+    was.row(other) is none or now.row(other)?.into == was.row(other)?.into
+  }
+
+  require chain_ends_at(now, end, last)
+  decreases max(steps, 0)
+  claim if ends_within(was, id, end, steps) { chain_ends_at(now, id, last) }
+
+  if was.row(id) is some(merge) and steps > 0 {
+    chain_goes_on(was, now, merge.into, end, last, steps - 1)
+    chain_step(now, id, last)
+  }
+}
+
+// With more links, a chain passes its former end, and ends where that paper's does.
+proof fn more_links_go_on(fewer: Merges, more: Merges, id: PaperId, end: PaperId, last: PaperId) {
+  require every other: PaperId {
+    fewer.row(other) is none or more.row(other)?.into == fewer.row(other)?.into
+  }
+
+  claim if chain_ends_at(fewer, id, end) and chain_ends_at(more, end, last) {
+    chain_ends_at(more, id, last)
+  }
+
+  prove every steps: Steps {
+    if ends_within(fewer, id, end, steps.count) and chain_ends_at(more, end, last) {
+      chain_ends_at(more, id, last)
+    }
+  } by {
+    chain_goes_on(fewer, more, id, end, last, steps.count)
+  }
+}
+
+// A new link takes the chains that ended at `duplicate` on to `canonical`, and leaves the others.
+proof fn link_moves_ends(
+  was: Merges,
+  now: Merges,
+  duplicate: PaperId,
+  into: PaperId,
+  canonical: PaperId,
+) {
+  require every other: PaperId { other == duplicate or now.row(other) == was.row(other) }
+  require was.row(duplicate) is none and now.row(duplicate)?.into == into
+  require chain_ends_at(was, into, canonical) and canonical != duplicate
+  claim every id: PaperId, end: PaperId {
+    if chain_ends_at(was, id, end) { chain_ends_at(now, id, moved(end, duplicate, canonical)) }
+  }
+
+  chain_step(was, duplicate, duplicate)
+  other_chains_stay(was, now, duplicate, duplicate)
+  chain_step(now, duplicate, canonical)
+  prove every id: PaperId {
+    if chain_ends_at(was, id, duplicate) { chain_ends_at(now, id, canonical) }
+  } by {
+    more_links_go_on(was, now, id, duplicate, canonical)
+  }
+}
