@@ -391,7 +391,6 @@ pub fn Catalog.merge_all(edit self, pairs: [Pair]) {
   earlier = copy @merges
   var batch = Batch(self)
   for index, pair in pairs {
-    invariant identical(self, Catalog { ..old self, merges: @merges })
     invariant makes_links(pairs[..index], old @merges, @merges)
     invariant if (old self).is_valid() { batch.describes(self) }
 
@@ -508,7 +507,6 @@ fn Catalog.finish(edit self, batch: Batch) {
 
   @refresh_duplicates_of(batch.ends.keys())
   prove if batch.describes(old self) { @keeps_pairs_apart() } by {
-    same_links_same_ends(old @merges, @merges)
     prove every id: PaperId { @canonical(id) == batch.end_of(old self, id) } by {
       chain_has_one_end(@merges, id, @canonical(id), batch.end_of(old self, id))
     }
@@ -665,7 +663,6 @@ fn Catalog.end_of_chain(self, id: PaperId, edit known: Map<PaperId, PaperId>) ->
       }
     } by {
       chain_step(@merges, last, end)
-      chain_step(@merges, following, end)
       chain_has_one_end(@merges, last, following, following)
     }
 
@@ -673,12 +670,7 @@ fn Catalog.end_of_chain(self, id: PaperId, edit known: Map<PaperId, PaperId>) ->
     last = following
   }
 
-  proof chain_step(@merges, last, last)
-  for paper in passed {
-    invariant if are_ends(old known, @merges) { are_ends(known, @merges) }
-
-    known[paper] = last
-  }
+  for paper in passed { known[paper] = last }
 
   last
 }

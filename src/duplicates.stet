@@ -20,8 +20,6 @@ pub fn suggestions(catalog: Catalog) -> List<Suggestion> {
     invariant if catalog.is_valid() { search.is_true_of(catalog) }
 
     for _, sharers in sharers_by_key(entries, way, titles) {
-      invariant if catalog.is_valid() { search.is_true_of(catalog) }
-
       is_shared = sharers.first()?.entry != sharers.last()?.entry
       if is_shared { search.compare(catalog, entries, sharers, way) }
     }

@@ -160,7 +160,6 @@ proof fn link_moves_ends(
     if chain_ends_at(was, id, end) { chain_ends_at(now, id, moved(end, duplicate, canonical)) }
   }
 
-  chain_step(was, duplicate, duplicate)
   other_chains_stay(was, now, duplicate, duplicate)
   chain_step(now, duplicate, canonical)
   prove every id: PaperId {
