@@ -1,6 +1,6 @@
 # Preprints Near Your Work
 
-An HTTP service that ranks a mathematics institute's new drafts for each researcher. Members post drafts with their reference lists, and a librarian decides who is a member and merges duplicate references. Each reader's weekly feed lists the drafts that are closest to the papers they wrote or saved, by personalized PageRank, with a short citation path for each. Drafts that cite the reader go in a separate tray.
+An HTTP service that ranks a mathematics institute's new drafts for each researcher. Members post drafts with their reference lists, and a librarian decides who is a member and merges duplicate references, which the service suggests. Each reader's weekly feed lists the drafts that are closest to the papers they wrote or saved, by personalized PageRank, with a short citation path for each. Drafts that cite the reader go in a separate tray.
 
 ## Running it
 
@@ -50,8 +50,42 @@ All but `/join`, `/login` and `/healthz` need a bearer token. A write that repea
 | `GET /feed?week=2027-01-07&limit=20` | The closest drafts of that day's week (by default this one), and the tray's unseen drafts |
 | `GET /tray`, `PUT /tray/:draft/seen` | Lists the drafts that cite the reader, newest first, or marks one as seen |
 | `PUT`, `DELETE /merges/:id` | For a librarian: merges a duplicate by `{"into": id}`, or undoes that |
+| `GET /duplicates` | For a librarian: suggests merges, as `{duplicate, into, reason}` with each paper as `{id, title}` |
+| `POST /merges` | For a librarian: merges `{merges: [{duplicate, into}]}`, 1 to 1,000 pairs of ids, in order. If one is refused, none is done, and the reply is its refusal with its `index` from 0 |
+| `GET /merges` | For a librarian: lists each `{duplicate, into}` as it was named |
+| `PUT`, `DELETE /apart/:a/:b` | For a librarian: records that two papers differ, or undoes that. A merge that would join them gets 409 `kept_apart` |
+| `GET /apart` | For a librarian: lists each `{a, b}` that's kept apart, with the lower id as `a` |
 
-`GET /tray`, `GET /members` and `GET /me/:mark` list 500 entries at a time. If there are more, send the reply's `next` as `from`. The feed has the 500 newest unseen drafts of the tray, and if there are more, a `tray_next` to send to `GET /tray`.
+`GET /tray`, `/members`, `/me/:mark`, `/duplicates`, `/merges` and `/apart` list 500 entries at a time, the last three with the highest `duplicate` (or `b`, then `a`) first. If there are more, send the reply's `next` as `from`. The feed has the 500 newest unseen drafts of the tray, and if there are more, a `tray_next` to send to `GET /tray`.
+
+## Finding duplicates
+
+Two papers are alike for these reasons, best first:
+
+| `reason` | When |
+|-|-|
+| `doi` | They give the same DOI, in any case. A posted paper gives one only in its `url` |
+| `arxiv` | They give the same number, of any version, after `arXiv:`, `arxiv.org/abs/` or `arxiv.org/pdf/`. Again, a posted paper gives one only in its `url` |
+| `wording` | Both are citations, and either they compare equal, or they share a surname and a number from 1800 to 2099, and a longest phrase of one is a phrase of the other |
+| `title` | One was posted, and its title, of twelve or more letters and digits, is a phrase or a run of phrases in the other's |
+
+The last two compare only letters and digits, without case, accents or TeX commands. Phrases lie between any of `,.:;()`, and the surname is the first word of two or more letters that ends a phrase or comes before `and` or `&`. NOTES.md says which of two alike papers goes into the other.
+
+**This is a guess, so read a suggestion before you merge it.** It suggests papers that differ:
+
+- Parts of a series from one year, such as "…: I" and "…: III", a paper and its erratum, or a book's chapters under the book's DOI. Keep those apart.
+- An author's papers from one year, if a citation's longest phrase is the journal, the publisher or the authors' names. A page or volume number from 1800 to 2099 counts as a year.
+- Any paper that has a posted title as a phrase, such as "Algebraic geometry", whoever wrote it.
+
+And it misses duplicates:
+
+- Those with different years or none, a typo, a translation, or an abbreviation such as "FAC".
+- Those whose surname it gets wrong, as in "Serre J.-P.", "Atiyah et al.", `Atiyah \& Singer` or a citation that begins with its title.
+- Letters that TeX writes as commands, such as `\o`, `\ss` and `\alpha`, and a space after an accent, as in `Erd\H os`.
+- A DOI that's percent-encoded, broken by a space, or followed by a quote or a bracket, and an arXiv number with none of the three prefixes.
+- Citations of a draft whose title is shorter than twelve letters and digits, or has been revised.
+
+Each suggestion can be merged on its own, but a page of them may not be as one batch, since two can join papers that are kept apart.
 
 ## What's proved
 
@@ -70,6 +104,10 @@ The proofs take the store's and the server library's code on trust. They're abou
 - A draft that's posted or revised is stored with every reference and coauthor that was sent, and no other. A citation that matches a paper in the catalog is stored as that paper. Which spellings match, and which characters count as spaces, is only tested.
 - A well-formed submission that names only known papers and members is accepted, as is its poster's revision, unless it's over a quota.
 - A merge or an undo changes the one link that the librarian named, and no other.
+- A batch that's accepted links each pair as it was named, and changes no other link. One that's refused changes nothing. Which batches are refused, and at which `index`, is only tested.
+- A paper that isn't merged yet can be merged into any other, unless it's a live draft, or they're already one or kept apart.
+- Each suggestion is a merge that would be accepted on its own, and only `PUT` and `POST /merges` merge anything. Which papers are suggested, and for what reason, is only tested.
+- Any two known papers that aren't one can be kept apart, and an undo removes no other pair's record.
 
 **Joining and removing,** up to the function that the route calls:
 
@@ -79,23 +117,23 @@ The proofs take the store's and the server library's code on trust. They're abou
 
 **The stored data,** for every route, including any that's added later:
 
-- Nobody but its poster revises a draft, nobody but its poster or a librarian withdraws it, and nobody but a librarian merges references. An author can only take their own name off someone else's draft. A draft is always posted as a new paper, so nobody can take over a withdrawn one, and a paper is added in the name of the member who sent it. These rules share no code with the routes' own checks of who may do what.
+- Nobody but its poster revises a draft, nobody but its poster or a librarian withdraws it, and nobody but a librarian merges references or keeps them apart. An author can only take their own name off someone else's draft. A draft is always posted as a new paper, so nobody can take over a withdrawn one, and a paper is added in the name of the member who sent it. These rules share no code with the routes' own checks of who may do what.
 - Nobody but a librarian adds an invitation, and it expires seven days later.
 - A paper is never removed, and a reference list names only papers in the catalog.
-- Every chain of merges has an end, which is the paper that the feed and the tray use for each duplicate on it. A live draft is never a duplicate. This is proved of an empty catalog and kept by each change, and isn't tested of data that's read from disk.
+- Every chain of merges has an end, which is the paper that the feed and the tray use for each duplicate on it. A live draft is never a duplicate, and two papers that are kept apart never become one. This is proved of an empty catalog and kept by each change, and isn't tested of data that's read from disk.
 - A member's marks are opened and changed only for that member, and read back as they were saved. What src/state.stet's present functions give a route for one member is the same whatever marks another has. A function that's added there isn't covered until src/privacy.stet calls it.
 
 ## What's checked at every change
 
-The rules above on who may change what, on adding invitations, on removed papers and on reference lists are checked as the server runs too, as is that a draft isn't a duplicate. The quotas are only checked. A change that breaks one saves nothing.
+The rules above on who may change what, on adding invitations, on removed papers and on reference lists are checked as the server runs too, as is that a draft isn't a duplicate and that papers which are kept apart aren't one. The quotas are only checked. A change that breaks one saves nothing.
 
 ## What's only tested
 
-- Against slow models: that the scores are PageRank's (to within 0.00006 of the whole). Through the whole server, that each route passes on what it was sent, sets or clears the right mark, and refuses with the right status, as people are invited, join, leave and are removed.
-- By examples: which citations match, search, the pages of marked papers and of members, the titles, names and dates in replies, their JSON, what happens when a member leaves or is removed, that every bad code gets the same reply, that a code is neither logged nor stored, that the default week is this one, who gets the librarian's role, and that the log doesn't name a marked paper. It does show that a member marked something, and when.
+- Against slow models: that the scores are PageRank's (to within 0.00006 of the whole), which papers are suggested, and which merges and batches are refused. Through the whole server, that each route passes on what it was sent, sets or clears the right mark, and refuses with the right status, as people are invited, join, leave and are removed.
+- By examples: which citations match, how a DOI, an arXiv number, a surname and a phrase are read, search, the pages of marked papers, of members and of the librarian's lists, the titles, names and dates in replies, their JSON, what happens when a member leaves or is removed, that every bad code gets the same reply, that a code is neither logged nor stored, that the default week is this one, who gets the librarian's role, and that the log doesn't name a marked paper. It does show that a member marked something, and when.
 - In two worlds: that no reply gives away what another member has claimed, saved, dismissed or seen. Unlike the proof, that would catch a route which copied a mark into the catalog. Neither covers how long a reply takes.
-- On the built server: that the largest draft is accepted, that a tray of 12,000 long titles can be read, that the feed answers at each size of a growing catalog, that a member with full quotas can be removed, and that data from before invitations gives the same replies.
-- By simulation: that an acknowledged draft survives crashes and disk faults, that a join or a removal is saved whole or not at all, and that requests at the same time don't clash.
+- On the built server: that the largest draft is accepted, that a tray of 12,000 long titles can be read, that the feed answers at each size of a growing catalog, that a member with full quotas can be removed, that the duplicates among 300,000 papers can be found and merged, that data from before invitations gives the same replies, and that data from before suggestions gives them.
+- By simulation: that an acknowledged draft survives crashes and disk faults, that a join, a removal or a batch of merges is saved whole or not at all, and that requests at the same time don't clash.
 
 ## Limits
 
@@ -103,4 +141,7 @@ Each feed walks the whole graph. With 20,000 drafts of 40 references each, one t
 
 - The quotas are for each member, so enough invited members can still make the graph too large. Eleven who fill theirs will do it. Removing them with `?drafts=withdraw` brings the feed back.
 - The drafts of a member who has already left, or who was removed without `?drafts=withdraw`, are withdrawn one by one.
+- Each page of `GET /duplicates` reads the whole catalog, so posting pays nothing for it. With 300,000 papers, of which 10,000 were alike, a page took 2 s and 200 MB. With 300,000 citations of up to 1,000 characters it took 4 to 5 s, and it may use 2 GiB.
+- A member could slow that page on purpose, with citations of hundreds of one-letter phrases and hundreds of posted titles that match their runs. A thousand such citations took 6 to 8 s, and a page gets 30 s. Removing the member doesn't help, since papers are never removed.
+- Each merge or batch looks at every pair that's kept apart, which took 10 to 40 ms with 10,000 of them. A batch of 1,000 that moved 10,000 duplicates took 0.1 s.
 - Each invitation is compared with all that are still open, which took 14 ms with 5,000 of them.
