@@ -1,8 +1,7 @@
 # Notes
 
 ## Open questions
-- **Are two citations with no letters or digits alike?** Read to the letter, they compare equal. But then `\EGA` and `\SGA` would be suggested as one paper, so they aren't. For the same reason, a DOI needs something after its `/`.
-- **Should `\&` count as `&`?** It's a TeX command, so it's dropped as the ticket says, and the surname in `Atiyah \& Singer, …` is Singer. BibTeX writes it that way, so keeping it would find more duplicates.
+- **Should a member who has marked a paper as `wrote` be listed among its colleagues?** The ticket lists those who wrote a paper, and a mark is the only way to say that of most published ones. But rule 6 keeps marks private, so only named authors are listed. Listing the others would need a claim that a member chooses to make public.
 
 ## Rules that must always hold
 1. Every recommendation comes with a path from a paper that I wrote or saved, and each of its links is in a reference list.
@@ -17,6 +16,8 @@
 10. Two papers that are kept apart never become one, by any chain of merges.
 11. A batch of merges is done whole or not at all, even in a crash.
 12. Every suggestion is a merge that would be accepted on its own, and nothing is merged until a librarian asks.
+13. Everyone who's listed as a paper's colleague wrote it or a live draft that cites it, and is listed once.
+14. A paper and its duplicates have the same list of colleagues.
 
 ## Other rules
 - A week runs from Monday to Sunday in UTC. A draft is new in the week that it was first posted, and a revision keeps that date.
@@ -29,13 +30,16 @@
 - Citations that differ only in case or spacing are one paper, and a no-break or thin space is stored as a plain one. All others wait for a librarian, including a citation of a draft by its title, and one that differs only by an invisible character.
 - A merge never rewrites a reference list. A reference can be merged into a draft, but a draft can't be merged into anything until it's withdrawn. Undoing a merge takes along what had been merged into that duplicate.
 - Merged papers count as the one that they ended in, which is alike to whatever any of them is. Live drafts rank first, then other papers, each by lowest id. A paper that's neither merged nor a live draft is suggested once, if it's alike to a higher-ranked one that it isn't kept apart from. Among those, `into` has the best reason, and then the highest rank.
-- In finding a surname, words lie between spaces, `~` and `&`, so a hyphen, an apostrophe or a brace doesn't end one. A year is a run of exactly four digits. An arXiv number may have spaces before it, and `math.AG/0211159` is `math/0211159`.
+- Two citations with no letters or digits, such as `\EGA` and `\SGA`, aren't alike, and a DOI needs something after its `/`.
+- In finding a surname, `\&` counts as `&`, and words lie between spaces, `~` and `&`, so a hyphen, an apostrophe or a brace doesn't end one. A year is a run of exactly four digits. An arXiv number may have spaces before it, and `math.AG/0211159` is `math/0211159`.
 - A withdrawn draft has no `url`, so it's alike to others only by its title.
 - A batch's pairs are done in order, as single merges are, and are undone singly. A pair that's already merged as named changes nothing. An id below 1 makes the whole batch a 400, with no `index`.
 - Keeping two papers apart also keeps apart whatever is merged with either, for as long as it's merged. The record stays on the two that were named, and only those two undo it. A merge gets `kept_apart` only if it has no other refusal.
 - The `next` of `GET /apart` is a text, and any other `from` gets the first page.
 - Anyone may mark any paper as `wrote`. That's private, and changes only their own feed and tray. Clearing the mark also takes their name off the paper's authors, until its poster names them again.
 - A poster may deny their own draft in that way. It's then not theirs for the feed, and may be recommended to them, until they revise it.
+- In a list of colleagues, a member wrote a paper if they're named as an author of it or of a paper that's merged with it. That goes for the citing drafts too. A `wrote` mark doesn't count, even the caller's own, and nor does having posted a draft that they've taken their name off.
+- A draft that cites one of its own duplicates cites itself, so it doesn't count toward its own colleagues' `drafts`.
 - The log may show that a member marked something, and when, but not which paper.
 - A withdrawn draft loses its abstract, address and reference list. Its title and authors stay, so citations of it still reach their trays.
 - A draft that's withdrawn and posted again is a new one, so it comes to the tray unseen. Merging the two carries over `wrote`, `saved` and `dismissed`, but not seen.
