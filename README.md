@@ -69,7 +69,7 @@ Two papers are alike for these reasons, best first:
 | `wording` | Both are citations, and either they compare equal, or they share a surname and a number from 1800 to 2099, and a longest phrase of one is a phrase of the other |
 | `title` | One was posted, and its title, of twelve or more letters and digits, is a phrase or a run of phrases in the other's |
 
-The last two compare only letters and digits, without case, accents or TeX commands. Phrases lie between any of `,.:;()`, and the surname is the first word of two or more letters that ends a phrase or comes before `and` or `&`. NOTES.md says which of two alike papers goes into the other.
+The last two compare only letters and digits, without case, accents or TeX commands. Phrases lie between any of `,.:;()`, and the surname is the first word of two or more letters that ends a phrase or comes before `and`, `&` or `\&`. NOTES.md says which of two alike papers goes into the other.
 
 **This is a guess, so read a suggestion before you merge it.** It suggests papers that differ:
 
@@ -80,7 +80,7 @@ The last two compare only letters and digits, without case, accents or TeX comma
 And it misses duplicates:
 
 - Those with different years or none, a typo, a translation, or an abbreviation such as "FAC".
-- Those whose surname it gets wrong, as in "Serre J.-P.", "Atiyah et al.", `Atiyah \& Singer` or a citation that begins with its title.
+- Those whose surname it gets wrong, as in "Serre J.-P.", "Atiyah et al." or a citation that begins with its title.
 - Letters that TeX writes as commands, such as `\o`, `\ss` and `\alpha`, and a space after an accent, as in `Erd\H os`.
 - A DOI that's percent-encoded, broken by a space, or followed by a quote or a bracket, and an arXiv number with none of the three prefixes.
 - Citations of a draft whose title is shorter than twelve letters and digits, or has been revised.

@@ -118,23 +118,27 @@ test "a withdrawn draft is alike to one that's posted again under a longer or a 
 
 // A slow model, written from the ticket, which compares every two papers and calls none of the
 // search's code. It only reads what `any_text` writes, so the spellings are tested by examples.
-data PlainPaper { id: PaperId, is_posted: Bool, phrases: List<Text>, numbers: List<Text> }
+data PlainPaper {
+  id: PaperId,
+  is_posted: Bool,
+  phrases: List<Text>,
+  surname: Text?,
+  numbers: List<Text>,
+}
 
 fn plain_paper(catalog: Catalog, id: PaperId) -> PlainPaper {
   paper = catalog.paper(id)
   is_posted = paper.origin is :posted
   source: Text = if is_posted { catalog.drafts.get(id)?.url else "" } else { paper.title }
-  phrases = paper.title.replace(".", ",").replace(":", ",").split(',').list()
+  title = paper.title.replace(".", ",").replace(":", ",").replace(" ", "").replace("/", "")
+  names = title.replace(`\&`, ",").split(',').map(name => copy name)
   PlainPaper {
     id,
     is_posted,
-    phrases: phrases.map(it => it.replace(" ", "").replace("/", "")).filter(it => it != ""),
+    phrases: title.split(',').map(it => it.replace(`\&`, "")).filter(it => it != ""),
+    surname: names.first_where(name => name.bytes.count(byte => byte.is_letter()) >= 2),
     numbers: source.replace("https://", "").replace(",", " ").words().map(word => copy word),
   }
-}
-
-fn PlainPaper.surname(self) -> Text? {
-  @phrases.first_where(phrase => phrase.bytes.count(byte => byte.is_letter()) >= 2)
 }
 
 fn PlainPaper.has_longest_phrase_in(self, other: PlainPaper) -> Bool {
@@ -161,8 +165,8 @@ fn plain_reason(a: PlainPaper, b: PlainPaper) -> Size? {
   shared = a.numbers.filter(number => b.numbers.has(number))
   if shared.any(number => number.starts_with("10.")) { return 0 }
   if shared.any(number => number.starts_with("arxiv:")) { return 1 }
-  has_same_reference = a.surname() is not none
-    and a.surname() == b.surname()
+  has_same_reference = a.surname is not none
+    and a.surname == b.surname
     and ["1955", "1968"].any(year => a.phrases.has(year) and b.phrases.has(year))
     and (a.has_longest_phrase_in(b) or b.has_longest_phrase_in(a))
   are_citations = not a.is_posted and not b.is_posted
@@ -204,7 +208,7 @@ fn any_number(edit rng: random.Rng) -> Text {
 fn any_text(edit rng: random.Rng) -> Text {
   var phrases = List<Text>()
   if rng.below(4) > 0 {
-    phrases.push(any_of(edit rng, ["serre", "serre", "j.serre", "weil"]))
+    phrases.push(any_of(edit rng, ["serre", `serre \& weil`, "j.serre", "weil"]))
   }
 
   for _ in 0..=rng.below(2) {
@@ -215,7 +219,7 @@ fn any_text(edit rng: random.Rng) -> Text {
     phrases.push(any_of(edit rng, ["1955", "1968", "1955", "7"]))
   }
 
-  if rng.below(5) == 0 { phrases.push(any_number(edit rng)) }
+  if rng.below(3) == 0 { phrases.push(any_number(edit rng)) }
   phrases.join(", ")
 }
 
@@ -225,7 +229,11 @@ fn change_at_random(edit catalog: Catalog, edit rng: random.Rng) {
   match rng.below(16) {
     0..=6 => _ = catalog.find_or_add(any_text(edit rng), "ann")
     7 => _ = post(edit catalog, any_text(edit rng), "https://" + any_number(edit rng))
-    8 => _ = post(edit catalog, any_of(edit rng, ["sheaves, stacks", "serre, schemes", "stacks"]))
+    8 => {
+      known: Text = catalog.papers.get(a)?.title else "stacks"
+      titles: List<Str> = ["sheaves, stacks", "serre, schemes", "stacks", known]
+      _ = post(edit catalog, any_of(edit rng, titles))
+    }
     9 => catalog.withdraw(rng.choice(catalog.drafts.all().keys()) else a)
     10 => catalog.merge(a, b) catch _ {}
     11 => catalog.merge(offered.0, offered.1) catch _ {}

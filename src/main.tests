@@ -540,6 +540,17 @@ test "a librarian works through the suggestions for four styles, a preprint and 
   })
 }
 
+test "BibTeX's ampersand ends a surname, and citations that are all TeX aren't alike" {
+  with_server(() => {
+    librarian = log_in("lib")
+    title = "The moment map and equivariant cohomology"
+    _ = add_paper(librarian, `M. F. Atiyah \& R. Bott, ` + "{title}, Topology 23 (1984), 1–28.")
+    _ = add_paper(librarian, "Atiyah, M., Bott, R.: {title} (1984)")
+    expect add_paper(librarian, `\EGA`) == 3 and add_paper(librarian, `\SGA`) == 4
+    expect suggested(librarian) == ["2>1 wording"]
+  })
+}
+
 test "suggestions come in pages, which have each once" {
   set_time_limit(120s)
   with_server(() => {

@@ -23,7 +23,14 @@ pub fn Wording.new(text: Str) -> Wording {
     if letters.size > start { phrase_ends.push(u32(letters.size)) }
   }
 
-  Wording { letters, surname: surname_in(plain), years: years_in(plain), phrase_ends }
+  // BibTeX writes the & between two authors as \&.
+  surname = if text.contains(`\&`) {
+    surname_in(text_search.fold(without_tex(text, keeps_ampersands: true)))
+  } else {
+    surname_in(plain)
+  }
+
+  Wording { letters, surname, years: years_in(plain), phrase_ends }
 }
 
 pub fn Wording.phrases(self) -> List<Str> {
@@ -75,13 +82,14 @@ pub fn Wording.runs_like(self, titles: Titles) -> List<Str> {
 }
 
 // A command is a backslash with its letters, or with one other character.
-fn without_tex(text: Str) -> Text {
+fn without_tex(text: Str, keeps_ampersands: Bool = false) -> Text {
   var plain = "", rest = text
   loop {
     (before, after) = rest.cut('\\')
     plain.add(before)
     command = after else return plain
     first_size = command.bytes.decode_char(0)?.1 else return plain
+    if keeps_ampersands and command.starts_with("&") { plain.push('&') }
     rest = command[max(command.skip(0, tex_letters), first_size)..]
   }
 }

@@ -18,6 +18,9 @@ test "the surname is the first word of two letters that ends a phrase or comes b
     "M. F. Müller and I. Singer, Index",
     "Michael Müller AND Singer",
     "Michael Müller&Singer",
+    `Michael Müller \& I. Singer`,
+    `Michael Müller\&Singer`,
+    `Michael Müller\\&Singer`,
     "Müller, M., & Singer, I.",
     `Michael~F. M{\"u}ller: Index`,
     "12. M. and S., « Müller » (1968)",
@@ -27,6 +30,11 @@ test "the surname is the first word of two letters that ends a phrase or comes b
   expect Wording(written).surname == "muller"
   expect Wording("P. Swinnerton-Dyer, Curves").surname == "swinnertondyer"
   expect Wording("J.-P. S., Ж, 1955").surname is none
+}
+
+test "a TeX ampersand is still dropped from phrases and years" {
+  wording = Wording(`Atiyah \& Bott, 19\&84`)
+  expect wording.phrases() == ["atiyahbott", "1984"] and wording.years.has(1984 - 1800)
 }
 
 test "a year is a whole number from 1800 to 2099" {
