@@ -46,6 +46,7 @@ All but `/join`, `/login` and `/healthz` need a bearer token. A write that repea
 | `GET`, `PUT`, `DELETE /drafts/:id` | Shows, revises or withdraws a draft |
 | `POST /papers` | Finds or adds a published paper by `{citation}` |
 | `GET /papers?q=words`, `GET /papers/:id` | Searches titles, or shows a paper and its duplicates. For the following page, send `next` as `from` |
+| `GET /papers/:id/colleagues` | Lists the members who wrote the paper or a live draft that cites it, as `{name, wrote, drafts, latest?}` |
 | `PUT`, `DELETE /me/:mark/:paper`, `GET /me/:mark` | Sets, clears or lists a mark: `wrote`, `saved` or `dismissed` |
 | `GET /feed?week=2027-01-07&limit=20` | The closest drafts of that day's week (by default this one), and the tray's unseen drafts |
 | `GET /tray`, `PUT /tray/:draft/seen` | Lists the drafts that cite the reader, newest first, or marks one as seen |
@@ -57,6 +58,8 @@ All but `/join`, `/login` and `/healthz` need a bearer token. A write that repea
 | `GET /apart` | For a librarian: lists each `{a, b}` that's kept apart, with the lower id as `a` |
 
 `GET /tray`, `/members`, `/me/:mark`, `/duplicates`, `/merges` and `/apart` list 500 entries at a time, the last three with the highest `duplicate` (or `b`, then `a`) first. If there are more, send the reply's `next` as `from`. The feed has the 500 newest unseen drafts of the tray, and if there are more, a `tray_next` to send to `GET /tray`.
+
+Among a paper's colleagues, `drafts` counts a member's live drafts that cite it, other than the paper itself, and `latest` is the `{id, title}` of the one with the highest id. Those who wrote it come first, then those with more `drafts`, then those who joined earlier, and only the first 50 are given. Merged papers count as one. Only named authors are listed, since a `wrote` mark is private.
 
 ## Finding duplicates
 

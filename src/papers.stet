@@ -6,13 +6,20 @@ import server/http { Request, Response, SignedIn }
 import server/members { Members }
 import server/verbs { Verbs }
 import ./catalog { Catalog, PaperId, Title, with_plain_spaces }
+import ./colleagues
 import ./state { database, read_json }
-import ./views { Added, Page, PageSize, Titled }
+import ./views { Added, Named, Page, PageSize, Titled }
 
 pub fn add_routes(edit router: http.Router<Text>) {
   router.write("POST /papers", add)
   router.read("GET /papers", search)
   router.read("GET /papers/:id", show)
+
+  // This reads every reference list, so a large catalog needs more than the usual CPU limit.
+  router.with(
+    http.Options { slow: :finish },
+    group => group.read("GET /papers/:id/colleagues", list_colleagues),
+  )
 }
 
 data NewPaper is Json { citation: Title }
@@ -48,6 +55,26 @@ fn view(catalog: Catalog, members: Members, id: PaperId) -> PaperView {
 fn show(_: SignedIn<Text>, request: Request, id: PaperId) -> Response {
   members = database.members()
   read_json(request, state => view(state.catalog, members, id))
+}
+
+data ColleagueView is Json { name: Text, wrote: Bool, drafts: Int, latest: Named? }
+data Colleagues is Json { items: List<ColleagueView> }
+
+fn colleagues_view(catalog: Catalog, members: Members, id: PaperId) -> Colleagues {
+  if not catalog.papers.has(id) { fail error.not_found() }
+  Colleagues {
+    items: colleagues.of_paper(catalog, members.list().items, id).map(it => ColleagueView {
+      name: it.member.name,
+      wrote: it.wrote,
+      drafts: it.drafts,
+      latest: it.latest.map(draft => views.named(catalog, draft)),
+    }),
+  }
+}
+
+fn list_colleagues(_: SignedIn<Text>, request: Request, id: PaperId) -> Response {
+  members = database.members()
+  read_json(request, state => colleagues_view(state.catalog, members, id))
 }
 
 type Words = Text where it.size <= 200, "must have at most 200 bytes"

@@ -12,7 +12,7 @@ pub fn titled(catalog: Catalog, id: PaperId) -> Titled {
   Titled { id, title: catalog.paper(id).title, merged_into: catalog.merges.get(id)?.canonical }
 }
 
-// The librarian's lists show a paper as it was named, and not what it's merged into.
+// A paper as it was named, and not what it's merged into.
 pub data Named is Json { id: PaperId, title: Text }
 
 pub fn named(catalog: Catalog, id: PaperId) -> Named {
