@@ -1410,7 +1410,7 @@ fn compare_with_model(seed: u64, members_change: Bool) {
   with_server(() => {
     var callers = Callers { clients: [sign_up("ann"), sign_up("bo"), log_in("lib")] }
     var rng = random.new(seed), expected = Model()
-    for _ in 0..40 {
+    for step in 1..=40 {
       (by, action) = if members_change {
         expected.any_request_as_members_change(edit rng)
       } else {
@@ -1439,6 +1439,11 @@ fn compare_with_model(seed: u64, members_change: Bool) {
 
       expect merges_listed(librarian) == expected.merges()
       expect apart_listed(librarian) == expected.kept_apart()
+      if step % 5 == 0 {
+        for id in expected.paper_ids() {
+          expect colleagues_of(librarian, id) == expected.colleagues(id)
+        }
+      }
 
       for member in [Member.ann, :bo] {
         client = callers.clients[Int(member)]

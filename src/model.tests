@@ -108,6 +108,29 @@ pub fn Model.recommended(self, member: Member) -> List<Int> {
   near.filter(id => @papers[id].draft?.week == @week and not left_out.has(id))
 }
 
+pub fn Model.paper_ids(self) -> List<Int> { @papers.keys() }
+
+fn Model.is_author(self, member: Member, id: Int) -> Bool {
+  @papers.any((other, paper) => @same_as(other) == id and paper.authors.has(member))
+}
+
+// There are too few members for the list to be cut short.
+pub fn Model.colleagues(self, asked: Int) -> List<Text> {
+  id = @same_as(asked)
+  var lines = List<(Int, Int, Int, Text)>()
+  for joined, member in @members {
+    drafts = @papers.keys().filter(it => it != id and @cites(it, id) and @is_author(member, it))
+    counted: Text = if drafts.last() is some(latest) { "{drafts.size}, {latest}" } else { "0" }
+    if @is_author(member, id) {
+      lines.push((0, -drafts.size, joined, "{member} wrote {counted}"))
+    } else if not drafts.is_empty() {
+      lines.push((1, -drafts.size, joined, "{member} {counted}"))
+    }
+  }
+
+  lines.sorted().map(line => line.3)
+}
+
 fn Model.names_unknown(self, submission: Submission) -> Bool {
   submission.references.any(entry => entry.to_int() is some(id) and not @papers.has(id))
     or submission.coauthors.any(coauthor => not @members.has(coauthor))
