@@ -6,7 +6,7 @@ import server/http { Request, Response, SignedIn }
 import server/members { Members }
 import server/verbs { Verbs }
 import ./catalog { Catalog, PaperId, Title, with_plain_spaces }
-import ./colleagues
+import ./colleagues { Colleague }
 import ./state { database, read_json }
 import ./views { Added, Named, Page, PageSize, Titled }
 
@@ -60,7 +60,21 @@ fn show(_: SignedIn<Text>, request: Request, id: PaperId) -> Response {
 data ColleagueView is Json { name: Text, wrote: Bool, drafts: Int, latest: Named? }
 data Colleagues is Json { items: List<ColleagueView> }
 
+spec fn ColleagueView.shows(self, colleague: Colleague) -> Bool {
+  @name == colleague.member.name
+    and @wrote == colleague.wrote
+    and @drafts == colleague.drafts
+    and @latest?.id == colleague.latest
+}
+
 fn colleagues_view(catalog: Catalog, members: Members, id: PaperId) -> Colleagues {
+  claim succeeds == (catalog.papers.row(id) is not none)
+
+  spec listed = colleagues.of_paper(catalog, members.list().items, id)
+  claim if succeeds {
+    result.items.size == listed.size and every at, shown in result.items { shown.shows(listed[at]) }
+  }
+
   if not catalog.papers.has(id) { fail error.not_found() }
   Colleagues {
     items: colleagues.of_paper(catalog, members.list().items, id).map(it => ColleagueView {
