@@ -102,6 +102,14 @@ The proofs take the store's and the server library's code on trust. They're abou
 - Higher scores come first, and equal scores go earliest first. The scores themselves are only tested.
 - The tray's pages have each draft that cites the reader exactly once, and no other, with a real citation and the right flags. Each page but the last has 500, and none has more. The feed's tray is the first page of those that aren't marked as seen, whatever `limit` is.
 
+**A paper's colleagues,** for any catalog, up to the function that the route calls:
+
+- Everyone who's listed is a member, and is named as an author of the paper or of another live draft that cites it. Nobody is listed twice, so long as the server library lists each member once.
+- The list has at most 50, and if it has fewer, no such member is left out. Which 50 are kept is only tested.
+- `wrote` and the id in `latest` are right, and `drafts` is 0 just when there's no `latest`. The count itself is only tested.
+- Those who wrote the paper come first, and then those with more `drafts`. That equals go in the order that they joined is only tested.
+- A paper and its duplicates give the same list, and a paper is refused only if it's unknown.
+
 **Posting and merging,** up to the function that the route calls:
 
 - A draft that's posted or revised is stored with every reference and coauthor that was sent, and no other. A citation that matches a paper in the catalog is stored as that paper. Which spellings match, and which characters count as spaces, is only tested.
@@ -132,10 +140,10 @@ The rules above on who may change what, on adding invitations, on removed papers
 
 ## What's only tested
 
-- Against slow models: that the scores are PageRank's (to within 0.00006 of the whole), which papers are suggested, and which merges and batches are refused. Through the whole server, that each route passes on what it was sent, sets or clears the right mark, and refuses with the right status, as people are invited, join, leave and are removed.
-- By examples: which citations match, how a DOI, an arXiv number, a surname and a phrase are read, search, the pages of marked papers, of members and of the librarian's lists, the titles, names and dates in replies, their JSON, what happens when a member leaves or is removed, that every bad code gets the same reply, that a code is neither logged nor stored, that the default week is this one, who gets the librarian's role, and that the log doesn't name a marked paper. It does show that a member marked something, and when.
+- Against slow models: that the scores are PageRank's (to within 0.00006 of the whole), which papers are suggested, which merges and batches are refused, and each paper's colleagues, with their counts and order. Through the whole server, that each route passes on what it was sent, sets or clears the right mark, and refuses with the right status, as people are invited, join, leave and are removed.
+- By examples: which citations match, how a DOI, an arXiv number, a surname and a phrase are read, search, the pages of marked papers, of members and of the librarian's lists, which 50 colleagues are kept, the titles, names and dates in replies, their JSON, what happens when a member leaves or is removed, that every bad code gets the same reply, that a code is neither logged nor stored, that the default week is this one, who gets the librarian's role, and that the log doesn't name a marked paper. It does show that a member marked something, and when.
 - In two worlds: that no reply gives away what another member has claimed, saved, dismissed or seen. Unlike the proof, that would catch a route which copied a mark into the catalog. Neither covers how long a reply takes.
-- On the built server: that the largest draft is accepted, that a tray of 12,000 long titles can be read, that the feed answers at each size of a growing catalog, that a member with full quotas can be removed, that the duplicates among 300,000 papers can be found and merged, that data from before invitations gives the same replies, and that data from before suggestions gives them.
+- On the built server: that the largest draft is accepted, that a tray of 12,000 long titles can be read, that the feed answers at each size of a growing catalog, that a member with full quotas can be removed, that the duplicates among 300,000 papers can be found and merged, that a paper's colleagues among 20,000 drafts take under a second, that data from before invitations gives the same replies, and that data from before suggestions gives them.
 - By simulation: that an acknowledged draft survives crashes and disk faults, that a join, a removal or a batch of merges is saved whole or not at all, and that requests at the same time don't clash.
 
 ## Limits
@@ -146,5 +154,6 @@ Each feed walks the whole graph. With 20,000 drafts of 40 references each, one t
 - The drafts of a member who has already left, or who was removed without `?drafts=withdraw`, are withdrawn one by one.
 - Each page of `GET /duplicates` reads the whole catalog, so posting pays nothing for it. With 300,000 papers, of which 10,000 were alike, a page took 2 s and 200 MB. With 300,000 citations of up to 1,000 characters it took 4 to 5 s, and it may use 2 GiB.
 - A member could slow that page on purpose, with citations of hundreds of one-letter phrases and hundreds of posted titles that match their runs. A thousand such citations took 6 to 8 s, and a page gets 30 s. Removing the member doesn't help, since papers are never removed.
+- Each list of colleagues reads every reference list and every member's papers, so posting and feeds pay nothing for it. With 20,000 drafts of 40 references each, it took 0.04 s, or up to 0.55 s with 100 coauthors on each and 10,000 merges. With eight million references it took up to 1.6 s.
 - Each merge or batch looks at every pair that's kept apart, which took 10 to 40 ms with 10,000 of them. A batch of 1,000 that moved 10,000 duplicates took 0.1 s.
 - Each invitation is compared with all that are still open, which took 14 ms with 5,000 of them.
