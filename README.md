@@ -92,47 +92,54 @@ Each suggestion can be merged on its own, but a page of them may not be as one b
 
 ## What's proved
 
-The proofs take the store's and the server library's code on trust. They're about requests that get an answer, so they don't rule out a panic or a time limit.
+These limits apply to all of the rules below:
 
-**The feed and the tray,** for any catalog, up to the record that the route returns:
+- The proofs take the store and the server library on trust, and don't rule out a panic or a time limit.
+- It's only tested that a route reads its request, passes it on to the proved code and writes its JSON correctly.
+- A "duplicate" is one that a librarian has merged. Until then, a citation in other words is another paper. So a draft that cites yours by its title doesn't reach your tray until that citation is merged.
+
+**The feed and the tray.** Here a reader wrote a paper if they're named as its author or have marked it `wrote`.
 
 - Each recommendation is a draft of the chosen week, from Monday to Sunday in UTC. It has an unbroken path of at most six links from a paper that the reader wrote or saved, every link is in a reference list, and no such path is shorter.
-- A paper that the reader wrote, saved or dismissed is never recommended, even if the mark is on a duplicate. Nor is a draft that cites them.
-- Every other draft of the week that has such a path is ranked, exactly once, and the reply has the first `limit` of them.
+- A paper that the reader wrote, saved or dismissed is never recommended, even if the mark is on a duplicate. Nor is a draft that cites a paper that the reader wrote, since that goes in the tray.
+- Every other draft of the week that has such a path is ranked exactly once, and the reply has the first `limit` of them.
 - Higher scores come first, and equal scores go earliest first. The scores themselves are only tested.
-- The tray's pages have each draft that cites the reader exactly once, and no other, with a real citation and the right flags. Each page but the last has 500, and none has more. The feed's tray is the first page of those that aren't marked as seen, whatever `limit` is.
+- Each draft that cites the reader is in their tray exactly once, with a real citation and the right flags. No other draft is.
+- Each page of the tray but the last has 500, and none has more. The feed shows the first page of those that aren't marked as seen, whatever `limit` is.
 
-**A paper's colleagues,** for any catalog, up to the function that the route calls:
+**A paper's colleagues.** Here a member wrote a paper if they're named as an author of it, or of a withdrawn draft that's merged with it. A `wrote` mark doesn't count.
 
-- Everyone who's listed is a member, and is named as an author of the paper or of another live draft that cites it. Nobody is listed twice, so long as the server library lists each member once.
+- Everyone who's listed is a member who wrote the paper, or another live draft that cites it. Nobody is listed twice, so long as the server library lists each member once.
 - The list has at most 50, and if it has fewer, no such member is left out. Which 50 are kept is only tested.
 - `wrote` and the id in `latest` are right, and `drafts` is 0 just when there's no `latest`. The count itself is only tested.
-- Those who wrote the paper come first, and then those with more `drafts`. That equals go in the order that they joined is only tested.
+- Those who wrote the paper come first, and then those with more `drafts`. Ties go to whoever joined earlier, but that's only tested.
 - A paper and its duplicates give the same list, and a paper is refused only if it's unknown.
 
-**Posting and merging,** up to the function that the route calls:
+**Posting and merging.**
 
 - A draft that's posted or revised is stored with every reference and coauthor that was sent, and no other. A citation that matches a paper in the catalog is stored as that paper. Which spellings match, and which characters count as spaces, is only tested.
 - A well-formed submission that names only known papers and members is accepted, as is its poster's revision, unless it's over a quota.
-- A merge or an undo changes the one link that the librarian named, and no other.
-- A batch that's accepted links each pair as it was named, and changes no other link. One that's refused changes nothing. Which batches are refused, and at which `index`, is only tested.
+- Making or undoing a merge changes just the one that the librarian named.
+- A batch that's accepted merges each pair as it was named, and no others. One that's refused changes nothing. Which batches are refused, and at which `index`, is only tested.
 - A paper that isn't merged yet can be merged into any other, unless it's a live draft, or they're already one or kept apart.
-- Each suggestion is a merge that would be accepted on its own, and only `PUT` and `POST /merges` merge anything. Which papers are suggested, and for what reason, is only tested.
+- Each suggestion is a merge that would be accepted on its own, and only `PUT` and `POST /merges` call the functions that merge. That other requests by a librarian merge nothing is only tested, as is which papers are suggested, and why.
 - Any two known papers that aren't one can be kept apart, and an undo removes no other pair's record.
 
-**Joining and removing,** up to the function that the route calls:
+**Joining and removing.**
 
 - A join is saved only if its code is stored, hasn't expired and was sent to the new member's name. That change removes the code, so it makes at most one account. No other route calls the library's sign-up. Which spellings are one name, and that a new invitation ends the earlier one, is only tested.
 - A removal with `drafts=withdraw` withdraws every draft that the named member posted. No removal withdraws anyone else's, or changes a paper or a merge.
-- No route calls the library to set a member's password, name or role, or begins a session except by joining or logging in. That a namesake gets nothing of a removed member's is only tested.
+- No route calls the library to set a member's password, name or role, or begins a session except by joining or logging in. It's only tested that nobody but a librarian can remove a member, that a removal ends the account, and that a new member with the same name gets nothing of it.
 
-**The stored data,** for every route, including any that's added later:
+**The stored data.** These hold for every route, including any that's added later.
 
-- Nobody but its poster revises a draft, nobody but its poster or a librarian withdraws it, and nobody but a librarian merges references or keeps them apart. An author can only take their own name off someone else's draft. A draft is always posted as a new paper, so nobody can take over a withdrawn one, and a paper is added in the name of the member who sent it. These rules share no code with the routes' own checks of who may do what.
+- Only its poster revises a draft, and only its poster or a librarian withdraws it. All that a coauthor can do is take their own name off.
+- Only a librarian merges references or keeps them apart.
+- A draft is always posted as a new paper, so nobody can take over a withdrawn one. A paper is added in the name of the member who sent it.
 - Nobody but a librarian adds an invitation, and it expires seven days later.
 - A paper is never removed, and a reference list names only papers in the catalog.
-- Every chain of merges has an end, which is the paper that the feed and the tray use for each duplicate on it. A live draft is never a duplicate, and two papers that are kept apart never become one. This is proved of an empty catalog and kept by each change, and isn't tested of data that's read from disk.
-- A member's marks are opened and changed only for that member, and read back as they were saved. What src/state.stet's present functions give a route for one member is the same whatever marks another has. A function that's added there isn't covered until src/privacy.stet calls it.
+- Merges never go round in a circle, and each duplicate counts as the paper that its merges end in. A live draft is never a duplicate, and two papers that are kept apart never become one. A new catalog obeys these rules and each change keeps them, but data that's read from disk isn't checked against them.
+- A member's marks are read and changed only in their name, and read back as they were saved. That no reply or log line gives them away indirectly is only tested. A function that's added to src/state.stet isn't covered until src/privacy.stet calls it.
 
 ## What's checked at every change
 
