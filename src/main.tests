@@ -30,6 +30,15 @@ fn log_in(name: Str) -> TestClient {
     .with_login(anonymous().post("/login", "name={name}&password={name}+password", :form))
 }
 
+fn login_reply(name: Str, password: Str) -> scenarios.Reply {
+  anonymous().post("/login", json.object().put("name", name).put("password", password).finish())
+}
+
+fn change_password(by: TestClient, old_password: Str, new_password: Str) -> scenarios.Reply {
+  body = json.object().put("old_password", old_password).put("new_password", new_password)
+  by.post("/password", body.finish())
+}
+
 fn send_invitation(by: TestClient, name: Str) -> scenarios.Reply {
   by.post("/invitations", json.object().put("name", name).finish())
 }
@@ -849,6 +858,48 @@ test "an old session needs the password to delete the account" {
     wait(day)
     expect ann.delete("/me").status() == 403
     expect ann.call("DELETE", "/me", `{"password":"ann password"}`).status() == 204
+  })
+}
+
+test "a new password ends the old one and its sessions, and the member keeps everything else" {
+  with_server(() => {
+    since = checkpoint()
+    (first, second) = (sign_up("ann"), log_in("ann"))
+    expect post(first, "Sheaves", []) == 1
+    mark(first, "saved", 1)
+    expect change_password(first, "not her password", "another long password").status() == 403
+    expect change_password(first, "ann password", "abc").status() == 400
+    expect change_password(anonymous(), "ann password", "another long password").status() == 401
+    for session in [first, second] { expect session.get("/feed").status() == 200 }
+
+    changed = change_password(first, "ann password", "another long password")
+    expect changed.status() == 200
+    for session in [first, second] { expect session.get("/feed").status() == 401 }
+    ann = as_user("ann").with_login(changed)
+    expect ann.put("/drafts/1", draft_json("Stacks", [])).status() == 204
+    expect marked(ann, "saved") == [1]
+
+    wait(5s)
+    kill()
+    start([])
+    expect login_reply("ann", "ann password").status() == 401
+    expect login_reply("ann", "another long password").status() == 200
+    expect since.was_logged("POST /password")
+    for secret in ["ann password", "another long password", changed.text_at("token")] {
+      expect not since.was_logged(secret) and scenarios.count_writes_containing(secret) == 0
+    }
+  })
+}
+
+test "a librarian changes their password, and a restart with the first one doesn't undo that" {
+  with_server(() => {
+    changed = change_password(log_in("lib"), "lib password", "another long password")
+    expect changed.status() == 200
+    kill()
+    start([])
+    expect as_user("lib").with_login(changed).get("/members").status() == 200
+    expect login_reply("lib", "lib password").status() == 401
+    expect login_reply("lib", "another long password").int_at("role") == 1
   })
 }
 
