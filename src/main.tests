@@ -1392,8 +1392,41 @@ test "a withdrawn draft's authors wrote what it's merged into, and citing it is 
   })
 }
 
-// Each member's latest client, and each code that has been issued.
-data Callers { clients: List<TestClient>, codes: List<Text> = [] }
+// Each member's latest client and their passwords so far, each code that has been issued, and the
+// sessions that began with a password which has since been changed.
+data Callers {
+  clients: List<TestClient>,
+  passwords: List<List<Text>> = Member.all.map(member => ["never theirs", "{member} password"]),
+  codes: List<Text> = [],
+  ended: List<TestClient> = [],
+}
+
+fn Callers.password_of(self, member: Member, changes_ago: Size = 0) -> Text {
+  @passwords[Int(member)].reversed()[changes_ago]
+}
+
+fn Callers.send_password(edit self, member: Member, change: model.PasswordChange) -> Int {
+  (by, current) = (@clients[Int(member)], @password_of(member))
+  old_password = match change {
+    :proper | :to_a_short_one => current
+    :from_a_former_one => @password_of(member, changes_ago: 1)
+    :from_anothers => @password_of(Member.all[(Int(member) + 1) % 3])
+  }
+
+  new_password = if change is :to_a_short_one { "x" } else { "{current}, again" }
+  earlier_login = login_reply(member.name, current)
+  reply = change_password(by, old_password, new_password)
+  if reply.status() == 200 {
+    @ended.extend([by, as_user(member.name).with_login(earlier_login)])
+    @clients[Int(member)] = as_user(member.name).with_login(reply)
+    @passwords[Int(member)].push(new_password)
+    expect login_reply(member.name, current).status() == 401
+  } else {
+    expect login_reply(member.name, new_password).status() == 401
+  }
+
+  reply.status()
+}
 
 // Sends the action as `member`, and returns the status.
 fn Callers.send(edit self, member: Member, action: Action) -> Int {
@@ -1416,7 +1449,7 @@ fn Callers.send(edit self, member: Member, action: Action) -> Int {
       reply.status()
     }
     :join(joining) => {
-      password = if joining.has_good_password { "{member} password" } else { "x" }
+      password = if joining.has_good_password { @password_of(member) } else { "x" }
       reply = join(member.name, joining.code.map(at => @codes.get(at) else "made up"), password)
       if reply.status() == 200 {
         @clients[Int(member)] = as_user(member.name).with_login(reply)
@@ -1424,9 +1457,13 @@ fn Callers.send(edit self, member: Member, action: Action) -> Int {
 
       reply.status()
     }
+    :change_password(change) => @send_password(member, change)
     :remove(removed, :stay) => by.delete("/members/{removed}").status()
     :remove(removed, :withdraw) => by.delete("/members/{removed}?drafts=withdraw").status()
-    :leave => by.call("DELETE", "/me", "password={member}+password", :form).status()
+    :leave => {
+      body = json.object().put("password", @password_of(member)).finish()
+      by.call("DELETE", "/me", body).status()
+    }
   }
 }
 
@@ -1493,6 +1530,11 @@ fn compare_with_model(seed: u64, members_change: Bool) {
       if step % 5 == 0 {
         for id in expected.paper_ids() {
           expect colleagues_of(librarian, id) == expected.colleagues(id)
+        }
+
+        for session in callers.ended { expect session.get("/feed").status() == 401 }
+        for member in expected.members {
+          expect login_reply(member.name, callers.password_of(member)).status() == 200
         }
       }
 

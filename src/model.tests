@@ -12,6 +12,9 @@ pub data Submission { references: List<Text>, coauthors: List<Member> }
 // Codes are numbered from 0 as they're issued, and any other number is a made-up one.
 pub data Joining { code: Int?, has_good_password: Bool }
 
+// The last two send a good new password, with one that the caller used to have or that another has.
+pub type PasswordChange = proper | to_a_short_one | from_a_former_one | from_anothers
+
 pub type Action =
   | post(Submission)
   | revise(Int, Submission)
@@ -26,6 +29,7 @@ pub type Action =
   | see(Int)
   | invite(Member)
   | join(Joining)
+  | change_password(PasswordChange)
   | leave
   | remove(Member, Drafts)
 
@@ -261,6 +265,9 @@ pub fn Model.apply(edit self, by: Member, action: Action) -> Int {
       @members.push(by)
       return 200
     }
+    :change_password(:proper) => return 200
+    :change_password(:to_a_short_one) => return 400
+    :change_password(:from_a_former_one | :from_anothers) => return 403
     :leave => @forget(by)
     :remove(member, drafts) => {
       if by != :lib or member == :lib { return 403 }
@@ -329,6 +336,16 @@ pub fn Model.any_request(self, edit rng: random.Rng) -> (Member, Action) {
 // At least half of these are about who is a member, and a join usually has the name's last code.
 pub fn Model.any_request_as_members_change(self, edit rng: random.Rng) -> (Member, Action) {
   if rng.below(@members.size + 1) >= 2 { return @any_request(edit rng) }
+  if rng.below(5) == 0 {
+    change = if rng.below(2) == 0 {
+      PasswordChange.proper
+    } else {
+      PasswordChange.all[1 + rng.below(3)]
+    }
+
+    return (Member.all[rng.below(3)], :change_password(change))
+  }
+
   person = Member.all[rng.below(2)]
   staff = if rng.below(8) == 0 { Member.all[rng.below(2)] } else { Member.lib }
   latest = @invitations.find_last_where(it => it.invitee == person)
