@@ -18,6 +18,7 @@
 12. Every suggestion is a merge that would be accepted on its own, and nothing is merged until a librarian asks.
 13. Everyone who's listed as a paper's colleague wrote it or a live draft that cites it, and is listed once.
 14. A paper and its duplicates have the same list of colleagues.
+15. Nobody else can change my password, and once I have, the old one and its sessions are useless.
 
 ## Other rules
 - A week runs from Monday to Sunday in UTC. A draft is new in the week that it was first posted, and a revision keeps that date.
@@ -47,6 +48,7 @@
 - Names compare as they do at login. A member's name is spelled as they typed it when they joined. Any member can be named as a coauthor, even if their name has an @.
 - Every bad code gets the same 403, whatever name and password come with it. A refused join doesn't use up the code.
 - Members are listed in the order that they joined. Their `drafts` counts the live ones that they posted, even those that they've taken their name off. The list's `next` is a text, and any other `from` gets the first page, as in a search.
+- A new password may be the same as the old one, which just ends the sessions. After five wrong old passwords, a member gets one try every 30 s.
 - There's no password reset, since a librarian could use it to read someone's marks. A member who's locked out is removed and invited again, as a new member.
 - A member who leaves loses their marks and is no longer named, but their drafts stay.
 - Removing a member does what leaving does. With `drafts=withdraw`, it also withdraws each draft that they posted, even one that they've denied, and none that they only coauthored. A librarian can't be removed, and nor can someone who has only been invited.

@@ -41,6 +41,7 @@ All but `/join`, `/login` and `/healthz` need a bearer token. A write that repea
 | `DELETE /members/:name` | For a librarian: ends a member's account. With `?drafts=withdraw`, it also withdraws every draft that they posted |
 | `POST /join` | Takes `{name, password, code}`, and returns a `token` |
 | `POST /login` | Takes `{name, password}`, and returns a `token` |
+| `POST /password` | Takes `{old_password, new_password}`, ends all of the caller's sessions, and returns a new `token` |
 | `POST /logout`, `DELETE /me` | Ends the session, or the account |
 | `POST /drafts` | Posts `{title, references, abstract?, url?, coauthors?}`. A reference is `{"citation": text}` or `{"paper": id}`, and a coauthor is a member's name |
 | `GET`, `PUT`, `DELETE /drafts/:id` | Shows, revises or withdraws a draft |

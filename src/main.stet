@@ -48,12 +48,19 @@ claim never uses members.sign_up_and_log_in except [accounts.join]
 claim never uses members.add_account except [invitations.FreeName.new, members.add_admin_from_env]
 
 // A session begins only with the account, or with its password.
-claim never uses session.begin_with except [members.sign_up_and_log_in, members.log_in_by_name]
+claim never uses session.begin_with except [
+  members.sign_up_and_log_in,
+  members.log_in_by_name,
+  members.new_password,
+]
 
-// No route changes a member's role, password or name.
+// No route changes a member's role or name.
 claim never uses members.set_role
-claim never uses members.set_password
 claim never uses members.set_name
+
+// A password is changed only by its member, who has to send the old one.
+claim never uses members.set_password
+claim never uses account.change_password_with_rules except [accounts.change_password]
 
 fn add_routes(edit router: http.Router<Text>) {
   accounts.add_routes(edit router)

@@ -903,6 +903,58 @@ test "a librarian changes their password, and a restart with the first one doesn
   })
 }
 
+test "a new password is refused just if joining would refuse it" {
+  (password, status) = each(
+    ("7 chars", 400),
+    ("8 chars.", 200),
+    ("password", 400),
+    ("é".repeat(2_048)[..], 200),
+    ("é".repeat(2_049)[..], 400),
+  )
+
+  with_server(() => {
+    expect join("bo", invite("bo"), password).status() == status
+    expect change_password(sign_up("ann"), "ann password", password).status() == status
+  })
+}
+
+test "of two changes of password and a login at the same time, one change's session is left" {
+  with_server(() => {
+    (sessions, chosen) = ([sign_up("ann"), log_in("ann")], ["her own choice", "a thief's choice"])
+    replies = simulate(only: [], () => tasks.map_index(3, at => {
+      if at == 2 { return login_reply("ann", "ann password") }
+      change_password(sessions[at], "ann password", chosen[at])
+    }))
+
+    expect replies[..2].count(reply => reply.status() == 200) == 1
+    for at, reply in replies {
+      has_won = at < 2 and reply.status() == 200
+      if at < 2 {
+        expect (login_reply("ann", chosen[at]).status() == 200) == has_won
+      }
+
+      if reply.status() == 200 {
+        expect as_user("ann").with_login(reply).get("/feed").status()
+          == if has_won { 200 } else { 401 }
+      }
+    }
+
+    for session in sessions { expect session.get("/feed").status() == 401 }
+  })
+}
+
+test "whatever fails, a password changes along with the end of its sessions, or neither does" {
+  with_server(() => {
+    ann = sign_up("ann")
+    reply = simulate(() => change_password(ann, "ann password", "another long password"))
+    has_changed = login_reply("ann", "another long password").status() == 200
+    if reply.end is :status(200) { expect has_changed }
+    for old_way in [ann.get("/feed"), login_reply("ann", "ann password")] {
+      expect old_way.status() == if has_changed { 401 } else { 200 }
+    }
+  })
+}
+
 test "a draft has its own title, authors and date wherever it's shown" {
   with_server(() => {
     (ann, bo) = (sign_up("ann"), sign_up("bo"))
@@ -1563,7 +1615,8 @@ test "the server agrees with the model on who is a member, as people come and go
 
 // The tests below find every route by themselves, and start from these requests.
 fn set_up_member(name: Str) -> Customer {
-  (member, spare) = (sign_up(name), log_in(name))
+  _ = change_password(sign_up(name), "{name} password", "{name} password")
+  (member, spare) = (log_in(name), log_in(name))
   paper = add_paper(member, "A paper by {name}")
   draft = post(member, "A draft by {name}", ["{paper}", "Tohoku"])
   for word in ["wrote", "saved", "dismissed"] { mark(member, word, paper) }
