@@ -1260,6 +1260,28 @@ test "only a librarian removes a member, and a refusal changes nothing" {
   })
 }
 
+test "a librarian removes one who was added before them, and a restart doesn't bring them back" {
+  with_server(() => {
+    (ann, first) = (sign_up("ann"), log_in("lib"))
+    for name in ["bo", "cy"] { _ = sign_up(name) }
+    expect post(first, "Rules", []) == 1
+    start(["LIBRARIAN_NAME=lib2"])
+    second = as_user("lib2").with_login(login_reply("lib2", "lib password"))
+    for (by, name) in [(first, "lib2"), (first, "lib"), (second, "lib2"), (ann, "lib")] {
+      expect by.delete("/members/{name}").status() == 403
+    }
+
+    expect second.delete("/members/lib?drafts=withdraw").status() == 204
+    for _ in 0..2 {
+      expect first.get("/feed").status() == 401
+        and login_reply("lib", "lib password").status() == 401
+      expect ann.get("/drafts/1").status() == 404
+      expect member_names(second.get("/members")) == ["ann", "bo", "cy", "lib2"]
+      start(["LIBRARIAN_NAME=lib"])
+    }
+  })
+}
+
 test "a member is removed by any name that they could log in with" {
   with_server(() => {
     librarian = log_in("lib")
