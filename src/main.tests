@@ -1282,6 +1282,48 @@ test "a librarian removes one who was added before them, and a restart doesn't b
   })
 }
 
+data Person { name: Text, is_librarian: Bool, client: TestClient }
+
+// The model has one librarian, since each takes a restart. Neither their names, the clock nor a new
+// password may decide who was added first.
+test "a librarian can remove anyone but themselves and later librarians" (seed: u64) {
+  set_time_limit(120s)
+  with_server(() => {
+    var rng = random.new(seed)
+    var people: List<Person> = [Person { name: "lib", is_librarian: true, client: log_in("lib") }]
+    var names: List<Text> = ["ann", "bo", "cy", "mo", "yan", "zed"]
+    rng.shuffle(edit names)
+    for name in names {
+      if rng.below(3) == 0 {
+        people.push(Person { name, is_librarian: false, client: sign_up(name) })
+        continue
+      }
+
+      kill()
+      if rng.below(2) == 0 { scenarios.move_clock(-1h) }
+      start(["LIBRARIAN_NAME={name}"])
+      client = as_user(name).with_login(login_reply(name, "lib password"))
+      people.push(Person { name, is_librarian: true, client })
+    }
+
+    for _ in 0..12 {
+      (by, target) = (rng.below(people.size), rng.below(people.size))
+      Person { name, is_librarian, client } = people[by]
+      if is_librarian and rng.below(4) == 0 {
+        changed = change_password(client, "lib password", "lib password")
+        people[by].client = as_user(name).with_login(changed)
+        continue
+      }
+
+      may_remove = is_librarian and (not people[target].is_librarian or target < by)
+      expect client.delete("/members/{people[target].name}").status()
+        == if may_remove { 204 } else { 403 }
+      expect people[target].client.get("/feed").status() == if may_remove { 401 } else { 200 }
+      if may_remove { _ = people.remove(target) }
+    }
+  })
+}
+
 test "a member is removed by any name that they could log in with" {
   with_server(() => {
     librarian = log_in("lib")
