@@ -51,5 +51,5 @@
 - A new password may be the same as the old one, which just ends the sessions. After five wrong old passwords, a member gets one try every 30 s.
 - There's no password reset, since a librarian could use it to read someone's marks. A member who's locked out is removed and invited again, as a new member.
 - A member who leaves loses their marks and is no longer named, but their drafts stay.
-- Removing a member does what leaving does. With `drafts=withdraw`, it also withdraws each draft that they posted, even one that they've denied, and none that they only coauthored. A librarian can't be removed, and nor can someone who has only been invited.
+- Removing a member does what leaving does. With `drafts=withdraw`, it also withdraws each draft that they posted, even one that they've denied, and none that they only coauthored. Only a librarian who was added later can remove a librarian, and someone who has only been invited can't be removed.
 - A title or citation has at most 1,000 characters, an abstract 10,000, and a draft 1,000 references and 100 coauthors. A draft that would take over a second to save is refused, as one with a million characters of musical notation is. A member may have 1,000 drafts, add 100,000 papers, and put each mark on 50,000.

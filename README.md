@@ -7,7 +7,7 @@ An HTTP service that ranks a mathematics institute's new drafts for each researc
     stet build
     LIBRARIAN_NAME=librarian LIBRARIAN_PASSWORD='choose your own' tmp/main
 
-It listens on `HOST` and `PORT` (127.0.0.1:8080), and keeps its data in the folder `DATA` (data/). To add another librarian, start it with another name. Here the librarian invites two people, who join and post drafts that share a reference, and Ann reads her feed:
+It listens on `HOST` and `PORT` (127.0.0.1:8080), and keeps its data in the folder `DATA` (data/). Here the librarian invites two people, who join and post drafts that share a reference, and Ann reads her feed:
 
     field() { sed "s/.*\"$1\":\"\([^\"]*\)\".*/\1/"; }
     LIB=$(curl -s 127.0.0.1:8080/login --json '{"name":"librarian","password":"choose your own"}' | field token)
@@ -30,6 +30,16 @@ It listens on `HOST` and `PORT` (127.0.0.1:8080), and keeps its data in the fold
 
 `score` is the draft's share of the reader's interest, in billionths. `path` runs from the reader's paper, `from`, to the draft. If a reference list names a duplicate of `cited`, the link has that entry as `listed_as`.
 
+## Librarians
+
+`LIBRARIAN_PASSWORD` sets only a librarian's first password, when the server first sees their `LIBRARIAN_NAME`. A restart with another value changes nothing, so use `POST /password`. To add a librarian, restart with a name that no member has and that `LIBRARIAN_NAME` has never had.
+
+To replace a librarian who has left, or whose password is lost or stolen:
+
+1. Restart with a new `LIBRARIAN_NAME` and `LIBRARIAN_PASSWORD`, and log in with them.
+2. Send `DELETE /members/:name` with the old name. A librarian can remove those who were added before them, but not themselves or a later one. No restart brings the old one back.
+3. If it was stolen, look for strangers in `GET /members`, now and in seven days, since the old librarian's invitations last that long.
+
 ## Routes
 
 All but `/join`, `/login` and `/healthz` need a bearer token. A write that repeats an `Idempotency-Key` header is done once. A code is shown only once, so a repeated invitation gets 409.
@@ -38,7 +48,7 @@ All but `/join`, `/login` and `/healthz` need a bearer token. A write that repea
 |-|-|
 | `POST /invitations` | For a librarian: invites `{name}`, and returns `{name, code, expires_at}`. The code works once, for that name, for seven days |
 | `GET /members` | For a librarian: lists each member's `{name, is_librarian, drafts}` |
-| `DELETE /members/:name` | For a librarian: ends a member's account. With `?drafts=withdraw`, it also withdraws every draft that they posted |
+| `DELETE /members/:name` | For a librarian: ends the account of a member or an earlier librarian. With `?drafts=withdraw`, it also withdraws every draft that they posted |
 | `POST /join` | Takes `{name, password, code}`, and returns a `token` |
 | `POST /login` | Takes `{name, password}`, and returns a `token` |
 | `POST /password` | Takes `{old_password, new_password}`, ends all of the caller's sessions, and returns a new `token` |

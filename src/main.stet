@@ -45,7 +45,11 @@ claim never uses saved_state.Database.read except [state.read_json]
 // change.
 claim never uses account.sign_up_with_rules except [members.sign_up_and_log_in]
 claim never uses members.sign_up_and_log_in except [accounts.join]
-claim never uses members.add_account except [invitations.FreeName.new, members.add_admin_from_env]
+
+claim never uses members.add_account except [
+  invitations.FreeName.new,
+  members.add_admin_from_env_with,
+]
 
 // A session begins only with the account, or with its password.
 claim never uses session.begin_with except [
@@ -61,6 +65,9 @@ claim never uses members.set_name
 // A password is changed only by its member, who has to send the old one.
 claim never uses members.set_password
 claim never uses account.change_password_with_rules except [accounts.change_password]
+
+// Only a removal may reach past the library's own rule on who outranks whom.
+claim never uses members.allowed_by_app except [membership.remove]
 
 fn add_routes(edit router: http.Router<Text>) {
   accounts.add_routes(edit router)
@@ -92,12 +99,7 @@ fn main() {
   // Check the settings first, since opening the data may upgrade it, and that can't be undone.
   http_config.validate(host)
   with saved_state.Store = database.open() {
-    members.add_admin_from_env(
-      "LIBRARIAN_NAME",
-      "LIBRARIAN_PASSWORD",
-      database,
-      role: access.librarian_role,
-    )
+    membership.add_librarian()
 
     // Up to four cores serve requests. They share what's provided above, and each has its own
     // copy of anything that's created inside this call.

@@ -1282,6 +1282,18 @@ test "a librarian removes one who was added before them, and a restart doesn't b
   })
 }
 
+test "a librarian who is added after the clock is set back is still the later one" {
+  with_server(() => {
+    first = log_in("lib")
+    kill()
+    scenarios.move_clock(-1h)
+    start(["LIBRARIAN_NAME=di"])
+    second = as_user("di").with_login(login_reply("di", "lib password"))
+    expect first.delete("/members/di").status() == 403
+      and second.delete("/members/lib").status() == 204
+  })
+}
+
 data Person { name: Text, is_librarian: Bool, client: TestClient }
 
 // The model has one librarian, since each takes a restart. Neither their names, the clock nor a new
@@ -1321,6 +1333,19 @@ test "a librarian can remove anyone but themselves and later librarians" (seed: 
       expect people[target].client.get("/feed").status() == if may_remove { 401 } else { 200 }
       if may_remove { _ = people.remove(target) }
     }
+  })
+}
+
+test "of two librarians who remove each other at the same time, the later one stays" {
+  with_server(() => {
+    start(["LIBRARIAN_NAME=di"])
+    (first, second) = (log_in("lib"), as_user("di").with_login(login_reply("di", "lib password")))
+    calls = [
+      first.new_request("DELETE", "/members/di", ""),
+      second.new_request("DELETE", "/members/lib", ""),
+    ]
+    replies = simulate(only: [], () => tasks.map_index(2, at => calls[at].send()))
+    expect replies[1].status() == 204 and member_names(second.get("/members")) == ["di"]
   })
 }
 

@@ -8,7 +8,7 @@ import server/saved_state { Tx }
 import server/verbs { Verbs }
 import ./access
 import ./catalog { Catalog, PaperId }
-import ./state { database, read_json }
+import ./state { State, database, read_json }
 import ./views { ListStart, Page, listed_per_page }
 
 pub fn add_routes(edit router: http.Router<Text>) {
@@ -54,7 +54,8 @@ fn remove(caller: Staff<Text>, request: Request, name: Str, removal: Removal) ->
   database.write(request, caller, (state, tx) => {
     if not access.is_librarian(tx) { fail error.forbidden() }
     tx.allow_when_full()  // This is the cure for a member who has filled the server.
-    remove_named(edit state.catalog, edit tx, caller, name, removal)
+    permission = permission_to_remove(state, tx, caller, name)
+    remove_named(edit state.catalog, edit tx, permission, name, removal)
     http.empty(204)
   })
 }
@@ -62,7 +63,7 @@ fn remove(caller: Staff<Text>, request: Request, name: Str, removal: Removal) ->
 fn remove_named(
   edit catalog: Catalog,
   edit tx: Tx,
-  caller: Staff<Text>,
+  permission: members.Permission,
   name: Str,
   removal: Removal,
 ) {
@@ -79,8 +80,42 @@ fn remove_named(
 
   // by_name would miss a member whose name has an @.
   member = error.found(tx.members.any_by_name(name))
-
-  // This refuses with 403 if they're a librarian too.
-  members.remove_account(edit tx, member.id, members.as_staff(caller), database)
+  members.remove_account(edit tx, member.id, permission, database)
   if removal.drafts is not none { catalog.withdraw_all_by(member.id) }
+}
+
+// A librarian's role lets them remove those who have none, and gets 403 for any librarian. They may
+// also remove one who was added before them, so that a lost one can be replaced.
+fn permission_to_remove(
+  state: State,
+  tx: Tx,
+  caller: Staff<Text>,
+  name: Str,
+) -> members.Permission {
+  named = tx.members.any_by_name(name)?.id
+
+  // The members' own order goes by the clock, which may have been set back between two restarts.
+  // So it only decides among those who were added before places were kept, who come first.
+  librarians = tx.members.list().items
+    .filter(it => it.role >= access.librarian_role)
+    .sorted_by(it => state.librarian_places.get(it.id) else 0)
+  earlier = librarians[..librarians.find_where(it => it.id == tx.user_id) else 0]
+  if earlier.any(it => it.id == named) {
+    members.allowed_by_app()
+  } else {
+    members.as_staff(caller)
+  }
+}
+
+// Adds the librarian whom the settings name, unless they've named them before.
+pub fn add_librarian() {
+  members.add_admin_from_env_with(
+    "LIBRARIAN_NAME",
+    "LIBRARIAN_PASSWORD",
+    database,
+    role: access.librarian_role,
+    (change, member) => {
+      change.state.librarian_places.insert(member.id, change.state.librarian_places.size() + 1)
+    },
+  )
 }

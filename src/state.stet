@@ -17,6 +17,9 @@ pub type State {
   pub catalog: Catalog = Catalog(),
   pub invitations: Invitations = Invitations(),
 
+  // By member, counting from 1 in the order that they were added. A row outlasts its librarian.
+  pub librarian_places: store.Table<Text, Int> = store.Table(),
+
   // By member. It's private, since even a count of its rows would tell who has marked something.
   shelves: store.Table<Text, Private<Shelf>> = store.Table(),
 }
@@ -52,7 +55,7 @@ pub fn State.save_shelf(edit self, tx: Tx, take shelf: Shelf) {
 // stays, since other members' work cites it.
 pub fn State.remove_member(edit self, edit tx: Tx, _member_id: Str) {
   // A new table won't compile until it's listed here.
-  State { catalog: _, invitations: _, shelves: _ } = self
+  State { catalog: _, invitations: _, librarian_places: _, shelves: _ } = self
   @shelves.remove(tx.user_id)
 }
 
@@ -64,7 +67,7 @@ pub State is saved_state.Stored {
   // routes.
   fn rules(before: State, after: State, edit tx: Tx) {
     // A new table won't compile until it's listed here.
-    State { catalog, invitations, shelves } = after
+    State { catalog, invitations, librarian_places, shelves } = after
     Catalog { papers, drafts, merges, apart } = catalog
 
     papers_stay =
@@ -149,6 +152,14 @@ pub State is saved_state.Stored {
     kept_librarian_invites =
       tx.keeps_rule("only a librarian invites, and for seven days", librarian_invites)
     proved require kept_librarian_invites
+
+    places_in_turn = librarian_places.all_changes(
+      before.librarian_places,
+      (_, was, now) => was is none and now == before.librarian_places.size() + 1,
+    )
+    kept_places_in_turn =
+      tx.keeps_rule("a librarian takes the next place, and keeps it", places_in_turn)
+    proved require kept_places_in_turn
 
     // An honest request may break these two, so they have messages, which get 409 and not 500.
     few_papers = papers.all_new_values(

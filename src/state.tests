@@ -167,6 +167,19 @@ test "only a librarian invites, and for seven days" {
   )
 }
 
+fn with_places(places: [(Str, Int)]) -> State {
+  var state = State {}
+  for (member, place) in places { state.librarian_places.put(member, place) }
+  state
+}
+
+test "a librarian takes the next place, and keeps it" {
+  before = with_places([("lib", 1)])
+  expect allows(before, with_places([("lib", 1), ("di", 2)]), "di", role: 1)
+  after = each(with_places([("lib", 1), ("di", 1)]), with_places([("lib", 2)]), State {})
+  expect not allows(before, after, "lib", role: 1)
+}
+
 fn with_shelf(member: Str, owner: Str) -> State {
   var state = State {}
   state.shelves.put(member, Private(owner, Shelf {}))
