@@ -1614,6 +1614,7 @@ fn Callers.send(edit self, member: Member, action: Action) -> Int {
     :post(sent) => by.post("/drafts", submission_json(sent)).status()
     :revise(id, sent) => by.put("/drafts/{id}", submission_json(sent)).status()
     :withdraw(id) => by.delete("/drafts/{id}").status()
+    :consent(id) => consent(by, id)
     :merge(duplicate, into) => merge(by, duplicate, into)
     :merge_all(pairs) => merge_all(by, pairs).status()
     :unmerge(id) => by.delete("/merges/{id}").status()
@@ -1673,15 +1674,17 @@ fn expect_as_in(expected: Model, member: Member, client: TestClient) {
   }
 }
 
-fn compare_with_model(seed: u64, members_change: Bool) {
+type Focus = catalog | members | authors
+
+fn compare_with_model(seed: u64, focus: Focus) {
   with_server(() => {
     var callers = Callers { clients: [sign_up("ann"), sign_up("bo"), log_in("lib")] }
     var rng = random.new(seed), expected = Model()
     for step in 1..=40 {
-      (by, action) = if members_change {
-        expected.any_request_as_members_change(edit rng)
-      } else {
-        expected.any_request(edit rng)
+      (by, action) = match focus {
+        :catalog => expected.any_request(edit rng)
+        :members => expected.any_request_as_members_change(edit rng)
+        :authors => expected.any_request_as_authors_change(edit rng)
       }
 
       expect callers.send(by, action) == expected.apply(by, action)
@@ -1732,12 +1735,17 @@ fn compare_with_model(seed: u64, members_change: Bool) {
 // These cover what the proofs don't: that each route passes on what it was sent.
 test "after any requests, restarts and weeks, the server agrees with a plain model" (seed: u64) {
   set_time_limit(5m)
-  compare_with_model(seed, members_change: false)
+  compare_with_model(seed, :catalog)
 }
 
 test "the server agrees with the model on who is a member, as people come and go" (seed: u64) {
   set_time_limit(5m)
-  compare_with_model(seed, members_change: true)
+  compare_with_model(seed, :members)
+}
+
+test "the server agrees with the model on who is named, as they deny and consent" (seed: u64) {
+  set_time_limit(5m)
+  compare_with_model(seed, :authors)
 }
 
 // The tests below find every route by themselves, and start from these requests.

@@ -19,6 +19,7 @@ pub type Action =
   | post(Submission)
   | revise(Int, Submission)
   | withdraw(Int)
+  | consent(Int)
   | merge(Int, Int)
   | merge_all(List<(Int, Int)>)
   | unmerge(Int)
@@ -53,6 +54,7 @@ pub type Model {
   apart: List<(Int, Int)> = [],  // the lower id first
   marks: List<(Member, Word, Int)> = [],
   seen: List<(Member, Int)> = [],
+  denied: List<(Member, Int)> = [],
 }
 
 pub fn Model.new() -> Model { Model {} }
@@ -163,6 +165,7 @@ fn Model.forget(edit self, member: Member) {
   @members.retain(other => other != member)
   @marks.retain(mark => mark.0 != member)
   @seen.retain(mark => mark.0 != member)
+  @denied.retain(denial => denial.0 != member)
   for id in @papers.keys() {
     @papers[id].authors.retain(author => author != member)
     if edit @papers[id].draft is some(draft) and draft.poster == member { draft.poster = none }
@@ -183,8 +186,13 @@ pub fn Model.apply(edit self, by: Member, action: Action) -> Int {
       draft = @papers.get(id)?.draft else return 404
       if by != draft.poster { return 403 }
       if @names_unknown(submission) { return 400 }
-      paper = @paper_for(by, draft.week, submission)
+      coauthors = submission.coauthors.filter(coauthor => not @denied.has((coauthor, id)))
+      paper = @paper_for(by, draft.week, Submission { ..submission, coauthors })
       @papers[id] = paper
+    }
+    :consent(id) => {
+      if @papers.get(id)?.draft is none { return 404 }
+      @denied.retain(denial => denial != (by, id))
     }
     :withdraw(id) => {
       draft = @papers.get(id)?.draft else return 404
@@ -237,7 +245,10 @@ pub fn Model.apply(edit self, by: Member, action: Action) -> Int {
       if not @papers.has(id) { return 404 }
       for same in @papers.keys().filter(other => @same_as(other) == @same_as(id)) {
         @marks.retain(mark => mark != (by, word, same))
-        if word is :wrote { @papers[same].authors.retain(author => author != by) }
+        if word is :wrote and @papers[same].authors.has(by) {
+          @papers[same].authors.retain(author => author != by)
+          @denied.push((by, same))
+        }
       }
     }
     :see(id) => {
@@ -360,6 +371,29 @@ pub fn Model.any_request_as_members_change(self, edit rng: random.Rng) -> (Membe
   }
 }
 
+// Most of these are about who is named on the first few drafts.
+pub fn Model.any_request_as_authors_change(self, edit rng: random.Rng) -> (Member, Action) {
+  drafts = @papers.keys().filter(id => @papers[id].draft is not none)
+  anyone = Member.all[rng.below(3)]
+  coauthors = Member.all.filter(_ => rng.below(3) > 0)
+  submission = Submission { ..@any_submission(edit rng), coauthors }
+  if drafts.size < 2 { return (anyone, :post(submission)) }
+  draft = drafts[rng.below(2)]
+  alias = @any_id(edit rng, id => @same_as(id) == draft)
+  match rng.below(14) {
+    0..=3 => (@papers[draft].draft?.poster else anyone, :revise(draft, submission))
+    4..=6 => (anyone, :unmark(:wrote, alias))
+    7 => (anyone, :consent(alias))
+    8 => {
+      (denier, denied) = rng.choice(@denied) else (anyone, draft)
+      (denier, :consent(denied))
+    }
+    9 => (anyone, :mark(:wrote, alias))
+    10 => (:lib, :merge(@any_id(edit rng, id => @papers[id].draft is none), draft))
+    else => @any_request(edit rng)
+  }
+}
+
 test "the model's requests lead to chains of merges, full trays and feeds" {
   var chains = 0, trays = 0, feeds = 0
   for seed in 0..20 {
@@ -396,4 +430,22 @@ test "the model's requests lead to joins, refused codes and removals that withdr
   }
 
   expect joins >= 20 and refusals >= 20 and withdrawals >= 3
+}
+
+test "the model's requests lead to revisions that leave a coauthor out, and to lifted denials" {
+  var left_out = 0, lifted = 0
+  for seed in 0..20 {
+    var rng = random.new(u64(seed)), model = Model {}
+    for _ in 0..40 {
+      (by, action) = model.any_request_as_authors_change(edit rng)
+      denial_count = model.denied.size
+      if model.apply(by, action) != 204 { continue }
+      if model.denied.size < denial_count { lifted += 1 }
+      if action is :revise(id, sent) and sent.coauthors.any(it => not model.is_author(it, id)) {
+        left_out += 1
+      }
+    }
+  }
+
+  expect left_out >= 20 and lifted >= 20
 }
