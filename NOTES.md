@@ -1,7 +1,7 @@
 # Notes
 
 ## Open questions
-- **Should a member who has marked a paper as `wrote` be listed among its colleagues?** The ticket lists those who wrote a paper, and a mark is the only way to say that of most published ones. But rule 6 keeps marks private, so only named authors are listed. Listing the others would need a claim that a member chooses to make public.
+None.
 
 ## Rules that must always hold
 1. Every recommendation comes with a path from a paper that I wrote or saved, and each of its links is in a reference list.
@@ -19,6 +19,7 @@
 13. Everyone who's listed as a paper's colleague wrote it or a live draft that cites it, and is listed once.
 14. A paper and its duplicates have the same list of colleagues.
 15. Nobody else can change my password, and once I have, the old one and its sessions are useless.
+16. Once I've taken my name off someone's draft, no revision puts it back until I consent.
 
 ## Other rules
 - A week runs from Monday to Sunday in UTC. A draft is new in the week that it was first posted, and a revision keeps that date.
@@ -37,9 +38,10 @@
 - A batch's pairs are done in order, as single merges are, and are undone singly. A pair that's already merged as named changes nothing. An id below 1 makes the whole batch a 400, with no `index`.
 - Keeping two papers apart also keeps apart whatever is merged with either, for as long as it's merged. The record stays on the two that were named, and only those two undo it. A merge gets `kept_apart` only if it has no other refusal.
 - The `next` of `GET /apart` is a text, and any other `from` gets the first page.
-- Anyone may mark any paper as `wrote`. That's private, and changes only their own feed and tray. Clearing the mark also takes their name off the paper's authors, until its poster names them again.
+- Anyone may mark any paper as `wrote`. That's private, and changes only their own feed and tray. Clearing the mark also takes their name off the paper's authors, and off its duplicates'.
+- That denies each of those that named them, and no other. A revision that names them is then accepted and leaves them out, until they consent. Marking `wrote` doesn't lift a denial, and consent names nobody itself. A denial doesn't carry over to a draft that's posted again, and one from before `consent` existed isn't known.
 - A poster may deny their own draft in that way. It's then not theirs for the feed, and may be recommended to them, until they revise it.
-- In a list of colleagues, a member wrote a paper if they're named as an author of it or of a paper that's merged with it. That goes for the citing drafts too. A `wrote` mark doesn't count, even the caller's own, and nor does having posted a draft that they've taken their name off.
+- In a list of colleagues, a member wrote a paper if they're named as an author of it or of a paper that's merged with it. That goes for the citing drafts too. A `wrote` mark doesn't count, even the caller's own, since marks are private, and nor does having posted a draft that they've taken their name off.
 - A draft that cites one of its own duplicates cites itself, so it doesn't count toward its own colleagues' `drafts`.
 - The log may show that a member marked something, and when, but not which paper.
 - A withdrawn draft loses its abstract, address and reference list. Its title and authors stay, so citations of it still reach their trays.

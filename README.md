@@ -55,6 +55,7 @@ All but `/join`, `/login` and `/healthz` need a bearer token. A write that repea
 | `POST /logout`, `DELETE /me` | Ends the session, or the account |
 | `POST /drafts` | Posts `{title, references, abstract?, url?, coauthors?}`. A reference is `{"citation": text}` or `{"paper": id}`, and a coauthor is a member's name |
 | `GET`, `PUT`, `DELETE /drafts/:id` | Shows, revises or withdraws a draft |
+| `PUT /drafts/:id/consent` | Lets later revisions name the caller again. A coauthor who has cleared `wrote` on a draft is left out of them until then |
 | `POST /papers` | Finds or adds a published paper by `{citation}` |
 | `GET /papers?q=words`, `GET /papers/:id` | Searches titles, or shows a paper and its duplicates. For the following page, send `next` as `from` |
 | `GET /papers/:id/colleagues` | Lists the members who wrote the paper or a live draft that cites it, as `{name, wrote, drafts, latest?}` |

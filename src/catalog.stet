@@ -104,6 +104,9 @@ pub type Catalog {
 
   // The pairs that a librarian has said are different papers, each with its higher id first.
   pub readonly apart: store.Table<(PaperId, PaperId), ()> = store.Table(),
+
+  // Each paper that a member has taken their name off, until they consent to being named again.
+  pub readonly denials: store.Table<(PaperId, Text), ()> = store.Table(),
 }
 
 pub Catalog is store.Tables { may edit }
@@ -335,7 +338,7 @@ pub fn Paper.without_author(self, member: Str) -> Paper {
   Paper { ..self, authors: @authors.filter(author => author != member) }
 }
 
-// Takes the member's name off the paper and all of its duplicates.
+// Takes the member's name off the paper and all of its duplicates, and records each that had it.
 pub fn Catalog.remove_author(edit self, id: PaperId, member: Str) {
   canonical = @canonical(id)
   for each in @duplicates_of(canonical) + [canonical] {
@@ -348,9 +351,16 @@ pub fn Catalog.remove_author(edit self, id: PaperId, member: Str) {
     }
 
     paper = @paper(each)
-    if paper.authors.has(member) { @papers.put(each, paper.without_author(member)) }
+    if paper.authors.has(member) {
+      @papers.put(each, paper.without_author(member))
+      @denials.put((each, member), ())
+    }
   }
 }
+
+pub fn Catalog.has_denied(self, id: PaperId, member: Str) -> Bool { @denials.has((id, member)) }
+
+pub fn Catalog.consent(edit self, id: PaperId, member: Str) { @denials.remove((id, member)) }
 
 pub type MergeRefusal = unknown_paper | is_draft | already_merged | same_paper | kept_apart
 

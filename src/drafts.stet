@@ -12,6 +12,7 @@ import ./views { Added, Titled }
 pub fn add_routes(edit router: http.Router<Text>) {
   router.read("GET /drafts/:id", show)
   router.write("DELETE /drafts/:id", withdraw)
+  router.write("PUT /drafts/:id/consent", consent)
 
   // This leaves room for the longest reference list, at up to 12 bytes of JSON for a character.
   router.with(http.Options { max_body: 13_000_000 }, group => {
@@ -60,6 +61,15 @@ fn withdraw(caller: SignedIn<Text>, request: Request, id: PaperId) -> Response {
   })
 }
 
+// Lets later revisions name the caller again.
+fn consent(caller: SignedIn<Text>, request: Request, id: PaperId) -> Response {
+  database.write(request, caller, (state, tx) => {
+    if not state.catalog.drafts.has(id) { fail error.not_found() }
+    state.catalog.consent(id, tx.user_id)
+    http.empty(204)
+  })
+}
+
 spec fn Reference.names(self, catalog: Catalog, id: PaperId) -> Bool {
   match self {
     :paper(named) => id == named and catalog.papers.row(id) is not none
@@ -85,22 +95,18 @@ spec fn lists_known(listed: [PaperId], sent: [Reference], earlier: Catalog) -> B
   }
 }
 
+spec fn is_coauthor(member: Text, tx: Tx, coauthors: [Text]) -> Bool {
+  any name in coauthors { tx.members.any_by_name(name)?.id == member }
+}
+
 // Whether `authors` are the poster and the coauthors whom they named.
 spec fn names_all(authors: [Text], tx: Tx, coauthors: [Text]) -> Bool {
   every member: Text {
-    authors.has(member)
-      == (member == tx.user_id
-        or any name in coauthors { tx.members.any_by_name(name)?.id == member })
+    authors.has(member) == (member == tx.user_id or is_coauthor(member, tx, coauthors))
   }
 }
 
-spec fn Submission.is_stored_at(
-  self,
-  id: PaperId,
-  tx: Tx,
-  earlier: Catalog,
-  catalog: Catalog,
-) -> Bool {
+spec fn Submission.is_stored_at(self, id: PaperId, earlier: Catalog, catalog: Catalog) -> Bool {
   catalog.drafts.row(id) is some(draft)
     and lists_all(draft.references, @references, catalog)
     and lists_known(draft.references, @references, earlier)
@@ -108,7 +114,6 @@ spec fn Submission.is_stored_at(
     and draft.url == @url
     and catalog.papers.row(id) is some(paper)
     and paper.title == @title
-    and names_all(paper.authors, tx, @coauthors)
 }
 
 spec fn Submission.is_acceptable(self, tx: Tx, catalog: Catalog) -> Bool {
@@ -120,7 +125,10 @@ spec fn Submission.is_acceptable(self, tx: Tx, catalog: Catalog) -> Bool {
 
 pub fn add_draft(edit catalog: Catalog, tx: Tx, submission: Submission) -> PaperId {
   claim succeeds == submission.is_acceptable(tx, old catalog)
-  claim if succeeds { submission.is_stored_at(result, tx, old catalog, catalog) }
+  claim if succeeds { submission.is_stored_at(result, old catalog, catalog) }
+  claim if succeeds {
+    catalog.papers.row(result) is some(paper) and names_all(paper.authors, tx, submission.coauthors)
+  }
 
   draft = draft_from(edit catalog, tx, submission, posted_at: tx.now)
   catalog.post(submission.title, authors_of(tx, submission), draft)
@@ -132,13 +140,25 @@ pub fn revise_draft(edit catalog: Catalog, tx: Tx, id: PaperId, submission: Subm
     == ((old catalog).drafts.row(id)?.posted_by == tx.user_id
       and submission.is_acceptable(tx, old catalog))
   claim if succeeds and (old catalog).is_valid() {
-    submission.is_stored_at(id, tx, old catalog, catalog)
+    submission.is_stored_at(id, old catalog, catalog)
+  }
+
+  // A coauthor who has denied the draft is left out, but its poster never is.
+  claim if succeeds {
+    every member: Text {
+      has_denied = (old catalog).denials.row((id, member)) is not none
+      catalog.names_author(id, member)
+        == (member == tx.user_id
+          or (is_coauthor(member, tx, submission.coauthors) and not has_denied))
+    }
   }
 
   current = error.found(catalog.drafts.get(id))
   if not access.may_revise(tx, current) { fail error.forbidden(code: "not_your_draft") }
   draft = draft_from(edit catalog, tx, submission, posted_at: current.posted_at)
-  catalog.revise(id, submission.title, authors_of(tx, submission), draft)
+  authors = authors_of(tx, submission)
+    .filter(author => author == tx.user_id or not catalog.has_denied(id, author))
+  catalog.revise(id, submission.title, authors, draft)
 }
 
 // The poster comes first.

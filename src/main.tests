@@ -654,6 +654,18 @@ test "no revision names a coauthor who has denied the draft, until they consent"
   })
 }
 
+test "a denial and a revision at the same time leave the coauthor off, in either order" {
+  with_server(() => {
+    (bo, cy) = (sign_up("bo"), sign_up("cy"))
+    id = post(bo, "A proof of RH", [], ["cy"])
+    _ = simulate(only: [], () => tasks.map_index(2, at => {
+      if at == 0 { deny(cy, id) } else { _ = revise_coauthors(bo, id, ["cy"]) }
+    }))
+
+    expect bo.get("/drafts/{id}").json_at("authors") == `["bo"]`
+  })
+}
+
 test "marks that are made at the same time are all kept" {
   with_server(() => {
     ann = sign_up("ann")
@@ -1756,6 +1768,9 @@ fn set_up_member(name: Str) -> Customer {
   draft = post(member, "A draft by {name}", ["{paper}", "Tohoku"])
   for word in ["wrote", "saved", "dismissed"] { mark(member, word, paper) }
   _ = member.put("/tray/{draft}/seen", "")
+  deny(member, draft)
+  _ = consent(member, draft)
+  _ = member.put("/drafts/{draft}", draft_json("A draft by {name}", ["{paper}", "Tohoku"]))
   librarian = log_in("lib")
   _ = merge(librarian, add_paper(member, "A paper, by {name}"), paper)
   _ = merge_all(librarian, [(add_paper(member, "A paper; by {name}"), paper)])

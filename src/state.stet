@@ -68,7 +68,7 @@ pub State is saved_state.Stored {
   fn rules(before: State, after: State, edit tx: Tx) {
     // A new table won't compile until it's listed here.
     State { catalog, invitations, librarian_places, shelves } = after
-    Catalog { papers, drafts, merges, apart } = catalog
+    Catalog { papers, drafts, merges, apart, denials: _ } = catalog
 
     papers_stay =
       papers.all_changes(before.catalog.papers, (_, was, now) => was is none or now is not none)
