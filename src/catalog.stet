@@ -344,10 +344,15 @@ pub fn Catalog.remove_author(edit self, id: PaperId, member: Str) {
   for each in @duplicates_of(canonical) + [canonical] {
     invariant every other: PaperId {
       if (old @papers).row(other) is some(was) {
-        @papers.row(other) == was or @papers.row(other) == was.without_author(member)
+        @papers.row(other) == was
+          or (@papers.row(other) == was.without_author(member) and @has_denied(other, member))
       } else {
         @papers.row(other) is none
       }
+    }
+
+    invariant every key: (PaperId, Text) {
+      key.1 == member or @denials.row(key) == (old @denials).row(key)
     }
 
     paper = @paper(each)

@@ -5,7 +5,7 @@ import server/http { Request, Response }
 import server/private_rows { Private }
 import server/saved_state { Tx }
 import server/store
-import ./catalog { Catalog, Draft, PaperId }
+import ./catalog { Catalog, Draft, Paper, PaperId }
 import ./invitations { Invitations }
 import ./reader { Mark, Shelf }
 
@@ -68,7 +68,7 @@ pub State is saved_state.Stored {
   fn rules(before: State, after: State, edit tx: Tx) {
     // A new table won't compile until it's listed here.
     State { catalog, invitations, librarian_places, shelves } = after
-    Catalog { papers, drafts, merges, apart, denials: _ } = catalog
+    Catalog { papers, drafts, merges, apart, denials } = catalog
 
     papers_stay =
       papers.all_changes(before.catalog.papers, (_, was, now) => was is none or now is not none)
@@ -96,6 +96,33 @@ pub State is saved_state.Stored {
     )
     kept_drafts_are_new = tx.keeps_rule("a draft is posted as a new paper", drafts_are_new)
     proved require kept_drafts_are_new
+
+    // These three keep a name off a paper from when its member takes it off until they consent.
+    denials_are_stored = papers.all_changes(before.catalog.papers, (id, was, now) => {
+      not is_named(was, tx.user_id) or is_named(now, tx.user_id) or denials.has((id, tx.user_id))
+    })
+
+    kept_denials_are_stored =
+      tx.keeps_rule("taking one's name off a paper denies it", denials_are_stored)
+    proved require kept_denials_are_stored
+
+    own_denials = denials.all_changes(before.catalog.denials, (key, _, _) => key.1 == tx.user_id)
+    kept_own_denials =
+      tx.keeps_rule("a member denies and consents only for themselves", own_denials)
+    proved require kept_own_denials
+
+    denials_hold = papers.all_changes(before.catalog.papers, (id, was, now) => {
+      revised = now else return true
+      was is none or revised.authors.all(author => {
+        is_named(was, author)
+          or author == tx.user_id
+          or not before.catalog.denials.has((id, author))
+      })
+    })
+
+    kept_denials_hold =
+      tx.keeps_rule("nobody else names a member who has denied a paper", denials_hold)
+    proved require kept_denials_hold
 
     known_references = drafts.all_new_values(
       before.catalog.drafts,
@@ -193,6 +220,8 @@ pub State is saved_state.Stored {
 
 // Everyone who signs up has the role 0. Only main gives a higher one, to a librarian.
 fn is_staff(tx: Tx) -> Bool { tx.role > 0 }
+
+fn is_named(paper: Paper?, member: Text) -> Bool { paper is some(it) and it.authors.has(member) }
 
 fn are_two(catalog: Catalog, pair: (PaperId, PaperId)) -> Bool {
   catalog.canonical(pair.0) != catalog.canonical(pair.1)

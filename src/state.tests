@@ -148,6 +148,43 @@ test "an author may take their own name off a paper, and nobody else's" {
   expect not allows(after, before, "bo")
 }
 
+// Ann's only draft, with these authors.
+fn State.naming(self, authors: [Text]) -> State {
+  var state = if @catalog.drafts.has(1) { copy self } else { @with_draft("ann") }
+  state.catalog.revise(1, "Draft", authors, Draft {
+    posted_by: "ann",
+    posted_at: Moment.epoch(),
+    references: [],
+  })
+
+  state
+}
+
+fn State.denied_by(self, member: Str) -> State {
+  var state = copy self
+  state.catalog.remove_author(1, member)
+  state
+}
+
+test "taking one's name off a paper denies it" {
+  named = State {}.naming(["ann", "bo"])
+  expect allows(named, named.denied_by("bo"), "bo")
+    and not allows(named, named.naming(["ann"]), "bo")
+}
+
+test "a member denies and consents only for themselves" {
+  (plain, denied) = (State {}.naming(["ann"]), State {}.naming(["ann", "bo"]).denied_by("bo"))
+  expect allows(plain, denied, "bo") and allows(denied, plain, "bo")
+  (other, role) = each(("ann", 0), ("lib", 1))
+  expect not allows(plain, denied, other, role) and not allows(denied, plain, other, role)
+}
+
+test "nobody else names a member who has denied a paper" {
+  denied = State {}.naming(["ann", "bo"]).denied_by("bo").denied_by("ann")
+  expect allows(denied, denied.naming(["ann", "cy"]), "ann")
+  expect not allows(denied, denied.naming(["ann", "bo"]), "ann")
+}
+
 fn State.with_invitation(self, code: u8, name: Str, sent_at: Moment = Moment.epoch()) -> State {
   var state = copy self
   _ = state.invitations.add(saved_state.fake_tx("lib", sent_at, 1), [code; 32], name)
