@@ -572,6 +572,15 @@ test "BibTeX's ampersand ends a surname, and citations that are all TeX aren't a
   })
 }
 
+test "a posted title has to lie within a citation's first 50 phrases" {
+  with_server(() => {
+    ann = sign_up("ann")
+    expect post(ann, "Moduli of sheaves", []) == 1
+    for count in [49, 50] { _ = add_paper(ann, "x,".repeat(count) + "Moduli of sheaves") }
+    expect suggested(log_in("lib")) == ["2>1 title"]
+  })
+}
+
 test "suggestions come in pages, which have each once" {
   set_time_limit(120s)
   with_server(() => {

@@ -56,3 +56,22 @@ pub fn sign_up(url: Url, name: Str) -> web.Client {
   sent = librarian(url).post_json<Invitation>("/invitations", json.encode(Invitee { name }))
   signed_in(url, "/join", Login { name, password, code: sent.code })
 }
+
+// Ann posts a draft with each title, and 99,000 citations, which nearly fill her quota of papers.
+// Returns how long the librarian's first page of suggestions then takes.
+pub fn time_page_after_flood(url: Url, titles: [Text], citation_of: fn(Int) -> Text) -> Duration {
+  ann = sign_up(url, "ann")
+  for title in titles {
+    _ = ann.post_json<Entry>("/drafts", json.encode(Submission { title, references: [] }))
+  }
+
+  for draft in 0..99 {
+    references = List.filled_by(1_000, at => Citation { citation: citation_of(draft * 1_000 + at) })
+    _ = ann.post_json<Entry>("/drafts", json.encode(Submission { title: "Flood", references }))
+  }
+
+  lib = librarian(url)
+  began = Clock.monotonic()
+  _ = lib.request("/duplicates", web.Request { effect: :once, timeout: 60s })
+  Clock.monotonic() - began
+}
