@@ -147,11 +147,10 @@ fn PlainPaper.has_longest_phrase_in(self, other: PlainPaper) -> Bool {
 
 fn PlainPaper.has_title_in(self, other: PlainPaper) -> Bool {
   title = @phrases.join("")
-  for start in 0..other.phrases.size {
-    for end in start..=other.phrases.size {
-      if @is_posted and title.size >= 12 and other.phrases[start..end].join("") == title {
-        return true
-      }
+  phrases = other.phrases.first_items(50)
+  for start in 0..phrases.size {
+    for end in start..=phrases.size {
+      if @is_posted and title.size >= 12 and phrases[start..end].join("") == title { return true }
     }
   }
 
@@ -256,6 +255,37 @@ test "the suggestions are those of a slow model, and each would be accepted on i
       expect trial.merges.size() == catalog.merges.size() + 1
     }
   }
+}
+
+// Titles and citations that begin with one another, and reach past the 50th phrase or nearly do.
+fn any_long_text(edit rng: random.Rng) -> Text {
+  count = [3, 10, 47][rng.below(3)] + rng.below(7)
+  phrases = List.filled_by(count, _ => if rng.below(25) > 0 {
+    "a"
+  } else {
+    any_of(edit rng, ["b", "aa", ""])
+  })
+
+  phrases.join(",") + any_of(edit rng, ["", ",tamestacks", ",tame,stacks"])
+}
+
+test "the suggestions are the slow model's among texts of many phrases" (seed: u64) {
+  set_time_limit(120s)
+  var catalog = Catalog(), rng = random.new(seed)
+  for _ in 0..9 {
+    text = if rng.below(5) == 0 { "a, a, tame stacks" } else { any_long_text(edit rng) }
+    id = if rng.below(3) == 0 { catalog.find_or_add(text, "ann") } else { post(edit catalog, text) }
+    if rng.below(3) > 0 { catalog.withdraw(id) }
+    if rng.below(3) == 0 {
+      catalog.keep_apart(id, 1 + rng.below(id)) catch _ {}
+    }
+
+    if rng.below(8) == 0 {
+      catalog.merge(1 + rng.below(id), id) catch _ {}
+    }
+  }
+
+  expect listed(catalog) == plain_listed(catalog)
 }
 
 test "the random catalogs have suggestions for every reason" {
