@@ -34,6 +34,7 @@ None.
 - Merged papers count as the one that they ended in, which is alike to whatever any of them is. Live drafts rank first, then other papers, each by lowest id. A paper that's neither merged nor a live draft is suggested once, if it's alike to a higher-ranked one that it isn't kept apart from. Among those, `into` has the best reason, and then the highest rank.
 - Two citations with no letters or digits, such as `\EGA` and `\SGA`, aren't alike, and a DOI needs something after its `/`.
 - In finding a surname, `\&` counts as `&`, and words lie between spaces, `~` and `&`, so a hyphen, an apostrophe or a brace doesn't end one. A year is a run of exactly four digits. An arXiv number may have spaces before it, and `math.AG/0211159` is `math/0211159`.
+- Two posted papers with the same title of over 50 phrases aren't alike by `title`, since neither lies within the other's first 50.
 - A withdrawn draft has no `url`, so it's alike to others only by its title.
 - A batch's pairs are done in order, as single merges are, and are undone singly. A pair that's already merged as named changes nothing. An id below 1 makes the whole batch a 400, with no `index`.
 - Keeping two papers apart also keeps apart whatever is merged with either, for as long as it's merged. The record stays on the two that were named, and only those two undo it. A merge gets `kept_apart` only if it has no other refusal.

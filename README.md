@@ -82,9 +82,9 @@ Two papers are alike for these reasons, best first:
 | `doi` | They give the same DOI, in any case. A posted paper gives one only in its `url` |
 | `arxiv` | They give the same number, of any version, after `arXiv:`, `arxiv.org/abs/` or `arxiv.org/pdf/`. Again, a posted paper gives one only in its `url` |
 | `wording` | Both are citations, and either they compare equal, or they share a surname and a number from 1800 to 2099, and a longest phrase of one is a phrase of the other |
-| `title` | One was posted, and its title, of twelve or more letters and digits, is a phrase or a run of phrases in the other's |
+| `title` | One was posted, and its title, of twelve or more letters and digits, is a phrase or a run of phrases within the other's first 50 phrases |
 
-The last two compare only letters and digits, without case, accents or TeX commands. Phrases lie between any of `,.:;()`, and the surname is the first word of two or more letters that ends a phrase or comes before `and`, `&` or `\&`. NOTES.md says which of two alike papers goes into the other.
+The last two compare only letters and digits, without case, accents or TeX commands. Phrases lie between any of `,.:;()`, and one with no letters or digits doesn't count. The surname is the first word of two or more letters that ends a phrase or comes before `and`, `&` or `\&`. NOTES.md says which of two alike papers goes into the other.
 
 **This is a guess, so read a suggestion before you merge it.** It suggests papers that differ:
 

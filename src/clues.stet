@@ -17,7 +17,6 @@ pub table Way       | reason: Reason {
   same_arxiv_number | :arxiv
   same_letters      | :wording
   longest_phrase    | :wording
-  posted_title      | :title
 }
 
 // Only a phrase has a surname.
@@ -45,20 +44,22 @@ pub fn Clues.keys(self, way: Way) -> List<Key> {
       [Key { text: @wording.letters }]
     }
     :longest_phrase => @with_surname(@wording.longest_phrases())
-    :posted_title => {
-      if @origin is :cited or not @wording.is_long_enough_title() { return [] }
-      [Key { text: @wording.letters }]
-    }
   }
 }
 
-pub fn Clues.mentions(self, way: Way, titles: Titles) -> List<Key> {
+pub fn Clues.mentions(self, way: Way) -> List<Key> {
   match way {
     :same_doi | :same_arxiv_number | :same_letters => []
     :longest_phrase => @with_surname(@wording.phrases())
-    :posted_title => @wording.runs_like(titles).map(text => Key { text })
   }
 }
+
+// The title that other papers may mention, if this one has any.
+pub fn Clues.posted_title(self) -> Str? {
+  if @origin is :posted and @wording.is_long_enough_title() { @wording.letters[..] } else { none }
+}
+
+pub fn Clues.mentioned_titles(self, titles: Titles) -> BitSet { @wording.titles_within(titles) }
 
 fn Clues.with_surname(self, phrases: [Str]) -> List<Key> {
   if @origin is :posted { return [] }
@@ -66,7 +67,7 @@ fn Clues.with_surname(self, phrases: [Str]) -> List<Key> {
   phrases.map(text => Key { text, surname })
 }
 
-const any_year = BitSet.of([0])
+pub const any_year = BitSet.of([0])
 
 // They aren't part of a key, since one citation can have 160 years and as many longest phrases.
 pub fn Clues.years(self, way: Way) -> read BitSet {

@@ -2,7 +2,7 @@
 // reads the whole catalog, and only compares papers that share a key.
 import bitset { BitSet }
 import ./catalog { Catalog, PaperId }
-import ./clues { Clues, Key, Reason, Way }
+import ./clues { Clues, Key, Reason, Way, any_year }
 import ./wording { Titles }
 
 pub data Suggestion { duplicate: PaperId, into: PaperId, reason: Reason }
@@ -15,16 +15,16 @@ pub fn suggestions(catalog: Catalog) -> List<Suggestion> {
 
   var search = Search(catalog)
   entries = entries_of(catalog, search.ranked)
-  titles = Titles(entries.flat_map(entry => entry.clues.keys(:posted_title).map(key => key.text)))
   for way in Way.all {
     invariant if catalog.is_valid() { search.is_true_of(catalog) }
 
-    for _, sharers in sharers_by_key(entries, way, titles) {
+    for _, sharers in sharers_by_key(entries, way) {
       is_shared = sharers.first()?.entry != sharers.last()?.entry
       if is_shared { search.compare(catalog, entries, sharers, way) }
     }
   }
 
+  search.compare_titles(catalog, entries)
   search.best.filter_map(found => found?.suggestion).sorted_by(it => -it.duplicate)
 }
 
@@ -64,7 +64,7 @@ data Sharer { entry: u32, has_key: Bool }
 
 // Each key's sharers are in the order of their ranks. Most mentions are nobody's key, and so take
 // no room.
-fn sharers_by_key(entries: [Entry], way: Way, titles: Titles) -> Map<Key, List<Sharer>> {
+fn sharers_by_key(entries: [Entry], way: Way) -> Map<Key, List<Sharer>> {
   var by_key = Map<Key, List<Sharer>>()
   for at, entry in entries {
     for key in entry.clues.keys(way) {
@@ -73,7 +73,7 @@ fn sharers_by_key(entries: [Entry], way: Way, titles: Titles) -> Map<Key, List<S
   }
 
   for at, entry in entries {
-    for key in entry.clues.mentions(way, titles) {
+    for key in entry.clues.mentions(way) {
       mention = Sharer { entry: u32(at), has_key: false }
       if edit by_key.get(key) is some(sharers) and sharers.last() != mention {
         sharers.push(mention)
@@ -137,7 +137,7 @@ fn Search.new(catalog: Catalog) -> Search {
   Search { ranked, apart: Set.of(pairs), kept_apart, best }
 }
 
-// Offers each sharer to the earlier ones that it matches, until one may take it.
+// Offers each sharer to the earlier ones that it matches.
 fn Search.compare(edit self, catalog: Catalog, entries: [Entry], sharers: [Sharer], way: Way) {
   claim if (old self).is_true_of(catalog) { @is_true_of(catalog) }
 
@@ -148,14 +148,44 @@ fn Search.compare(edit self, catalog: Catalog, entries: [Entry], sharers: [Share
     entry = entries[sharer.entry]
     (paper, years) = (@ranked[entry.rank], entry.clues.years(way))
     earlier = if sharer.has_key { all.list[..] } else { with_key.list[..] }
-    if not catalog.drafts.has(paper)
-        and earlier.first_where(it => it.years.has_any(years) and @may_be_one(entry.rank, it.rank))
-          is some(into) {
-      @suggest(entry.rank, into.rank, way.reason)
-    }
-
+    if not catalog.drafts.has(paper) { @offer(entry.rank, years, earlier, way.reason) }
     all.add(entry.rank, years, @kept_apart.has(paper))
     if sharer.has_key { with_key.add(entry.rank, years, @kept_apart.has(paper)) }
+  }
+}
+
+// Offers each paper to the earlier ones whose titles it mentions, and to those that mention its
+// own. Each may mention over a thousand, so the mentions aren't gathered first, as a key's sharers
+// are.
+fn Search.compare_titles(edit self, catalog: Catalog, entries: [Entry]) {
+  claim if (old self).is_true_of(catalog) { @is_true_of(catalog) }
+
+  titles = Titles(entries.filter_map(entry => entry.clues.posted_title()))
+  var holders = List.filled(titles.count(), Candidates {})
+  var mentioners = List.filled(titles.count(), Candidates {})
+  for entry in entries {
+    invariant if (old self).is_true_of(catalog) { @is_true_of(catalog) }
+
+    paper = @ranked[entry.rank]
+    (is_draft, is_kept_apart) = (catalog.drafts.has(paper), @kept_apart.has(paper))
+    for number in entry.clues.mentioned_titles(titles).list() {
+      invariant if (old self).is_true_of(catalog) { @is_true_of(catalog) }
+
+      if not is_draft { @offer(entry.rank, any_year, holders[number].list, :title) }
+      mentioners[number].add(entry.rank, any_year, is_kept_apart)
+    }
+
+    own = titles.number_of(entry.clues.posted_title() else continue)
+    if not is_draft { @offer(entry.rank, any_year, mentioners[own].list, :title) }
+    holders[own].add(entry.rank, any_year, is_kept_apart)
+  }
+}
+
+// Suggests the first of `earlier` that shares a year with the paper, and may take it.
+fn Search.offer(edit self, rank: Size, years: BitSet, earlier: [Candidate], reason: Reason) {
+  if earlier.first_where(it => it.years.has_any(years) and @may_be_one(rank, it.rank))
+      is some(into) {
+    @suggest(rank, into.rank, reason)
   }
 }
 

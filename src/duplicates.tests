@@ -116,6 +116,23 @@ test "a withdrawn draft is alike to one that's posted again under a longer or a 
   expect listed(catalog) == "{id}>{3 - id} title"
 }
 
+test "only a title has to lie within the first 50 phrases, and empty ones don't count" {
+  (before, citation, expected) = each(
+    ("x,".repeat(48), "Tame, stacks II", "2>1 title"),
+    ("x,".repeat(49), "Tame, stacks II", ""),
+    (`x, -;\emph,`.repeat(49), "Tame stacks II", "2>1 title"),
+    ("x,".repeat(400), "10.1000/a", "2>1 doi"),
+    ("x,".repeat(400), "arXiv:1111.4914", "2>1 arxiv"),
+  )
+
+  var catalog = Catalog()
+  _ = post(edit catalog, "Tame stacks II", "https://arxiv.org/abs/1111.4914 10.1000/a")
+  _ = catalog.find_or_add(before + citation, "ann")
+  expect listed(catalog) == expected
+  late = "x,".repeat(400) + "Serre, Faisceaux, 1955"
+  expect listed(with_citations(["Serre (1955): Faisceaux", late])) == "2>1 wording"
+}
+
 // A slow model, written from the ticket, which compares every two papers and calls none of the
 // search's code. It only reads what `any_text` writes, so the spellings are tested by examples.
 data PlainPaper {

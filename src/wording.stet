@@ -52,33 +52,60 @@ const shortest_title = 12
 
 pub fn Wording.is_long_enough_title(self) -> Bool { @letters.char_count() >= shortest_title }
 
-// The sizes of the titles that begin with each opening. A citation can have 125,000 runs of
-// phrases, and this rules out nearly all of them without reading each.
-pub type Titles { sizes_by_opening: Map<[u8], BitSet> = Map() }
+// The posted titles, each once. A title's number is its position in `sorted`.
+pub type Titles {
+  sorted: List<Str>,
+  openings: Set<[u8]>,  // Few runs of phrases begin as any title does.
 
-pub fn Titles.new(titles: [Str]) -> Titles {
-  var known = Titles {}
-  for title in titles {
-    known.sizes_by_opening.get_or_insert(title.bytes[..shortest_title], BitSet()).add(title.size)
-  }
-
-  known
+  // For each title, those that it begins with, from the shortest up to itself.
+  prefixes: List<List<u32>>,
 }
 
-// Each phrase or run of phrases that may be one of the titles.
-pub fn Wording.runs_like(self, titles: Titles) -> List<Str> {
-  var runs = List<Str>()
-  for at in 0..@phrase_ends.size {
+pub fn Titles.new(titles: [Str]) -> Titles {
+  var sorted = titles.sorted(), prefixes = List<List<u32>>(), open = List<u32>()
+  sorted.dedup()
+  for number, title in sorted {
+    open.truncate(open.partition_point(earlier => title.starts_with(sorted[earlier])))
+    open.push(u32(number))
+    prefixes.push(copy open)
+  }
+
+  openings = Set.of(titles.map(title => title.bytes[..shortest_title]))
+  Titles { sorted, openings, prefixes }
+}
+
+pub fn Titles.count(self) -> Size { @sorted.size }
+
+pub fn Titles.number_of(self, title: Str) -> Size { @sorted.partition_point(it => it < title) }
+
+// The titles that `text` begins with. The last title that sorts up to it begins with them too.
+fn Titles.starting(self, text: Str) -> [u32] {
+  if not @openings.has(text.bytes.first_items(shortest_title)) { return [] }
+  nearest = Size.of(@sorted.partition_point(title => title <= text) - 1) else return []
+  (prefixes, shared) = (@prefixes[nearest][..], text.common_prefix(@sorted[nearest]))
+  prefixes[..prefixes.partition_point(number => @sorted[number].size <= shared.size)]
+}
+
+// These have 1,275 runs, where a whole citation can have 125,000.
+const phrases_for_titles = 50
+
+// The number of each title that's a phrase or a run of phrases among the first ones. A member can
+// make every run a title, so the letters are only compared for each start, and not for each run.
+pub fn Wording.titles_within(self, titles: Titles) -> BitSet {
+  ends = @phrase_ends.first_items(phrases_for_titles)
+  letters = @letters[..ends.last() else return BitSet()]
+  var numbers = BitSet()
+  for at in 0..ends.size {
     start = @phrase_start(at)
-    opening = @letters.bytes.slice(start, start + shortest_title) else break
-    sizes = titles.sizes_by_opening.get(opening) else continue
-    for end in @phrase_ends[at..] {
-      size = sizes.first_from(Int(end) - start) else break
-      if start + size == end { runs.push(@letters[start..end]) }
+    var next = at
+    for number in titles.starting(letters[start..]) {
+      end = start + titles.sorted[number].size
+      while ends[next] < end { next += 1 }
+      if ends[next] == end { numbers.add(number) }
     }
   }
 
-  runs
+  numbers
 }
 
 // A command is a backslash with its letters, or with one other character.
