@@ -171,7 +171,7 @@ Each feed walks the whole graph. With 20,000 drafts of 40 references each, one t
 
 - The quotas are for each member, so enough invited members can still make the graph too large. Eleven who fill theirs will do it. Removing them with `?drafts=withdraw` brings the feed back.
 - The drafts of a member who has already left, or who was removed without `?drafts=withdraw`, are withdrawn one by one.
-- Each page of `GET /duplicates` reads the whole catalog, so posting pays nothing for it. With 300,000 papers, of which 10,000 were alike, a page took 2 s and 200 MB. With 300,000 citations of up to 1,000 characters it took 4 to 5 s, and it may use 2 GiB.
+- Each page of `GET /duplicates` reads the whole catalog, so posting pays nothing for it. With 300,000 papers, of which 10,000 were alike, a page took 2 s and 200 MB. With 300,000 citations of up to 1,000 characters it took 4 to 5 s, and it may use 3 GiB.
 - A member could slow that page on purpose, with citations of hundreds of one-letter phrases and hundreds of posted titles that match their runs. A thousand such citations took 6 to 8 s, and a page gets 30 s. Removing the member doesn't help, since papers are never removed.
 - Each list of colleagues reads every reference list and every member's papers, so posting and feeds pay nothing for it. With 20,000 drafts of 40 references each, it took 0.04 s, or up to 0.55 s with 100 coauthors on each and 10,000 merges. With eight million references it took up to 1.6 s.
 - Each merge or batch looks at every pair that's kept apart, which took 10 to 40 ms with 10,000 of them. A batch of 1,000 that moved 10,000 duplicates took 0.1 s.

@@ -50,7 +50,7 @@ pub fn Clues.keys(self, way: Way) -> List<Key> {
 pub fn Clues.mentions(self, way: Way) -> List<Key> {
   match way {
     :same_doi | :same_arxiv_number | :same_letters => []
-    :longest_phrase => @with_surname(@wording.phrases())
+    :longest_phrase => @with_surname(@wording.shorter_phrases())
   }
 }
 

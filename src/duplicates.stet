@@ -18,7 +18,7 @@ pub fn suggestions(catalog: Catalog) -> List<Suggestion> {
   for way in Way.all {
     invariant if catalog.is_valid() { search.is_true_of(catalog) }
 
-    for _, sharers in sharers_by_key(entries, way) {
+    for sharers in sharers_by_key(entries, way).chunks_by(sharer => sharer.key) {
       is_shared = sharers.first()?.entry != sharers.last()?.entry
       if is_shared { search.compare(catalog, entries, sharers, way) }
     }
@@ -59,33 +59,32 @@ fn entries_of(catalog: Catalog, ranked: [PaperId]) -> List<Entry> {
   entries
 }
 
-// An entry that has a key, or else only mentions it.
-data Sharer { entry: u32, has_key: Bool }
+// An entry that has the key with this number, or else only mentions it.
+data Sharer { key: u32, entry: u32, has_key: Bool }
 
-// Each key's sharers are in the order of their ranks. Most mentions are nobody's key, and so take
-// no room.
-fn sharers_by_key(entries: [Entry], way: Way) -> Map<Key, List<Sharer>> {
-  var by_key = Map<Key, List<Sharer>>()
+// Each key's sharers are together, in the order of their ranks. One member's citations can have 20
+// million keys, so a key gets only a number, and a mention that's nobody's key takes no room.
+fn sharers_by_key(entries: [Entry], way: Way) -> List<Sharer> {
+  var numbers = Map<Key, u32>(), sharers = List<Sharer>()
   for at, entry in entries {
     for key in entry.clues.keys(way) {
-      by_key.get_or_insert(key, []).push(Sharer { entry: u32(at), has_key: true })
+      number = numbers.get_or_insert(key, u32(numbers.size))
+      sharers.push(Sharer { key: number, entry: u32(at), has_key: true })
     }
   }
 
   for at, entry in entries {
     for key in entry.clues.mentions(way) {
-      mention = Sharer { entry: u32(at), has_key: false }
-      if edit by_key.get(key) is some(sharers) and sharers.last() != mention {
-        sharers.push(mention)
-      }
+      sharers.push(Sharer { key: numbers.get(key) else continue, entry: u32(at), has_key: false })
     }
   }
 
-  for _, edit sharers in by_key { sharers.sort_by_int(sharer => sharer.entry) }
-  by_key
+  sharers.sort_by_int(sharer => Int(sharer.key) * entries.size + sharer.entry)
+  sharers
 }
 
-data Candidate { rank: Size, years: BitSet }
+// `years_so_far` has its own years and those of the candidates before it.
+data Candidate { rank: Size, years: BitSet, years_so_far: BitSet }
 
 // The sharers so far that a later one could be merged into, in the order of their ranks.
 type Candidates {
@@ -101,8 +100,11 @@ fn Candidates.add(edit self, rank: Size, years: BitSet, is_kept_apart: Bool) {
   if not is_kept_apart { @settled_years.add_all(years) }
   if edit @list.last() is some(last) and last.rank == rank {
     last.years.add_all(years)
+    last.years_so_far.add_all(years)
   } else {
-    @list.push(Candidate { rank, years })
+    var years_so_far = @list.last()?.years_so_far else BitSet()
+    years_so_far.add_all(years)
+    @list.push(Candidate { rank, years, years_so_far })
   }
 }
 
@@ -183,8 +185,8 @@ fn Search.compare_titles(edit self, catalog: Catalog, entries: [Entry]) {
 
 // Suggests the first of `earlier` that shares a year with the paper, and may take it.
 fn Search.offer(edit self, rank: Size, years: BitSet, earlier: [Candidate], reason: Reason) {
-  if earlier.first_where(it => it.years.has_any(years) and @may_be_one(rank, it.rank))
-      is some(into) {
+  rest = earlier[earlier.partition_point(it => not it.years_so_far.has_any(years))..]
+  if rest.first_where(it => it.years.has_any(years) and @may_be_one(rank, it.rank)) is some(into) {
     @suggest(rank, into.rank, reason)
   }
 }

@@ -24,7 +24,7 @@ pub fn add_routes(edit router: http.Router<Text>) {
 
   // This reads the whole catalog, so a large one needs more than the usual CPU time and memory.
   router.with(
-    http.Options { slow: :finish, memory: 2 << 30 },
+    http.Options { slow: :finish, memory: 3 << 30 },
     group => group.read("GET /duplicates", suggest),
   )
 }

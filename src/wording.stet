@@ -47,6 +47,12 @@ pub fn Wording.longest_phrases(self) -> List<Str> {
   phrases.filter(phrase => phrase.char_count() == longest)
 }
 
+pub fn Wording.shorter_phrases(self) -> List<Str> {
+  phrases = @phrases()
+  longest = phrases.map(phrase => phrase.char_count()).max() else return []
+  phrases.filter(phrase => phrase.char_count() < longest)
+}
+
 // A shorter title, such as "Stacks", would be found in too many others.
 const shortest_title = 12
 
