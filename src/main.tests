@@ -2,6 +2,7 @@
 import json
 import random
 import tasks
+import unicode
 import server/access_test { Customer }
 import server/request_search
 import server/scenarios { TestClient, anonymous, as_user, checkpoint, day, kill, start, wait }
@@ -200,6 +201,38 @@ test "a search finds the same papers whichever spaces its words or their titles 
       words = "fac{space}serre{space}".percent_encode()
       expect ids_in(ann.get("/papers?q={words}"), "items") == drafts.reversed() + [cited]
     }
+  })
+}
+
+fn found(member: TestClient, words: Str) -> List<Int> {
+  ids_in(member.get("/papers?q={words.percent_encode()}"), "items")
+}
+
+test "either shape of a Greek letter, and decomposed text, is found and suggested" {
+  with_server(() => {
+    ann = sign_up("ann")
+    citations: List<Text> = [
+      "Fontaine, Représentations p-adiques et (\u{3d5},Γ)-modules",
+      unicode.nfd("上野健爾, 代数幾何とモジュライ, 2005"),
+      unicode.nfd("김민형, 대수기하학, 2010"),
+      unicode.nfd("A. Author, A proof that P ≠ NP, 2010"),
+      "A. Author, Deformations of étale \u{3d5}-modules over rings, J. Alg. (2008)",
+      "Author, A.: Deformations of étale \u{3c6}-modules over rings (2008)",
+      unicode.nfd("이인석, 선형대수와 군, 서울대, 2005"),
+      "이인석: 선형대수와 군 (2005)",
+    ]
+
+    for at, citation in citations {
+      expect add_paper(ann, citation) == at + 1
+      expect ann.get("/papers/{at + 1}").text_at("title") == citation
+    }
+
+    for phi in ["\u{3c6}", "Φ", "\u{3d5}"] { expect found(ann, "({phi},Γ)-modules") == [1] }
+    expect found(ann, "モジュライ") == [2] and found(ann, "대수기하학") == [3]
+    expect found(ann, "P ≠ NP") == [4] and found(ann, "P = NP").is_empty()
+    expect found(ann, "etale \u{3c6}-modules") == [6, 5]
+    expect found(ann, "선형대수와") == [8, 7] and found(ann, unicode.nfd("선형대수와")) == [8, 7]
+    expect suggested(log_in("lib")) == ["8>7 wording", "6>5 wording"]
   })
 }
 
