@@ -1,5 +1,6 @@
 import random
 import ./catalog { Draft, Title, WebAddress }
+import ./spellings { respellable, spellings_of }
 
 fn with_citations(citations: [Str]) -> Catalog {
   var catalog = Catalog()
@@ -131,6 +132,61 @@ test "only a title has to lie within the first 50 phrases, and empty ones don't 
   expect listed(catalog) == expected
   late = "x,".repeat(400) + "Serre, Faisceaux, 1955"
   expect listed(with_citations(["Serre (1955): Faisceaux", late])) == "2>1 wording"
+}
+
+// Pairs that are alike by a phrase, a surname, a DOI, the letters after a TeX command, or a title.
+fn texts_with(char: Str) -> List<(Text, Text)> {
+  [
+    ("Serre (1955): On {char}-modules", "Serre, On {char}-modules, Ann., 1955"),
+    ("S{char}rre (1955): On modules", "S{char}rre, On modules, Ann., 1955"),
+    ("FAC 10.1000/a{char}", "GAGA 10.1000/a{char}"),
+    ("EGA \\a{char}b 4", "E.G.A. \\a{char}b 4"),
+    ("Tame {char} stacks II", "Ann, Tame {char} stacks II"),
+  ]
+}
+
+fn listed_for(first: Str, is_posted: Bool, second: Str) -> Text {
+  var catalog = Catalog()
+  _ = if is_posted { post(edit catalog, first) } else { catalog.find_or_add(first, "ann") }
+  _ = catalog.find_or_add(second, "ann")
+  listed(catalog)
+}
+
+test "any spellings that the catalog takes as one citation get the same suggestions" {
+  set_time_limit(120s)
+  var matched = 0
+  for chars in respellable().chunks(4) {
+    for (first, second) in texts_with(chars.join("")) {
+      is_posted = first.starts_with("Tame")
+      expected = listed_for(first, is_posted, second)
+      for spelling in spellings_of(second)[1..] {
+        if with_citations([second, spelling]).papers.size() > 1 { continue }
+        expect listed_for(first, is_posted, spelling) == expected
+        matched += 1
+      }
+    }
+  }
+
+  expect matched >= 10_000
+}
+
+test "a citation's spacing and form don't change its surname, its year or its number" {
+  (first, second, expected) = each(
+    ("Weil, Courbes algebriques, 1948", "Andre\\  Weil, Courbes algebriques, 1948", ""),
+    (
+      "Weil, Courbes algebriques, 1948",
+      "Weil: Courbes algebriques, 19\\ \n48, p. 1",
+      "2>1 wording",
+    ),
+    (
+      "Weil, Courbes algebriques, 1948",
+      "Weil\u{37e} Courbes algebriques, 1948, p. 1",
+      "2>1 wording",
+    ),
+    ("arXiv:1111.4914", "arxiv.org/ab\u{17f}/1111.4914", "2>1 arxiv"),
+  )
+
+  expect listed(with_citations([first, second])) == expected
 }
 
 // A slow model, written from the ticket, which compares every two papers and calls none of the

@@ -8,6 +8,7 @@ import server/request_search
 import server/scenarios { TestClient, anonymous, as_user, checkpoint, day, kill, start, wait }
 import server/two_worlds
 import ./model { Action, Member, Model }
+import ./spellings { respellable, spellings_of }
 
 with scenarios
 
@@ -233,6 +234,25 @@ test "either shape of a Greek letter, and decomposed text, is found and suggeste
     expect found(ann, "etale \u{3c6}-modules") == [6, 5]
     expect found(ann, "선형대수와") == [8, 7] and found(ann, unicode.nfd("선형대수와")) == [8, 7]
     expect suggested(log_in("lib")) == ["8>7 wording", "6>5 wording"]
+  })
+}
+
+test "if the catalog takes a spelling as a paper's citation, a search for it finds that paper" {
+  set_time_limit(120s)
+  stored_form: Size = each(0, 1)
+  with_server(() => {
+    ann = sign_up("ann")
+    var matched = 0
+    for at, chars in respellable().chunks(24) {
+      spellings = spellings_of("No.{at}. {chars.join("")}")
+      id = add_paper(ann, spellings[stored_form])
+      for spelling in spellings.filter(it => add_paper(ann, it) == id) {
+        expect found(ann, spelling).has(id)
+        matched += 1
+      }
+    }
+
+    expect matched >= 800
   })
 }
 
