@@ -20,6 +20,7 @@ None.
 14. A paper and its duplicates have the same list of colleagues.
 15. Nobody else can change my password, and once I have, the old one and its sessions are useless.
 16. Once I've taken my name off someone's draft, no revision puts it back until I consent.
+17. If the catalog takes my spelling as a paper's citation, a search for its words finds that paper.
 
 ## Other rules
 - A week runs from Monday to Sunday in UTC. A draft is new in the week that it was first posted, and a revision keeps that date.
@@ -29,7 +30,8 @@ None.
 - A past week's feed is ranked with today's citations and marks.
 - The tray keeps a citing draft that the reader wrote or dismissed, flagged `is_own` or `is_dismissed`.
 - A draft stays in the feed's tray, whatever the week, until the reader marks it as seen, and then never returns there. If over 500 are unseen, the older ones wait their turn. It leaves the tray if it's withdrawn or stops citing them.
-- Citations that differ only in case or spacing are one paper, and a no-break or thin space is stored as a plain one. All others wait for a librarian, including a citation of a draft by its title, and one that differs only by an invisible character.
+- Citations that differ only in case, spacing or Unicode's composed and decomposed forms are one paper, and a no-break or thin space is stored as a plain one. All others wait for a librarian, including a citation of a draft by its title, and one that differs only by an invisible character.
+- Case goes by Unicode's folding, so `ϕ` is `φ`, `ß` is `ss` and `ᾳ` is `αι`. A search and the suggestions read titles and addresses in that spelling too, and then drop accents, though `≠` isn't `=`. A search may have 200 bytes, as it's sent or in that spelling.
 - A merge never rewrites a reference list. A reference can be merged into a draft, but a draft can't be merged into anything until it's withdrawn. Undoing a merge takes along what had been merged into that duplicate.
 - Merged papers count as the one that they ended in, which is alike to whatever any of them is. Live drafts rank first, then other papers, each by lowest id. A paper that's neither merged nor a live draft is suggested once, if it's alike to a higher-ranked one that it isn't kept apart from. Among those, `into` has the best reason, and then the highest rank.
 - Two citations with no letters or digits, such as `\EGA` and `\SGA`, aren't alike, and a DOI needs something after its `/`.

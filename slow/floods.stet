@@ -12,6 +12,7 @@ type Flood =
   | paired_keys     // the same, but one other has them
   | same_keys       // all have them, and most have the last of 300 years to come up
   | different_dois
+  | costly_spelling  // the letters are among the slowest to put in the catalog's spelling
 
 // A word of four-byte letters, which no other number gives.
 fn word(number: Int, size: Int) -> Text {
@@ -44,6 +45,7 @@ fn Flood.citation(self, number: Int) -> Text {
     :different_keys => "ab,1999,{words(number * 198, 198, 4).join(",")}"
     :paired_keys => "ab,1999,{words(number / 2 * 197, 197, 4).join(",")},{number % 2}"
     :same_keys => "ab,{min(1800 + number, 2099)},{words(0, 196, 4).join(",")},{digits}"
+    :costly_spelling => "\u{1d160}".repeat(400) + "\u{16126}".repeat(590) + digits
     :different_dois => words(number * 90, 90, 2).map(it => "10.1000/{it}").join(",")
   }
 }

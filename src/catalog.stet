@@ -45,12 +45,16 @@ pub data PaperIndexes {
 
   // Citations that an earlier release stored with other spaces, by the key that plain ones give.
   respaced: store.Index<Text>,
+
+  // A title's spelling, if that's more than its lower case, in pieces that fit an index's keys.
+  // Working it out at each read would take half a minute for one member's titles in some scripts.
+  spelling: store.Index<(PaperId, Int, Text)>,
   added_by: store.Index<Text>,
   author: store.Index<Text>,
 }
 
 pub PaperIndexes is store.Indexes<PaperId, Paper> {
-  fn add_keys(edit self, _id: PaperId, paper: Paper) {
+  fn add_keys(edit self, id: PaperId, paper: Paper) {
     claim every member: Text {
       @author.has(member) == ((old @author).has(member) or paper.authors.has(member))
     }
@@ -70,11 +74,21 @@ pub PaperIndexes is store.Indexes<PaperId, Paper> {
 
     for author in paper.authors { @author.add(author) }
 
+    plain = with_plain_spaces(paper.title)
+    spelling = citation_key(plain)
+    if spelling != unicode.fold_simple(paper.title) {
+      var rest = spelling[..]
+      while not rest.is_empty() {
+        piece = rest.first_bytes(4_000)
+        @spelling.add((id, spelling.size - rest.size, piece))
+        rest = rest[piece.size..]
+      }
+    }
+
     // A bare title is too little to tell two papers apart, so a draft is never found by it.
     if paper.origin is :cited {
-      @citation.add_unique(citation_key(paper.title))
-      plain = with_plain_spaces(paper.title)
-      if plain != paper.title { @respaced.add(citation_key(plain)) }
+      @citation.add_unique(if plain == paper.title { spelling } else { citation_key(paper.title) })
+      if plain != paper.title { @respaced.add(spelling) }
     }
 
     @added_by.add(paper.added_by)
@@ -96,6 +110,10 @@ pub MergeIndexes is store.Indexes<PaperId, Merge> {
 // Citations that differ only in case or spacing are the same paper. Punctuation counts, since
 // "C*-algebras" aren't "C-algebras".
 fn citation_key(citation: Str) -> Text { unicode.name_key(citation).words().list().join(" ") }
+
+// What all the ways of writing one citation have in common. A search and the suggestions read this
+// and not the text, so that they can't tell apart what the catalog doesn't.
+pub fn spelling_of(text: Str) -> Text { citation_key(with_plain_spaces(text)) }
 
 pub type Catalog {
   pub readonly papers: store.Table<PaperId, Paper, store.InMemory, PaperIndexes> = store.Table(),
@@ -256,7 +274,7 @@ pub fn Catalog.find_or_add(edit self, citation: Title, member: Str) -> PaperId {
 
 // Text that's pasted from a PDF has no-break and thin spaces. They're replaced here and not in
 // `citation_key`, since stored papers may differ only in those, and would then break its index.
-pub fn with_plain_spaces(text: Str) -> Text {
+fn with_plain_spaces(text: Str) -> Text {
   var plain = ""
   for char in text.chars {
     plain.push_char(if char.is_space() { ' ' } else { char })
@@ -310,6 +328,12 @@ pub fn Catalog.withdraw_all_by(edit self, poster: Str) {
 
 pub fn Catalog.paper(self, id: PaperId) -> Paper {
   @papers.get(id) else panic("a paper is never removed")
+}
+
+// Gives `spelling_of(paper.title)` for the paper that has this id, but faster.
+pub fn Catalog.spelling(self, id: PaperId, paper: Paper) -> Text {
+  pieces = @papers.all_by(it => it.spelling).under(id).map(row => row.walk_key().2)
+  if pieces.is_empty() { unicode.fold_simple(paper.title) } else { pieces.join("") }
 }
 
 // The paper that stands for `id` and all of its duplicates.

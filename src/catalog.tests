@@ -30,6 +30,18 @@ test "a citation that an earlier release stored with a no-break space is found b
   expect catalog.find_or_add(each("J.-P. Serre", "j.-p.\u{2009} serre"), "bo") == id
 }
 
+test "the spelling that's kept for a paper is its title's" (text: Title, is_long: Bool) {
+  title = if is_long { Title.of(text + "\0\u{1d160}".repeat(400)) else text } else { text }
+  var catalog = with_papers(1)
+  for id in [
+    catalog.find_or_add("ß", "ann"),
+    catalog.add(Paper { title, origin: :posted, added_by: "ann" }),
+    1,
+  ] {
+    expect catalog.spelling(id, catalog.paper(id)) == spelling_of(catalog.paper(id).title)
+  }
+}
+
 fn with_papers(count: Int) -> Catalog {
   var catalog = Catalog()
   for number in 1..=count { _ = catalog.find_or_add("Paper {number}", "ann") }

@@ -3,7 +3,7 @@
 import bitset { BitSet }
 import json { Json }
 import unicode
-import ./catalog { Origin, Paper }
+import ./catalog { Catalog, Origin, PaperId, spelling_of }
 import ./wording { Titles, Wording }
 
 // Why two papers are alike, best first.
@@ -24,14 +24,16 @@ pub data Key { text: Str, surname: Str = "" }
 
 pub type Clues { origin: Origin, dois: List<Text>, arxiv_numbers: List<Text>, wording: Wording }
 
-// `url` is that of the paper's draft, if it's live.
-pub fn Clues.new(paper: Paper, url: Str) -> Clues {
-  source = if paper.origin is :cited { paper.title[..] } else { url }
+pub fn Clues.new(catalog: Catalog, id: PaperId) -> Clues {
+  paper = catalog.paper(id)
+  title = catalog.spelling(id, paper)
+  address = spelling_of(catalog.drafts.get(id)?.url else "")
+  source = if paper.origin is :cited { title[..] } else { address[..] }
   Clues {
     origin: paper.origin,
     dois: dois_in(source),
     arxiv_numbers: arxiv_numbers_in(source),
-    wording: Wording(paper.title),
+    wording: Wording(title),
   }
 }
 

@@ -51,8 +51,7 @@ fn entries_of(catalog: Catalog, ranked: [PaperId]) -> List<Entry> {
   var entries = List<Entry>()
   for rank, canonical in ranked {
     for id in catalog.duplicates_of(canonical) + [canonical] {
-      url = catalog.drafts.get(id)?.url else ""
-      entries.push(Entry { rank, clues: Clues(catalog.paper(id), url) })
+      entries.push(Entry { rank, clues: Clues(catalog, id) })
     }
   }
 

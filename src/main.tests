@@ -256,6 +256,27 @@ test "if the catalog takes a spelling as a paper's citation, a search for it fin
   })
 }
 
+test "a search may have 200 bytes, in its own spelling or the catalog's" {
+  with_server(() => {
+    ann = sign_up("ann")
+    id = add_paper(ann, "김".repeat(70))
+    expect found(ann, unicode.nfd("김".repeat(66))) == [id]
+    for words in ["a".repeat(201), "김".repeat(67), unicode.nfd("김".repeat(67))] {
+      expect ann.get("/papers?q={words.percent_encode()}").status() == 400
+    }
+  })
+}
+
+test "a draft is found by its latest title, however long that is in the catalog's spelling" {
+  with_server(() => {
+    ann = sign_up("ann")
+    id = post(ann, "Gauß " + "\u{1d160}".repeat(990) + " Maß", [])
+    expect found(ann, "gauss mass \u{1d160}") == [id]
+    expect ann.put("/drafts/{id}", draft_json("Sheaves", [])).status() == 204
+    expect found(ann, "gauss").is_empty() and found(ann, "sheaves") == [id]
+  })
+}
+
 test "a draft is shown with its authors and its reference list" {
   with_server(() => {
     (ann, bo) = (sign_up("ann"), sign_up("bo"))

@@ -5,7 +5,7 @@ import text_search
 import server/http { Request, Response, SignedIn }
 import server/members { Members }
 import server/verbs { Verbs }
-import ./catalog { Catalog, PaperId, Title, with_plain_spaces }
+import ./catalog { Catalog, PaperId, Title, spelling_of }
 import ./colleagues { Colleague }
 import ./state { database, read_json }
 import ./views { Added, Named, Page, PageSize, Titled }
@@ -91,17 +91,18 @@ fn list_colleagues(_: SignedIn<Text>, request: Request, id: PaperId) -> Response
   read_json(request, state => colleagues_view(state.catalog, members, id))
 }
 
-type Words = Text where it.size <= 200, "must have at most 200 bytes"
+// A decomposed spelling can be three times as long, and is the same search.
+type Words = Text where it.size <= 200 or spelling_of(it).size <= 200, "must have at most 200 bytes"
 data Search is http.Query { q: Words = "", from: Text = "", limit: PageSize = 50 }
 
 // Lists the papers whose titles have all of the words, newest first. Those that are merged are
 // listed too, since a duplicate may have the spelling that a member looks for.
 fn search(_: SignedIn<Text>, request: Request, wanted: Search) -> Response {
   members = database.members()
-  query = text_search.fold(with_plain_spaces(wanted.q))
+  query = text_search.fold(spelling_of(wanted.q))
   read_json(request, state => {
     page = state.catalog.papers.all().reversed().page(wanted.from, wanted.limit, (id, paper) => {
-      title = text_search.fold(paper.title)
+      title = text_search.fold(state.catalog.spelling(id, paper))
       if not query.words().all(word => title.contains(word)) { return none }
       some(view(state.catalog, members, id))
     })
