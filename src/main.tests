@@ -1393,6 +1393,22 @@ test "only a librarian removes a member, and a refusal changes nothing" {
   })
 }
 
+test "a removal with a mistyped query is refused, and can be tried again" {
+  with_server(() => {
+    (bo, librarian) = (sign_up("bo"), log_in("lib"))
+    _ = sign_up("cy")
+    expect post(bo, "Stacks", []) == 1
+    for query in ["draft=withdraw", "Drafts=withdraw", "drafts=withdraw&x=1"] {
+      expect librarian.delete("/members/bo?{query}").status() == 400
+      expect bo.get("/drafts/1").status() == 200
+    }
+
+    expect librarian.delete("/members/bo?drafts=withdraw").status() == 204
+    expect librarian.get("/drafts/1").status() == 404
+    expect librarian.delete("/members/cy").status() == 204
+  })
+}
+
 test "a librarian removes one who was added before them, and a restart doesn't bring them back" {
   with_server(() => {
     (ann, first) = (sign_up("ann"), log_in("lib"))
