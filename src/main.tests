@@ -1409,6 +1409,47 @@ test "a removal with a mistyped query is refused, and can be tried again" {
   })
 }
 
+const query_parts: List<Text> = [
+  "drafts=withdraw",
+  "%64rafts=withdraw",
+  "",
+  "drafts",
+  "drafts=Withdraw",
+  "drafts=withdraw;x=1",
+  "drafts[]=withdraw",
+  "drafts+=withdraw",
+  "?drafts=withdraw",
+  "drafts%3Dwithdraw",
+  "=withdraw",
+  "withdraw",
+  "name=bo",
+  "x=",
+  "%FF=1",
+]
+
+test "a removal whose query says anything withdraws the drafts, or else changes nothing" {
+  with_server(() => {
+    librarian = log_in("lib")
+    var bo = sign_up("bo"), draft = post(bo, "Stacks", [])
+    for first in query_parts {
+      for second in query_parts {
+        said = [first, second].filter(part => part != "")
+        is_proper = said.is_empty() or (said.size == 1 and query_parts[..2].has(said[0]))
+        path = "/members/bo?{first}&{second}"
+        expect bo.delete(path).status() == 403
+        expect librarian.delete(path).status() == if is_proper { 204 } else { 400 }
+        expect bo.get("/feed").status() == if is_proper { 401 } else { 200 }
+        is_withdrawn = librarian.get("/drafts/{draft}").status() == 404
+        expect is_withdrawn == (is_proper and not said.is_empty())
+        if is_proper {
+          bo = sign_up("bo")
+          draft = post(bo, "Stacks", [])
+        }
+      }
+    }
+  })
+}
+
 test "a librarian removes one who was added before them, and a restart doesn't bring them back" {
   with_server(() => {
     (ann, first) = (sign_up("ann"), log_in("lib"))
