@@ -48,7 +48,7 @@ All but `/join`, `/login` and `/healthz` need a bearer token. A write that repea
 |-|-|
 | `POST /invitations` | For a librarian: invites `{name}`, and returns `{name, code, expires_at}`. The code works once, for that name, for seven days |
 | `GET /members` | For a librarian: lists each member's `{name, is_librarian, drafts}` |
-| `DELETE /members/:name` | For a librarian: ends the account of a member or an earlier librarian. With `?drafts=withdraw`, it also withdraws every draft that they posted |
+| `DELETE /members/:name` | For a librarian: ends the account of a member or an earlier librarian. With `?drafts=withdraw`, it also withdraws every draft that they posted. Any other query parameter gets 400 |
 | `POST /join` | Takes `{name, password, code}`, and returns a `token` |
 | `POST /login` | Takes `{name, password}`, and returns a `token` |
 | `POST /password` | Takes `{old_password, new_password}`, ends all of the caller's sessions, and returns a new `token` |

@@ -1,6 +1,7 @@
 // The routes by which a librarian decides who is a member.
 import error
 import json { Json }
+import url
 import server/auth
 import server/http { Request, Response, Staff }
 import server/members
@@ -51,6 +52,12 @@ Removal is http.Query { null_is_none = false }
 
 // The member's shelf goes afterward, by State.remove_member, as it does when they leave.
 fn remove(caller: Staff<Text>, request: Request, name: Str, removal: Removal) -> Response {
+  // `removal` ignores other names, and a removal that lost its `drafts` to a typo can't be redone.
+  query = request.target().cut('?').1 else ""
+  if url.parse_query(query).any(param => param.name != "drafts") {
+    fail error.bad_request("the only query parameter is drafts")
+  }
+
   database.write(request, caller, (state, tx) => {
     if not access.is_librarian(tx) { fail error.forbidden() }
     tx.allow_when_full()  // This is the cure for a member who has filled the server.
