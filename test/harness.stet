@@ -48,9 +48,11 @@ fn signed_in(url: Url, path: Url, login: Login) -> web.Client {
   api
 }
 
-pub fn librarian(url: Url) -> web.Client {
-  signed_in(url, "/login", Login { name: "lib", password })
+pub fn log_in(url: Url, name: Str) -> web.Client {
+  signed_in(url, "/login", Login { name, password })
 }
+
+pub fn librarian(url: Url) -> web.Client { log_in(url, "lib") }
 
 pub fn sign_up(url: Url, name: Str) -> web.Client {
   sent = librarian(url).post_json<Invitation>("/invitations", json.encode(Invitee { name }))

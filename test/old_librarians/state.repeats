@@ -1,0 +1,1 @@
+½äieð=·G`=œ$6°Í¸.xy‘7ww ŒL-?ù
