@@ -6,6 +6,7 @@ import settings
 import ../test/harness { start, time_page_after_flood }
 
 type Flood =
+  | short_runs      // each citation has 490 phrases of one letter, and each long run is a title
   | long_runs       // each run of the first 50 phrases is long, and is a title
   | different_runs  // the same, with a different title for each run
   | different_keys  // each citation has 199 longest phrases, which no other has
@@ -31,6 +32,7 @@ fn words(first: Int, count: Int, size: Int) -> List<Text> {
 
 fn Flood.titles(self) -> List<Text> {
   match self {
+    :short_runs => List.filled_by(478, at => "a".repeat(12 + at))
     :long_runs => List.filled_by(900, at => word(0, 12 + at))
     :different_runs => List.filled_by(900, at => words(at % 25, 1 + at / 25, 18).join(""))
     else => []
@@ -40,6 +42,7 @@ fn Flood.titles(self) -> List<Text> {
 fn Flood.citation(self, number: Int) -> Text {
   digits = number.zero_pad(5).char_list().map(digit => "{digit}").join(",")
   match self {
+    :short_runs => "a,".repeat(490) + "{number}"
     :long_runs => "{word(0, 18)},".repeat(50) + digits
     :different_runs => "{words(0, 50, 18).join(",")},{digits}"
     :different_keys => "ab,1999,{words(number * 198, 198, 4).join(",")}"
@@ -56,6 +59,7 @@ fn main() {
     server = start("data")
     took = time_page_after_flood(url, flood.titles(), number => flood.citation(number))
     Console.print("{flood}: {took}")
+    if flood is :short_runs and took >= 10s { panic("a page of suggestions is too slow") }
     _ = exec.stop(server, :kill, 0s)
     io.remove_tree("data")
   }

@@ -1,4 +1,6 @@
-// Runs the built server on one member's citations of 490 phrases, whose runs match 478 titles.
+// Runs the built server on one member's citations of 490 phrases, whose runs match 478 titles. The
+// page has to answer. This build is three times slower than `stet build`'s and shares the machine,
+// so it's slow/floods.stet that holds the page to 10 s.
 import exec
 import settings
 import ./harness { start, time_page_after_flood }
@@ -7,9 +9,6 @@ fn main() {
   server = start("flood")
   url = settings.url("URL") else panic("URL isn't set")
   titles = List.filled_by(478, at => "a".repeat(12 + at))
-  if time_page_after_flood(url, titles, number => "a,".repeat(490) + "{number}") >= 10s {
-    panic("a page of suggestions is too slow")
-  }
-
+  _ = time_page_after_flood(url, titles, number => "a,".repeat(490) + "{number}")
   _ = exec.stop(server, :kill, 0s)
 }
