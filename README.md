@@ -98,7 +98,7 @@ And it misses duplicates:
 - Those whose surname it gets wrong, as in "Serre J.-P.", "Atiyah et al." or a citation that begins with its title.
 - Letters that TeX writes as commands, such as `\o`, `\ss` and `\alpha`, and a space after an accent, as in `Erd\H os`.
 - A DOI that's percent-encoded, broken by a space, or followed by a quote or a bracket, and an arXiv number with none of the three prefixes.
-- Citations of a draft whose title is shorter than twelve letters and digits, or has been revised.
+- Citations of a draft whose title is shorter than twelve letters and digits, has been revised, or ends after the citation's 50th phrase.
 
 Each suggestion can be merged on its own, but a page of them may not be as one batch, since two can join papers that are kept apart.
 
@@ -129,7 +129,7 @@ These limits apply to all of the rules below:
 
 **Posting and merging.**
 
-- A draft that's posted or revised is stored with every reference and coauthor that was sent, and no other. A citation that matches a paper in the catalog is stored as that paper. Which spellings match, and which characters count as spaces, is only tested.
+- A draft that's posted or revised is stored with every reference and coauthor that was sent, and no other, except that a revision leaves out each coauthor who has denied it. A citation that matches a paper in the catalog is stored as that paper. Which spellings match, and which characters count as spaces, is only tested.
 - A well-formed submission that names only known papers and members is accepted, as is its poster's revision, unless it's over a quota.
 - Making or undoing a merge changes just the one that the librarian named.
 - A batch that's accepted merges each pair as it was named, and no others. One that's refused changes nothing. Which batches are refused, and at which `index`, is only tested.
@@ -141,29 +141,33 @@ These limits apply to all of the rules below:
 
 - A join is saved only if its code is stored, hasn't expired and was sent to the new member's name. That change removes the code, so it makes at most one account. No other route calls the library's sign-up. Which spellings are one name, and that a new invitation ends the earlier one, is only tested.
 - A removal with `drafts=withdraw` withdraws every draft that the named member posted. No removal withdraws anyone else's, or changes a paper or a merge.
-- No route calls the library to set a member's password, name or role, or begins a session except by joining or logging in. It's only tested that nobody but a librarian can remove a member, that a removal ends the account, and that a new member with the same name gets nothing of it.
+- No route calls the library to set a member's name or role, and only `POST /password` calls it to change a password. A session begins only with that, or by joining or logging in. That a change needs the old password, and ends it and its sessions, is only tested.
+- It's only tested that nobody but a librarian can remove a member, that only a later librarian can remove a librarian, that a removal ends the account, and that a new member with the same name gets nothing of it.
 
 **The stored data.** These hold for every route, including any that's added later.
 
 - Only its poster revises a draft, and only its poster or a librarian withdraws it. All that a coauthor can do is take their own name off.
+- A member who takes their name off a paper has denied it, and only they can lift that. Until then, nobody else can name them on it. That clearing `wrote` takes the name off, and that `PUT /drafts/:id/consent` and nothing else lifts the denial, is only tested.
 - Only a librarian merges references or keeps them apart.
 - A draft is always posted as a new paper, so nobody can take over a withdrawn one. A paper is added in the name of the member who sent it.
 - Nobody but a librarian adds an invitation, and it expires seven days later.
+- A librarian's place in the order that they were added never changes, once it's stored. Those from before places were stored come first, in the order of the clock when they were added.
 - A paper is never removed, and a reference list names only papers in the catalog.
 - Merges never go round in a circle, and each duplicate counts as the paper that its merges end in. A live draft is never a duplicate, and two papers that are kept apart never become one. A new catalog obeys these rules and each change keeps them, but data that's read from disk isn't checked against them.
 - A member's marks are read and changed only in their name, and read back as they were saved. That no reply or log line gives them away indirectly is only tested. A function that's added to src/state.stet isn't covered until src/privacy.stet calls it.
 
 ## What's checked at every change
 
-The rules above on who may change what, on adding invitations, on removed papers and on reference lists are checked as the server runs too, as is that a draft isn't a duplicate and that papers which are kept apart aren't one. The quotas are only checked. A change that breaks one saves nothing.
+The rules above on who may change what, on denials, on adding invitations, on librarians' places, on removed papers and on reference lists are checked as the server runs too, as is that a draft isn't a duplicate and that papers which are kept apart aren't one. The quotas are only checked. A change that breaks one saves nothing.
 
 ## What's only tested
 
-- Against slow models: that the scores are PageRank's (to within 0.00006 of the whole), which papers are suggested, which merges and batches are refused, and each paper's colleagues, with their counts and order. Through the whole server, that each route passes on what it was sent, sets or clears the right mark, and refuses with the right status, as people are invited, join, leave and are removed.
-- By examples: which citations match, how a DOI, an arXiv number, a surname and a phrase are read, search, the pages of marked papers, of members and of the librarian's lists, which 50 colleagues are kept, the titles, names and dates in replies, their JSON, what happens when a member leaves or is removed, that every bad code gets the same reply, that a code is neither logged nor stored, that the default week is this one, who gets the librarian's role, and that the log doesn't name a marked paper. It does show that a member marked something, and when.
+- Against slow models: that the scores are PageRank's (to within 0.00006 of the whole), which papers are suggested, which merges and batches are refused, and each paper's colleagues, with their counts and order. Through the whole server, that each route passes on what it was sent, sets or clears the right mark, and refuses with the right status, as people are invited, join, change their passwords, deny drafts, consent, leave and are removed.
+- By drawn or listed cases: which librarian may remove which, which queries a removal accepts, and that a search and the suggestions treat alike the spellings that the catalog does. That tries each character that has another case or form, but only a sample of the Korean syllables.
+- By examples: which citations match, how a DOI, an arXiv number, a surname and a phrase are read, search, the pages of marked papers, of members and of the librarian's lists, which 50 colleagues are kept, the titles, names and dates in replies, their JSON, what happens when a member leaves or is removed, that every bad code gets the same reply, that neither a code nor a password is logged or stored, that the default week is this one, who gets the librarian's role, and that the log doesn't name a marked paper. It does show that a member marked something, and when.
 - In two worlds: that no reply gives away what another member has claimed, saved, dismissed or seen. Unlike the proof, that would catch a route which copied a mark into the catalog. Neither covers how long a reply takes.
-- On the built server: that the largest draft is accepted, that a tray of 12,000 long titles can be read, that the feed answers at each size of a growing catalog, that a member with full quotas can be removed, that the duplicates among 300,000 papers can be found and merged, that a paper's colleagues among 20,000 drafts take under a second, that data from before invitations gives the same replies, and that data from before suggestions gives them.
-- By simulation: that an acknowledged draft survives crashes and disk faults, that a join, a removal or a batch of merges is saved whole or not at all, and that requests at the same time don't clash.
+- On the built server: that the largest draft is accepted, that a tray of 12,000 long titles can be read, that the feed answers at each size of a growing catalog, that a member with full quotas can be removed, that the duplicates among 300,000 papers can be found and merged, that the suggestions answer after one member's flood, that a paper's colleagues among 20,000 drafts take under a second, that data from before invitations gives the same replies, that data from before suggestions gives them, and that data from before denials can be searched and denied, and its librarians removed.
+- By simulation: that an acknowledged draft survives crashes and disk faults, that a join, a change of password, a removal or a batch of merges is saved whole or not at all, and that requests at the same time don't clash.
 
 ## Limits
 
@@ -172,7 +176,12 @@ Each feed walks the whole graph. With 20,000 drafts of 40 references each, one t
 - The quotas are for each member, so enough invited members can still make the graph too large. Eleven who fill theirs will do it. Removing them with `?drafts=withdraw` brings the feed back.
 - The drafts of a member who has already left, or who was removed without `?drafts=withdraw`, are withdrawn one by one.
 - Each page of `GET /duplicates` reads the whole catalog, so posting pays nothing for it. With 300,000 papers, of which 10,000 were alike, a page took 2 s and 200 MB. With 300,000 citations of up to 1,000 characters it took 4 to 5 s, and it may use 3 GiB.
-- A member could slow that page on purpose, with citations of hundreds of one-letter phrases and hundreds of posted titles that match their runs. A thousand such citations took 6 to 8 s, and a page gets 30 s. Removing the member doesn't help, since papers are never removed.
+- A member can slow that page on purpose, and removing them doesn't help, since papers are never removed. With 99,000 citations of 490 one-letter phrases, and 478 titles that match their runs, it took 3 s. The slowest that we found for one member's quotas took 20 s, with 99,000 withdrawn drafts whose long titles had 50 phrases, and the largest took nearly 2 GiB. A page gets 30 s and 3 GiB, so two such members together could still stop it.
+- A search that matches nothing reads every title. That took 0.2 s with 300,000 papers, and up to 3 s with 100,000 of 1,000 characters.
 - Each list of colleagues reads every reference list and every member's papers, so posting and feeds pay nothing for it. With 20,000 drafts of 40 references each, it took 0.04 s, or up to 0.55 s with 100 coauthors on each and 10,000 merges. With eight million references it took up to 1.6 s.
 - Each merge or batch looks at every pair that's kept apart, which took 10 to 40 ms with 10,000 of them. A batch of 1,000 that moved 10,000 duplicates took 0.1 s.
 - Each invitation is compared with all that are still open, which took 14 ms with 5,000 of them.
+
+slow/floods.stet tries eight floods of the suggestions in three minutes, so `stet test --scripts` leaves it out. After `stet build`, run it from an empty folder, with the project's path in `TOP`:
+
+    PROGRAM=$TOP/tmp/main PORT=8090 URL=http://127.0.0.1:8090 stet run $TOP/slow/floods.stet
