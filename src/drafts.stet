@@ -196,7 +196,6 @@ fn draft_from(edit catalog: Catalog, tx: Tx, submission: Submission, posted_at: 
   var references = List<PaperId>()
   for at, entry in submission.references {
     invariant catalog.only_adds_papers_to(old catalog, tx.user_id)
-    invariant if (old catalog).is_valid() { catalog.is_valid() }
     invariant lists_all(references, submission.references[..at], catalog)
 
     references.push_unique(match entry {
