@@ -49,12 +49,12 @@ None.
 - The log may show that a member marked something, and when, but not which paper.
 - A withdrawn draft loses its abstract, address and reference list. Its title and authors stay, so citations of it still reach their trays.
 - A draft that's withdrawn and posted again is a new one, so it comes to the tray unseen. Merging the two carries over `wrote`, `saved` and `dismissed`, but not seen.
-- An invitation's code works once, for that name alone, for seven days, even if its librarian leaves. It's shown once, and is never logged. Inviting the name again ends the earlier code. Someone who's invited isn't a member until they join.
+- An invitation's code works once, for that name alone, for seven days, even if its librarian leaves or is removed. It's shown once, and is never logged. Inviting the name again ends the earlier code. Someone who's invited isn't a member until they join.
 - Names compare as they do at login. A member's name is spelled as they typed it when they joined. Any member can be named as a coauthor, even if their name has an @.
 - Every bad code gets the same 403, whatever name and password come with it. A refused join doesn't use up the code.
 - Members are listed in the order that they joined. Their `drafts` counts the live ones that they posted, even those that they've taken their name off. The list's `next` is a text, and any other `from` gets the first page, as in a search.
-- A new password may be the same as the old one, which just ends the sessions. After five wrong old passwords, a member gets one try every 30 s.
+- A new password may be the same as the old one, which just ends the sessions. After ten wrong old passwords, a member gets one try every 30 s.
 - There's no password reset, since a librarian could use it to read someone's marks. A member who's locked out is removed and invited again, as a new member.
-- A member who leaves loses their marks and is no longer named, but their drafts stay.
+- A member who leaves loses their marks and is no longer named, but their drafts stay. `DELETE /me` ignores its query, even `drafts=withdraw`.
 - Removing a member does what leaving does. With `drafts=withdraw`, it also withdraws each draft that they posted, even one that they've denied, and none that they only coauthored. Only a librarian who was added later can remove a librarian, and someone who has only been invited can't be removed.
 - A title or citation has at most 1,000 characters, an abstract 10,000, and a draft 1,000 references and 100 coauthors. A draft that would take over a second to save is refused, as one with a million characters of musical notation is. A member may have 1,000 drafts, add 100,000 papers, and put each mark on 50,000.
