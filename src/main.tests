@@ -8,152 +8,15 @@ import server/request_search
 import server/scenarios { TestClient, anonymous, as_user, checkpoint, day, kill, start, wait }
 import server/two_worlds
 import ./model { Action, Member, Model }
+import ./scenes/helpers {
+  add_paper, apart_listed, apart_text, batch_json, change_password, colleagues_of, consent, deny,
+  draft_json, found, ids_in, invite, join, keep_apart, log_in, login_reply, mark, marked,
+  member_names, merge, merge_all, merge_text, merges_listed, pages_of, post, recommended,
+  send_invitation, sign_up, suggested, suggestion_text, tray_of, with_server,
+}
 import ./spellings { respellable, spellings_of }
 
 with scenarios
-
-fn with_server(scene: fn()) {
-  scenarios.run(main, settings: ["LIBRARIAN_NAME=lib", "LIBRARIAN_PASSWORD=lib password"], scene)
-}
-
-fn join(name: Str, code: Text?, password: Str = "a long password") -> scenarios.Reply {
-  var body = json.object().put("name", name).put("password", password)
-  if code is some(sent) { body = body.put("code", sent) }
-  anonymous().post("/join", body.finish())
-}
-
-fn sign_up(name: Str) -> TestClient {
-  form = "name={name}&password={name}+password&code={invite(name)}"
-  as_user(name).with_login(anonymous().post("/join", form, :form))
-}
-
-fn log_in(name: Str) -> TestClient {
-  as_user(name)
-    .with_login(anonymous().post("/login", "name={name}&password={name}+password", :form))
-}
-
-fn login_reply(name: Str, password: Str) -> scenarios.Reply {
-  anonymous().post("/login", json.object().put("name", name).put("password", password).finish())
-}
-
-fn change_password(by: TestClient, old_password: Str, new_password: Str) -> scenarios.Reply {
-  body = json.object().put("old_password", old_password).put("new_password", new_password)
-  by.post("/password", body.finish())
-}
-
-fn send_invitation(by: TestClient, name: Str) -> scenarios.Reply {
-  by.post("/invitations", json.object().put("name", name).finish())
-}
-
-// Returns the code.
-fn invite(name: Str) -> Text { send_invitation(log_in("lib"), name).text_at("code") }
-
-fn add_paper(member: TestClient, citation: Str) -> Int {
-  member.post("/papers", json.object().put("citation", citation).finish()).int_at("id")
-}
-
-// A reference that's a number names a paper in the catalog, and any other is a citation.
-fn draft_json(title: Str, references: [Str], coauthors: [Text] = []) -> Text {
-  entries = references.map(entry => match entry.to_int() {
-    some(id) => json.object().put("paper", id).finish()
-    none => json.object().put("citation", entry).finish()
-  })
-
-  names = json.encode(coauthors)
-  "\{\"title\":{json.quote(title)},\"coauthors\":{names},\"references\":[{entries.join(",")}]}"
-}
-
-fn post(member: TestClient, title: Str, references: [Str], coauthors: [Text] = []) -> Int {
-  reply = member.post("/drafts", draft_json(title, references, coauthors))
-  expect reply.status() == 201
-  reply.int_at("id")
-}
-
-fn merge(member: TestClient, duplicate: Int, into: Int) -> Int {
-  member.put("/merges/{duplicate}", json.object().put("into", into).finish()).status()
-}
-
-fn merge_all(member: TestClient, pairs: [(Int, Int)]) -> scenarios.Reply {
-  member.post("/merges", batch_json(pairs))
-}
-
-fn batch_json(pairs: [(Int, Int)]) -> Text {
-  entries = pairs.map(pair => json.object().put("duplicate", pair.0).put("into", pair.1).finish())
-  "\{\"merges\":[{entries.join(",")}]}"
-}
-
-fn keep_apart(member: TestClient, a: Int, b: Int) -> Int {
-  member.put("/apart/{a}/{b}", "").status()
-}
-
-fn mark(member: TestClient, word: Str, id: Int) {
-  expect member.put("/me/{word}/{id}", "").status() == 204
-}
-
-// The id of each entry in one of a reply's lists.
-fn ids_in(reply: scenarios.Reply, list: Str) -> List<Int> {
-  List.filled_by(reply.int_at("{list}.size"), at => reply.int_at("{list}.{at}.id"))
-}
-
-// Each page's entries, as `describe` words them.
-fn pages_of(
-  member: TestClient,
-  path: Str,
-  describe: fn(scenarios.Reply, Str) -> Text,
-) -> List<List<Text>> {
-  var pages = List<List<Text>>(), query = ""
-  loop {
-    page = member.get("{path}{query}")
-    pages.push(List.filled_by(page.int_at("items.size"), at => describe(page, "items.{at}")))
-    if not page.contains(`"next"`) { return pages }
-    query = "?from={page.json_at("next").trim_chars(`"`)}"
-  }
-}
-
-// A duplicate and what it goes into, as in "4>2".
-fn merge_text(page: scenarios.Reply, item: Str) -> Text {
-  "{page.int_at("{item}.duplicate.id")}>{page.int_at("{item}.into.id")}"
-}
-
-fn merges_listed(librarian: TestClient) -> List<Text> {
-  pages_of(librarian, "/merges", merge_text).flat_map(page => page)
-}
-
-fn suggestion_text(page: scenarios.Reply, item: Str) -> Text {
-  "{merge_text(page, item)} {page.text_at("{item}.reason")}"
-}
-
-fn suggested(librarian: TestClient) -> List<Text> {
-  pages_of(librarian, "/duplicates", suggestion_text).flat_map(page => page)
-}
-
-fn apart_text(page: scenarios.Reply, item: Str) -> Text {
-  "{page.int_at("{item}.a.id")}/{page.int_at("{item}.b.id")}"
-}
-
-fn apart_listed(librarian: TestClient) -> List<Text> {
-  pages_of(librarian, "/apart", apart_text).flat_map(page => page)
-}
-
-// As in "cy 2, 4" for two drafts of which 4 is the latest, or "ann wrote 0".
-fn colleague_text(page: scenarios.Reply, item: Str) -> Text {
-  wrote = if page.json_at("{item}.wrote") == "true" { " wrote" } else { "" }
-  has_latest = page.json_at(item).contains(`"latest"`)
-  latest: Text = if has_latest { ", {page.int_at("{item}.latest.id")}" } else { "" }
-  "{page.text_at("{item}.name")}{wrote} {page.int_at("{item}.drafts")}{latest}"
-}
-
-fn colleagues_of(member: TestClient, id: Int) -> List<Text> {
-  pages_of(member, "/papers/{id}/colleagues", colleague_text).flat_map(page => page)
-}
-
-fn marked(member: TestClient, word: Str) -> List<Int> { ids_in(member.get("/me/{word}"), "items") }
-
-fn tray_of(member: TestClient) -> List<Int> { ids_in(member.get("/tray"), "items") }
-
-fn recommended(member: TestClient, query: Str = "") -> List<Int> {
-  ids_in(member.get("/feed{query}"), "recommendations")
-}
 
 test "a paper keeps its number through a crash" {
   with_server(() => {
@@ -203,10 +66,6 @@ test "a search finds the same papers whichever spaces its words or their titles 
       expect ids_in(ann.get("/papers?q={words}"), "items") == drafts.reversed() + [cited]
     }
   })
-}
-
-fn found(member: TestClient, words: Str) -> List<Int> {
-  ids_in(member.get("/papers?q={words.percent_encode()}"), "items")
 }
 
 test "either shape of a Greek letter, and decomposed text, is found and suggested" {
@@ -704,10 +563,6 @@ fn revise_coauthors(poster: TestClient, id: Int, coauthors: [Text]) -> Text {
   expect poster.put("/drafts/{id}", draft_json("A proof of RH", [], coauthors)).status() == 204
   poster.get("/drafts/{id}").json_at("authors")
 }
-
-fn deny(member: TestClient, id: Int) { expect member.delete("/me/wrote/{id}").status() == 204 }
-
-fn consent(member: TestClient, id: Int) -> Int { member.put("/drafts/{id}/consent", "").status() }
 
 test "no revision names a coauthor who has denied the draft, until they consent" {
   with_server(() => {
@@ -1322,10 +1177,6 @@ test "a code is neither logged nor stored, even under an idempotency key" {
     expect since.was_logged("POST /invitations") and not since.was_logged(code)
     expect scenarios.count_writes_containing(code) == 0
   })
-}
-
-fn member_names(page: scenarios.Reply) -> List<Text> {
-  List.filled_by(page.int_at("items.size"), at => page.text_at("items.{at}.name"))
 }
 
 test "a librarian lists the members, with the live drafts that each has posted" {
