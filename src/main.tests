@@ -840,6 +840,20 @@ test "a long tray and a long list of papers come in pages, which have each entry
   })
 }
 
+test "joining and logging in take a form as well as JSON" {
+  name = each("ann", "ann@example.org")
+  with_server(() => {
+    form = "name={name}&password=a+long+password"
+    for (path, body) in [("/join", "{form}&code={invite(name)}"), ("/login", form)] {
+      member = as_user(name).with_login(anonymous().post(path, body, :form))
+      expect member.get("/feed").status() == 200
+    }
+
+    expect login_reply(name, "a long password").status() == 200
+    expect anonymous().post("/login", "{form}+too", :form).status() == 401
+  })
+}
+
 test "an old session needs the password to delete the account" {
   with_server(() => {
     ann = sign_up("ann")
@@ -1034,9 +1048,9 @@ test "a name has one invitation, however it's spelled, and even if several are s
 
 test "someone whom nobody has invited gets no account" {
   with_server(() => {
-    joined = anonymous().post("/join", `{"name":"ann","password":"ann password"}`)
+    joined = join("ann", none)
     expect joined.status() == 403 and not joined.contains("token")
-    expect anonymous().post("/login", `{"name":"ann","password":"ann password"}`).status() == 401
+    expect login_reply("ann").status() == 401
   })
 }
 
@@ -1123,8 +1137,8 @@ test "of two joins with one code at the same time, one is refused" {
 test "whatever fails as someone joins, they have an account or a code that works, and not both" {
   with_server(() => {
     code = invite("bo")
-    reply = simulate(() => join("bo", code, "bo password"))
-    has_account = anonymous().post("/login", "name=bo&password=bo+password", :form).status() == 200
+    reply = simulate(() => join("bo", code))
+    has_account = login_reply("bo").status() == 200
     if reply.end is :status(200) { expect has_account }
     if has_account { expect log_in("bo").delete("/me").status() == 204 }
     expect join("bo", code).status() == if has_account { 403 } else { 200 }
@@ -1150,8 +1164,7 @@ test "invitations compare names as logging in does" {
     (first, second) = (invite(name), invite(other))
     expect join(name, first).status() == if are_same { 403 } else { 200 }
     if are_same { expect join(name, second).status() == 200 }
-    login = json.object().put("name", other).put("password", "a long password").finish()
-    expect anonymous().post("/login", login).status() == if are_same { 200 } else { 401 }
+    expect login_reply(other, "{name} password").status() == if are_same { 200 } else { 401 }
   })
 }
 
@@ -1161,7 +1174,7 @@ test "a code doesn't open the account of a librarian who is added under its name
     kill()
     start(["LIBRARIAN_NAME=di"])
     expect join("di", code).status() == 403
-    expect anonymous().post("/login", "name=di&password=lib+password", :form).int_at("role") == 1
+    expect login_reply("di", "lib password").int_at("role") == 1
   })
 }
 
@@ -1204,7 +1217,7 @@ test "the members come in pages, which have each once even if some leave between
     for at, name in names {
       if at == 499 { expect not librarian.get("/members").contains("next") }
       code = send_invitation(librarian, name).text_at("code")
-      expect join(name, code, "{name} password").status() == 200
+      expect join(name, code).status() == 200
     }
 
     first = librarian.get("/members")
@@ -1307,7 +1320,7 @@ test "a librarian removes one who was added before them, and a restart doesn't b
     for name in ["bo", "cy"] { _ = sign_up(name) }
     expect post(first, "Rules", []) == 1
     start(["LIBRARIAN_NAME=lib2"])
-    second = as_user("lib2").with_login(login_reply("lib2", "lib password"))
+    second = log_in("lib2", "lib password")
     for (by, name) in [(first, "lib2"), (first, "lib"), (second, "lib2"), (ann, "lib")] {
       expect by.delete("/members/{name}").status() == 403
     }
@@ -1329,7 +1342,7 @@ test "a librarian who is added after the clock is set back is still the later on
     kill()
     scenarios.move_clock(-1h)
     start(["LIBRARIAN_NAME=di"])
-    second = as_user("di").with_login(login_reply("di", "lib password"))
+    second = log_in("di", "lib password")
     expect first.delete("/members/di").status() == 403
       and second.delete("/members/lib").status() == 204
   })
@@ -1355,7 +1368,7 @@ test "a librarian can remove anyone but themselves and later librarians" (seed: 
       kill()
       if rng.below(2) == 0 { scenarios.move_clock(-1h) }
       start(["LIBRARIAN_NAME={name}"])
-      client = as_user(name).with_login(login_reply(name, "lib password"))
+      client = log_in(name, "lib password")
       people.push(Person { name, is_librarian: true, client })
     }
 
@@ -1380,7 +1393,7 @@ test "a librarian can remove anyone but themselves and later librarians" (seed: 
 test "of two librarians who remove each other at the same time, the later one stays" {
   with_server(() => {
     start(["LIBRARIAN_NAME=di"])
-    (first, second) = (log_in("lib"), as_user("di").with_login(login_reply("di", "lib password")))
+    (first, second) = (log_in("lib"), log_in("di", "lib password"))
     calls = [
       first.new_request("DELETE", "/members/di", ""),
       second.new_request("DELETE", "/members/lib", ""),
@@ -1437,7 +1450,7 @@ test "a removed member's drafts stay, and whoever is invited under their name ge
     for member in [ann, bo] { mark(member, "saved", sheaves) }
     topoi = post(bo, "Topoi", ["{sheaves}"])
     expect librarian.delete("/members/bo").status() == 204
-    expect anonymous().post("/login", "name=bo&password=bo+password", :form).status() == 401
+    expect login_reply("bo").status() == 401
     expect tray_of(ann) == [topoi] and ann.get("/tray").json_at("items.0.authors") == "[]"
 
     namesake = sign_up("bo")

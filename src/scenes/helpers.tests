@@ -20,24 +20,26 @@ pub fn send_invitation(by: TestClient, name: Str) -> scenarios.Reply {
 // Returns the code.
 pub fn invite(name: Str) -> Text { send_invitation(log_in("lib"), name).text_at("code") }
 
-pub fn join(name: Str, code: Text?, password: Str = "a long password") -> scenarios.Reply {
-  var body = json.object().put("name", name).put("password", password)
+pub fn join(name: Str, code: Text?, password: Str? = none) -> scenarios.Reply {
+  var body = credentials(name, password)
   if code is some(sent) { body = body.put("code", sent) }
   anonymous().post("/join", body.finish())
 }
 
-pub fn sign_up(name: Str) -> TestClient {
-  form = "name={name}&password={name}+password&code={invite(name)}"
-  as_user(name).with_login(anonymous().post("/join", form, :form))
+pub fn sign_up(name: Str) -> TestClient { as_user(name).with_login(join(name, invite(name))) }
+
+pub fn login_reply(name: Str, password: Str? = none) -> scenarios.Reply {
+  anonymous().post("/login", credentials(name, password).finish())
 }
 
-pub fn login_reply(name: Str, password: Str) -> scenarios.Reply {
-  anonymous().post("/login", json.object().put("name", name).put("password", password).finish())
+pub fn log_in(name: Str, password: Str? = none) -> TestClient {
+  as_user(name).with_login(login_reply(name, password))
 }
 
-pub fn log_in(name: Str) -> TestClient {
-  as_user(name)
-    .with_login(anonymous().post("/login", "name={name}&password={name}+password", :form))
+// Unless a scene gives another, Ann's password is "ann password", and so on. Every librarian begins
+// with Lib's, since a restart keeps that setting.
+fn credentials(name: Str, password: Str?) -> json.Writer {
+  json.object().put("name", name).put("password", password else "{name} password")
 }
 
 pub fn change_password(by: TestClient, old_password: Str, new_password: Str) -> scenarios.Reply {
