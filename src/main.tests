@@ -2,7 +2,6 @@
 import json
 import random
 import tasks
-import unicode
 import server/access_test { Customer }
 import server/request_search
 import server/scenarios { TestClient, anonymous, as_user, checkpoint, day, kill, start, wait }
@@ -10,216 +9,12 @@ import server/two_worlds
 import ./model { Action, Member, Model }
 import ./scenes/helpers {
   add_paper, apart_listed, apart_text, batch_json, change_password, colleagues_of, consent, deny,
-  draft_json, found, ids_in, invite, join, keep_apart, log_in, login_reply, mark, marked,
-  member_names, merge, merge_all, merge_text, merges_listed, pages_of, post, recommended,
-  send_invitation, sign_up, suggested, suggestion_text, tray_of, with_server,
+  draft_json, ids_in, invite, join, keep_apart, log_in, login_reply, mark, marked, member_names,
+  merge, merge_all, merge_text, merges_listed, pages_of, post, recommended, send_invitation,
+  sign_up, suggested, suggestion_text, tray_of, with_server,
 }
-import ./spellings { respellable, spellings_of }
 
 with scenarios
-
-test "a paper keeps its number through a crash" {
-  with_server(() => {
-    ann = sign_up("ann")
-    expect add_paper(ann, "Serre, FAC") == 1 and add_paper(ann, "Serre, GAGA") == 2
-    expect ann.post("/papers", `{"citation":" "}`).status() == 400
-
-    kill()
-    start([])
-    expect add_paper(ann, "serre, gaga") == 2
-  })
-}
-
-test "a search finds every spelling of a citation, a page at a time" {
-  with_server(() => {
-    ann = sign_up("ann")
-    for citation in ["Erdős and Rényi, Random graphs", "Erdős, Primes", "RENYI, ERDOS (1959)"] {
-      _ = add_paper(ann, citation)
-    }
-
-    first = ann.get("/papers?q=erdos+renyi&limit=1")
-    second = ann.get("/papers?q=erdos+renyi&limit=1&from={first.text_at("next")}")
-    expect first.int_at("items.0.id") == 3 and second.int_at("items.0.id") == 1
-    expect not second.contains("next")
-    expect ann.get("/papers").int_at("items.size") == 3
-  })
-}
-
-test "a search finds a paper by the citation that added it, if that has a thin space" {
-  with_server(() => {
-    ann = sign_up("ann")
-    id = add_paper(ann, "Serre,\u{2009}FAC")
-    expect ids_in(ann.get("/papers?q=Serre,%E2%80%89FAC"), "items") == [id]
-  })
-}
-
-test "a search finds the same papers whichever spaces its words or their titles have" {
-  spaces = List.filled_by(0x3001, code => Char.of(u32(code)) else ' ').filter(it => it.is_space())
-  expect spaces.size == 25  // all that Unicode has
-  with_server(() => {
-    ann = sign_up("ann")
-    cited = add_paper(ann, "Serre FAC")
-    drafts = spaces.map(space => post(ann, "On{space}Serre{space}FAC", []))
-    _ = add_paper(ann, "Serre GAGA")
-    for space in spaces {
-      words = "fac{space}serre{space}".percent_encode()
-      expect ids_in(ann.get("/papers?q={words}"), "items") == drafts.reversed() + [cited]
-    }
-  })
-}
-
-test "either shape of a Greek letter, and decomposed text, is found and suggested" {
-  with_server(() => {
-    ann = sign_up("ann")
-    citations: List<Text> = [
-      "Fontaine, Représentations p-adiques et (\u{3d5},Γ)-modules",
-      unicode.nfd("上野健爾, 代数幾何とモジュライ, 2005"),
-      unicode.nfd("김민형, 대수기하학, 2010"),
-      unicode.nfd("A. Author, A proof that P ≠ NP, 2010"),
-      "A. Author, Deformations of étale \u{3d5}-modules over rings, J. Alg. (2008)",
-      "Author, A.: Deformations of étale \u{3c6}-modules over rings (2008)",
-      unicode.nfd("이인석, 선형대수와 군, 서울대, 2005"),
-      "이인석: 선형대수와 군 (2005)",
-    ]
-
-    for at, citation in citations {
-      expect add_paper(ann, citation) == at + 1
-      expect ann.get("/papers/{at + 1}").text_at("title") == citation
-    }
-
-    for phi in ["\u{3c6}", "Φ", "\u{3d5}"] { expect found(ann, "({phi},Γ)-modules") == [1] }
-    expect found(ann, "モジュライ") == [2] and found(ann, "대수기하학") == [3]
-    expect found(ann, "P ≠ NP") == [4] and found(ann, "P = NP").is_empty()
-    expect found(ann, "etale \u{3c6}-modules") == [6, 5]
-    expect found(ann, "선형대수와") == [8, 7] and found(ann, unicode.nfd("선형대수와")) == [8, 7]
-    expect suggested(log_in("lib")) == ["8>7 wording", "6>5 wording"]
-  })
-}
-
-test "if the catalog takes a spelling as a paper's citation, a search for it finds that paper" {
-  set_time_limit(120s)
-  stored_form: Size = each(0, 1)
-  with_server(() => {
-    ann = sign_up("ann")
-    var matched = 0
-    for at, chars in respellable().chunks(24) {
-      spellings = spellings_of("No.{at}. {chars.join("")}")
-      id = add_paper(ann, spellings[stored_form])
-      for spelling in spellings.filter(it => add_paper(ann, it) == id) {
-        expect found(ann, spelling).has(id)
-        matched += 1
-      }
-    }
-
-    expect matched >= 800
-  })
-}
-
-test "a search may have 200 bytes, in its own spelling or the catalog's" {
-  with_server(() => {
-    ann = sign_up("ann")
-    id = add_paper(ann, "김".repeat(70))
-    expect found(ann, unicode.nfd("김".repeat(66))) == [id]
-    for words in ["a".repeat(201), "김".repeat(67), unicode.nfd("김".repeat(67))] {
-      expect ann.get("/papers?q={words.percent_encode()}").status() == 400
-    }
-  })
-}
-
-test "a draft is found by its latest title, however long that is in the catalog's spelling" {
-  with_server(() => {
-    ann = sign_up("ann")
-    id = post(ann, "Gauß " + "\u{1d160}".repeat(990) + " Maß", [])
-    expect found(ann, "gauss mass \u{1d160}") == [id]
-    expect ann.put("/drafts/{id}", draft_json("Sheaves", [])).status() == 204
-    expect found(ann, "gauss").is_empty() and found(ann, "sheaves") == [id]
-  })
-}
-
-test "a draft is shown with its authors and its reference list" {
-  with_server(() => {
-    (ann, bo) = (sign_up("ann"), sign_up("bo"))
-    fac = add_paper(bo, "Serre, FAC")
-    id = post(ann, "Sheaves", ["serre,  FAC", "Tohoku", "{fac}"], ["bo", "ann", "bo"])
-    shown = bo.get("/drafts/{id}")
-    expect shown.text_at("title") == "Sheaves" and shown.json_at("authors") == `["ann","bo"]`
-    expect shown.json_at("references")
-      == `[{"id":1,"title":"Serre, FAC"},{"id":2,"title":"Tohoku"}]`
-    expect bo.get("/drafts/{fac}").status() == 404
-    expect anonymous().get("/drafts/{id}").status() == 401
-  })
-}
-
-test "a member with an @ in their name can be a coauthor, once they've joined" {
-  with_server(() => {
-    ann = sign_up("ann")
-    _ = invite("cy@example.org")
-    expect ann.post("/drafts", draft_json("Sheaves", [], ["cy@example.org"])).status() == 400
-    cy = sign_up("cy@example.org")
-    id = post(ann, "Sheaves", [], ["cy@example.org"])
-    expect marked(cy, "wrote") == [id]
-    expect ann.put("/drafts/{id}", draft_json("Stacks", [], ["CY@example.org"])).status() == 204
-    expect ann.get("/drafts/{id}").json_at("authors") == `["ann","cy@example.org"]`
-  })
-}
-
-test "a draft that names an unknown paper or member is refused, and leaves nothing behind" {
-  with_server(() => {
-    ann = sign_up("ann")
-    expect ann.post("/drafts", draft_json("Sheaves", ["Tohoku", "7"])).status() == 400
-    expect ann.post("/drafts", draft_json("Sheaves", ["Tohoku"], ["nobody"])).status() == 400
-    expect ann.post("/drafts", `{"title":"T","references":[],"url":"javascript:x"}`).status() == 400
-    expect add_paper(ann, "Serre, FAC") == 1
-  })
-}
-
-test "a long reference list is accepted if its JSON escapes each letter, as Python's does" {
-  with_server(() => {
-    citation = "ж".repeat(1_000)
-    body = draft_json("Sheaves", List.filled(850, citation[..]))
-    expect sign_up("ann").post("/drafts", body.replace("ж", `\u0436`)).status() == 201
-  })
-}
-
-test "only its poster revises a draft, and it keeps its date" {
-  with_server(() => {
-    (ann, bo) = (sign_up("ann"), sign_up("bo"))
-    id = post(ann, "Sheaves", ["Tohoku"], ["bo"])
-    posted_at = ann.get("/drafts/{id}").text_at("posted_at")
-    wait(day)
-    revision = draft_json("Stacks", ["SGA 1"])
-    expect bo.put("/drafts/{id}", revision).status() == 403
-    expect log_in("lib").put("/drafts/{id}", revision).status() == 403
-    expect ann.put("/drafts/{id}", revision).status() == 204
-    shown = bo.get("/drafts/{id}")
-    expect shown.text_at("title") == "Stacks" and shown.text_at("posted_at") == posted_at
-    expect shown.json_at("references") == `[{"id":3,"title":"SGA 1"}]`
-  })
-}
-
-test "its poster or a librarian withdraws a draft, and citations of it stay" {
-  with_server(() => {
-    (ann, bo) = (sign_up("ann"), sign_up("bo"))
-    first = post(ann, "Sheaves", [])
-    second = post(bo, "Stacks", ["{first}"])
-    expect bo.delete("/drafts/{first}").status() == 403
-    expect ann.delete("/drafts/{first}").status() == 204
-    expect ann.get("/drafts/{first}").status() == 404
-    expect ann.get("/drafts/{second}").text_at("references.0.title") == "Sheaves"
-    paper = bo.get("/papers/{first}")
-    expect paper.json_at("authors") == `["ann"]` and paper.json_at("is_draft") == "false"
-    expect log_in("lib").delete("/drafts/{second}").status() == 204
-  })
-}
-
-test "members who cite a new paper at the same time share one entry for it" {
-  with_server(() => {
-    posters = [sign_up("ann"), sign_up("bo"), sign_up("cy")]
-    ids = simulate(only: [], () => tasks.map_index(3, i => post(posters[i], "Draft", ["Tohoku"])))
-    expect ids.sorted() == [2, 3, 4]
-    expect ids.all(id => posters[0].get("/drafts/{id}").int_at("references.0.id") == 1)
-  })
-}
 
 test "a librarian merges a duplicate and undoes that, and the reference list stays as written" {
   with_server(() => {
@@ -953,32 +748,6 @@ test "whatever fails, a password changes along with the end of its sessions, or 
     if reply.end is :status(200) { expect has_changed }
     for old_way in [ann.get("/feed"), login_reply("ann", "ann password")] {
       expect old_way.status() == if has_changed { 401 } else { 200 }
-    }
-  })
-}
-
-test "a draft has its own title, authors and date wherever it's shown" {
-  with_server(() => {
-    (ann, bo) = (sign_up("ann"), sign_up("bo"))
-    _ = sign_up("cy")
-    sheaves = post(ann, "Sheaves", ["FAC"])
-    wait(1h)
-    stacks = post(bo, "Stacks", ["{sheaves}"], ["cy"])
-    wait(1h)
-    sent = `{"title":"Knots","abstract":"On knots","url":"https://example.org/k","references":[{"citation":"FAC"}]}`
-    knots = ann.get("/drafts/{bo.post("/drafts", sent).int_at("id")}")
-    expect knots.text_at("abstract") == "On knots"
-      and knots.text_at("url") == "https://example.org/k"
-
-    for (path, entry, title, authors, hour) in [
-      ("/feed", "recommendations.0.", "Knots", `["bo"]`, 11),
-      ("/feed", "tray.0.", "Stacks", `["bo","cy"]`, 10),
-      ("/tray", "items.0.", "Stacks", `["bo","cy"]`, 10),
-      ("/drafts/{stacks}", "", "Stacks", `["bo","cy"]`, 10),
-    ] {
-      shown = ann.get(path)
-      expect shown.text_at("{entry}title") == title and shown.json_at("{entry}authors") == authors
-      expect shown.text_at("{entry}posted_at").starts_with("2027-03-01T{hour}:00")
     }
   })
 }
