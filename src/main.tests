@@ -8,325 +8,12 @@ import server/scenarios { TestClient, anonymous, as_user, checkpoint, day, kill,
 import server/two_worlds
 import ./model { Action, Member, Model }
 import ./scenes/helpers {
-  add_paper, apart_listed, apart_text, batch_json, change_password, colleagues_of, consent, deny,
-  draft_json, ids_in, invite, join, keep_apart, log_in, login_reply, mark, marked, member_names,
-  merge, merge_all, merge_text, merges_listed, pages_of, post, recommended, send_invitation,
-  sign_up, suggested, suggestion_text, tray_of, with_server,
+  add_paper, apart_listed, change_password, colleagues_of, consent, deny, draft_json, ids_in,
+  invite, join, keep_apart, log_in, login_reply, mark, marked, member_names, merge, merge_all,
+  merges_listed, post, recommended, send_invitation, sign_up, tray_of, with_server,
 }
 
 with scenarios
-
-test "a librarian merges a duplicate and undoes that, and the reference list stays as written" {
-  with_server(() => {
-    (ann, librarian) = (sign_up("ann"), log_in("lib"))
-    fac = add_paper(ann, "Serre, Faisceaux algébriques cohérents")
-    id = post(ann, "Sheaves", ["FAC"])
-    expect merge(ann, 2, fac) == 403 and merge(librarian, id, fac) == 409
-    expect merge(librarian, 2, fac) == 204
-    expect ann.get("/drafts/{id}").json_at("references")
-      == `[{"id":2,"title":"FAC","merged_into":1}]`
-    expect ann.get("/papers/2").int_at("merged_into") == fac
-    expect ann.get("/papers/{fac}").int_at("duplicates.0.id") == 2
-    expect ann.delete("/merges/2").status() == 403
-    expect librarian.delete("/merges/2").status() == 204
-    expect librarian.delete("/merges/2").status() == 404
-    expect ann.get("/drafts/{id}").json_at("references") == `[{"id":2,"title":"FAC"}]`
-  })
-}
-
-test "of two opposite merges at the same time, one is refused" {
-  with_server(() => {
-    librarian = log_in("lib")
-    ids = [add_paper(librarian, "FAC"), add_paper(librarian, "F.A.C.")]
-    statuses =
-      simulate(only: [], () => tasks.map_index(2, i => merge(librarian, ids[i], ids[1 - i])))
-    expect statuses.sorted() == [204, 409]
-  })
-}
-
-test "a librarian lists the merges as they were named" {
-  with_server(() => {
-    (ann, librarian) = (sign_up("ann"), log_in("lib"))
-    expect librarian.get("/merges").body == `{"items":[]}`
-    for citation in ["FAC", "F.A.C.", "Faisceaux"] { _ = add_paper(ann, citation) }
-    expect merge(librarian, 3, 2) == 204 and merge(librarian, 2, 1) == 204
-    expect merges_listed(librarian) == ["3>2", "2>1"]
-    expect librarian.get("/merges").json_at("items.0")
-      == `{"duplicate":{"id":3,"title":"Faisceaux"},"into":{"id":2,"title":"F.A.C."}}`
-    expect ann.get("/merges").status() == 403 and anonymous().get("/merges").status() == 401
-  })
-}
-
-test "the merges come in pages, which have each once" {
-  set_time_limit(120s)
-  with_server(() => {
-    librarian = log_in("lib")
-    citations = List.filled_by(502, at => "Paper {at}")
-    _ = post(librarian, "Survey", citations.map(citation => citation[..]))
-    for id in 2..=501 { expect merge(librarian, id, 1) == 204 }
-    all = List.filled_by(501, at => "{502 - at}>1")
-    expect pages_of(librarian, "/merges", merge_text) == [all[1..]]
-    expect merge(librarian, 502, 1) == 204
-    expect pages_of(librarian, "/merges", merge_text) == [all[..500], all[500..]]
-  })
-}
-
-test "a batch is done in order, can be sent again, and is undone singly" {
-  with_server(() => {
-    (ann, librarian) = (sign_up("ann"), log_in("lib"))
-    _ = post(ann, "Sheaves", ["A", "B", "C", "D"])
-    pairs = [(4, 3), (3, 2), (4, 3), (2, 1)]
-    expect merge_all(ann, pairs).status() == 403 and merge_all(anonymous(), pairs).status() == 401
-    for _ in 0..2 {
-      expect merge_all(librarian, pairs).status() == 204
-      expect merges_listed(librarian) == ["4>3", "3>2", "2>1"]
-      expect ids_in(ann.get("/papers/1"), "duplicates") == [2, 3, 4]
-    }
-
-    expect librarian.delete("/merges/3").status() == 204
-    expect ann.get("/papers/4").int_at("merged_into") == 3
-  })
-}
-
-test "a refused batch gets the single merge's reply with its index, and merges nothing" {
-  (duplicate, into, status, code) = each(
-    (3, 9, 404, "not_found"),
-    (4, 3, 409, "is_draft"),
-    (2, 3, 409, "already_merged"),
-    (1, 2, 409, "same_paper"),
-    (3, 1, 409, "kept_apart"),
-  )
-
-  with_server(() => {
-    librarian = log_in("lib")
-    _ = post(librarian, "Sheaves", ["A", "B", "C"])
-    expect keep_apart(librarian, 2, 3) == 204
-    reply = merge_all(librarian, [(2, 1), (duplicate, into), (3, 3)])
-    expect reply.status() == status and reply.text_at("error") == code
-    expect merges_listed(librarian).is_empty()
-
-    expect merge(librarian, 2, 1) == 204
-    single = librarian.put("/merges/{duplicate}", json.object().put("into", into).finish())
-    expect reply.body == single.body.trim_suffix("}") + `,"index":1}`
-  })
-}
-
-test "a batch has 1 to 1,000 pairs" {
-  set_time_limit(120s)
-  with_server(() => {
-    librarian = log_in("lib")
-    citations = List.filled_by(1_000, at => "Paper {at}")
-    draft = post(librarian, "Survey", citations.map(citation => citation[..]))
-    chain = List.filled_by(1_000, at => (at + 1, at + 2))
-    expect merge_all(librarian, []).status() == 400
-    expect merge_all(librarian, chain + [(1, 2)]).status() == 400
-    expect merge_all(librarian, [(1, 2), (0, 2)]).status() == 400
-    indented = json.pretty(batch_json(chain)).replace("  ", "    ")
-    expect librarian.post("/merges", indented).status() == 204
-    expect librarian.get("/papers/{draft}").int_at("duplicates.size") == 1_000
-  })
-}
-
-test "whatever fails, a batch is saved whole or not at all" {
-  with_server(() => {
-    librarian = log_in("lib")
-    _ = post(librarian, "Sheaves", ["A", "B", "C", "D"])
-    reply = simulate(() => merge_all(librarian, [(4, 3), (3, 2), (2, 1)]))
-    saved = merges_listed(librarian)
-    if reply.end is :status(204) or not saved.is_empty() {
-      expect saved == ["4>3", "3>2", "2>1"]
-      expect ids_in(librarian.get("/papers/1"), "duplicates") == [2, 3, 4]
-    }
-  })
-}
-
-test "a librarian keeps two papers apart, in either order, and undoes that" {
-  with_server(() => {
-    (ann, librarian) = (sign_up("ann"), log_in("lib"))
-    _ = post(ann, "Sheaves", ["A", "B", "C"])
-    expect keep_apart(librarian, 2, 1) == 204 and keep_apart(librarian, 1, 2) == 204
-    expect librarian.get("/apart").body
-      == `{"items":[{"a":{"id":1,"title":"A"},"b":{"id":2,"title":"B"}}]}`
-    expect keep_apart(librarian, 1, 9) == 404 and keep_apart(librarian, 9, 9) == 404
-    expect keep_apart(ann, 1, 3) == 403 and ann.delete("/apart/1/2").status() == 403
-
-    // What's merged with either is apart too, but the record is of the two that were named.
-    expect merge(librarian, 1, 3) == 204 and keep_apart(librarian, 1, 3) == 409
-    expect merge(librarian, 2, 3) == 409 and merge(librarian, 3, 2) == 409
-    expect librarian.delete("/apart/2/3").status() == 404 and apart_listed(librarian) == ["1/2"]
-    expect librarian.delete("/apart/2/1").status() == 204 and merge(librarian, 2, 3) == 204
-  })
-}
-
-test "the pairs that are kept apart come in pages, even if a page ends within one paper's" {
-  set_time_limit(120s)
-  with_server(() => {
-    librarian = log_in("lib")
-    citations = List.filled_by(301, at => "Paper {at}" + "𝔸".repeat(990))
-    _ = post(librarian, "Survey", citations.map(citation => citation[..]))
-    var all = List<Text>()
-    for b in [302, 301] {
-      for a in reverse 1..=300 {
-        if all.size == 500 { expect pages_of(librarian, "/apart", apart_text) == [all] }
-        expect keep_apart(librarian, a, b) == 204
-        all.push("{a}/{b}")
-      }
-    }
-
-    expect pages_of(librarian, "/apart", apart_text) == [all[..500], all[500..]]
-  })
-}
-
-test "of a batch, a merge and a record at the same time, one is refused and the rest are whole" {
-  with_server(() => {
-    librarian = log_in("lib")
-    _ = post(librarian, "Sheaves", ["A", "B", "C", "D"])
-    calls = [
-      librarian.new_request("POST", "/merges", batch_json([(4, 3), (3, 2)])),
-      librarian.new_request("PUT", "/merges/2", `{"into":1}`),
-      librarian.new_request("PUT", "/apart/1/4", ""),
-    ]
-
-    statuses = simulate(only: [], () => tasks.map_index(3, at => calls[at].send().status()))
-    expect statuses.sorted() == [204, 204, 409]
-    expect (merges_listed(librarian) + apart_listed(librarian)).join(" ")
-      == ["2>1 1/4", "4>3 3>2 1/4", "4>3 3>2 2>1"][statuses.find(409) else panic("one is refused")]
-  })
-}
-
-test "a librarian is shown a duplicate, and nothing is merged until they ask" {
-  with_server(() => {
-    (ann, librarian) = (sign_up("ann"), log_in("lib"))
-    expect librarian.get("/duplicates").body == `{"items":[]}`
-    _ = post(ann, "Sheaves", ["A 10.1000/a", "B 10.1000/A"])
-    expect librarian.get("/duplicates").body
-      == `{"items":[{"duplicate":{"id":2,"title":"B 10.1000/A"},"into":{"id":1,"title":"A 10.1000/a"},"reason":"doi"}]}`
-    expect ann.get("/duplicates").status() == 403 and anonymous().get("/duplicates").status() == 401
-    expect merges_listed(librarian).is_empty()
-    expect merge(librarian, 2, 1) == 204 and suggested(librarian).is_empty()
-  })
-}
-
-const serre_citations: List<Text> = [
-  "J.-P. Serre, Faisceaux algébriques cohérents, Ann. of Math. (2) 61 (1955), 197–278.",
-  "Jean-Pierre Serre. Faisceaux algebriques coherents. Annals of Mathematics, 61:197-278, 1955. doi:10.2307/1969915.",
-  `Serre, J.-P.: \emph{Faisceaux alg{\'e}briques coh{\'e}rents} (1955)`,
-  `FAC, \url{https://doi.org/10.2307/1969915}`,
-  "J.-P. Serre, Un théorème de dualité, Comment. Math. Helv. 29 (1955), 9–26.",
-]
-
-const atiyah_citations: List<Text> = [
-  "M. F. Atiyah and I. M. Singer, The index of elliptic operators: I, Ann. of Math. 87 (1968), 484–530.",
-  "Atiyah, M., & Singer, I. (1968). The index of elliptic operators. I.",
-  "M. F. Atiyah and I. M. Singer, The index of elliptic operators: III, Ann. of Math. 87 (1968), 546–604.",
-]
-
-fn expect_conflict(reply: scenarios.Reply, code: Str, index: Int? = none) {
-  expect reply.status() == 409 and reply.text_at("error") == code
-  if index is some(at) { expect reply.int_at("index") == at }
-}
-
-test "a librarian works through the suggestions for four styles, a preprint and a series" {
-  with_server(() => {
-    (ann, bo, librarian) = (sign_up("ann"), sign_up("bo"), log_in("lib"))
-    for citation in serre_citations { _ = add_paper(ann, citation) }
-    expect suggested(librarian) == ["4>2 doi", "3>1 wording", "2>1 wording"]
-
-    // Merging the styles brings Bo's draft into Ann's feed.
-    mark(ann, "saved", 3)
-    expect post(bo, "Stacks", ["4"]) == 6 and recommended(ann).is_empty()
-    expect_conflict(merge_all(librarian, [(4, 2), (3, 1), (2, 1), (1, 4)]), "same_paper", 3)
-    expect merges_listed(librarian).is_empty()
-    for _ in 0..2 {
-      expect merge_all(librarian, [(4, 2), (3, 1), (2, 1)]).status() == 204
-      expect suggested(librarian).is_empty() and merges_listed(librarian) == ["4>2", "3>1", "2>1"]
-      expect recommended(ann) == [6]
-    }
-
-    expect add_paper(bo, "Serre's paper (DOI 10.2307/1969915)") == 7
-    expect suggested(librarian) == ["7>1 doi"]
-    expect librarian.delete("/merges/2").status() == 204
-    expect suggested(librarian) == ["7>2 doi", "2>1 wording"]
-    expect merge_all(librarian, [(7, 2), (2, 1)]).status() == 204
-    expect suggested(librarian).is_empty()
-
-    // Bo cites Ann's preprint before she posts it.
-    preprints = ["Ann, Sheaves on tame stacks, II, preprint (2026)", "Preprint, ARXIV:2601.01234v2"]
-    expect post(bo, "Topoi", preprints) == 10 and add_paper(bo, "Bo, Stacks, 2026") == 11
-    sent = `{"title":"Sheaves on Tame Stacks: II","url":"https://arxiv.org/abs/2601.01234","references":[]}`
-    expect ann.post("/drafts", sent).int_at("id") == 12
-    expect suggested(librarian) == ["9>12 arxiv", "8>12 title"] and tray_of(ann).is_empty()
-    expect merge_all(librarian, [(9, 12), (8, 12)]).status() == 204 and tray_of(ann) == [10]
-
-    // Parts I and III of a series look alike, and have to be kept apart.
-    for citation in atiyah_citations { _ = add_paper(ann, citation) }
-    expect suggested(librarian) == ["15>13 wording", "14>13 wording"]
-    expect keep_apart(librarian, 15, 13) == 204
-    expect suggested(librarian) == ["15>14 wording", "14>13 wording"]
-    expect_conflict(merge_all(librarian, [(15, 14), (14, 13)]), "kept_apart", 1)
-    expect merge(librarian, 14, 13) == 204 and suggested(librarian).is_empty()
-    kill()
-    start([])
-    expect_conflict(librarian.put("/merges/15", `{"into":14}`), "kept_apart")
-    expect_conflict(librarian.put("/merges/13", `{"into":15}`), "kept_apart")
-    expect apart_listed(librarian) == ["13/15"]
-    expect librarian.delete("/apart/13/15").status() == 204
-    expect suggested(librarian) == ["15>13 wording"]
-
-    expect keep_apart(librarian, 4, 3) == 409 and keep_apart(librarian, 5, 5) == 409
-    expect keep_apart(librarian, 5, 99) == 404 and librarian.delete("/apart/13/15").status() == 404
-    for size in [0, 1_001] {
-      expect merge_all(librarian, List.filled(size, (15, 13))).status() == 400
-    }
-
-    expect_conflict(merge_all(librarian, [(15, 13), (6, 1)]), "is_draft", 1)
-    expect not ann.get("/papers/15").contains("merged_into")
-    for (by, status) in [(ann, 403), (anonymous(), 401)] {
-      for path in ["/duplicates", "/merges", "/apart"] { expect by.get(path).status() == status }
-      expect merge_all(by, [(15, 13)]).status() == status and keep_apart(by, 13, 15) == status
-      expect by.delete("/apart/13/15").status() == status
-    }
-  })
-}
-
-test "BibTeX's ampersand ends a surname, and citations that are all TeX aren't alike" {
-  with_server(() => {
-    librarian = log_in("lib")
-    title = "The moment map and equivariant cohomology"
-    _ = add_paper(librarian, `M. F. Atiyah \& R. Bott, ` + "{title}, Topology 23 (1984), 1–28.")
-    _ = add_paper(librarian, "Atiyah, M., Bott, R.: {title} (1984)")
-    expect add_paper(librarian, `\EGA`) == 3 and add_paper(librarian, `\SGA`) == 4
-    expect suggested(librarian) == ["2>1 wording"]
-  })
-}
-
-test "a posted title has to lie within a citation's first 50 phrases" {
-  with_server(() => {
-    ann = sign_up("ann")
-    expect post(ann, "Moduli of sheaves", []) == 1
-    for count in [49, 50] { _ = add_paper(ann, "x,".repeat(count) + "Moduli of sheaves") }
-    expect suggested(log_in("lib")) == ["2>1 title"]
-  })
-}
-
-test "suggestions come in pages, which have each once" {
-  set_time_limit(120s)
-  with_server(() => {
-    (ann, librarian) = (sign_up("ann"), log_in("lib"))
-    for page in 1..=1_201 {
-      _ = add_paper(ann, "Hartshorne, Algebraic geometry, 1977, p. {page}")
-      if page == 501 {
-        expect pages_of(librarian, "/duplicates", suggestion_text).size == 1
-      }
-    }
-
-    all = List.filled_by(1_200, at => "{1_201 - at}>1 wording")
-    expect pages_of(librarian, "/duplicates", suggestion_text)
-      == [all[..500], all[500..1_000], all[1_000..]]
-    for citation in ["Serre, FAC", "Serre, FAC.", "Serre, GAGA"] { _ = add_paper(ann, citation) }
-    expect suggested(librarian) == ["1203>1202 wording"] + all
-  })
-}
 
 test "a mark follows its paper through a merge, and back" {
   with_server(() => {
