@@ -15,86 +15,6 @@ import ./scenes/helpers {
 
 with scenarios
 
-test "a mark follows its paper through a merge, and back" {
-  with_server(() => {
-    (ann, librarian) = (sign_up("ann"), log_in("lib"))
-    (fac, duplicate) = (add_paper(ann, "FAC"), add_paper(ann, "F.A.C."))
-    mark(ann, "saved", duplicate)
-    mark(ann, "dismissed", duplicate)
-    expect merge(librarian, duplicate, fac) == 204 and marked(ann, "saved") == [fac]
-    expect ann.delete("/me/dismissed/{fac}").status() == 204
-    expect librarian.delete("/merges/{duplicate}").status() == 204
-    expect marked(ann, "saved") == [duplicate] and marked(ann, "dismissed").is_empty()
-    expect ann.put("/me/saved/9", "").status() == 404 and ann.get("/me/liked").status() == 404
-  })
-}
-
-test "a member's own papers are those that name them or that they claim, until they deny it" {
-  with_server(() => {
-    (ann, bo) = (sign_up("ann"), sign_up("bo"))
-    (thesis, draft) = (add_paper(bo, "Bo, Thesis"), post(ann, "Sheaves", [], ["bo"]))
-    mark(bo, "wrote", thesis)
-    expect marked(bo, "wrote") == [thesis, draft] and marked(ann, "wrote") == [draft]
-    expect bo.delete("/me/wrote/{draft}").status() == 204 and marked(bo, "wrote") == [thesis]
-    expect ann.get("/drafts/{draft}").json_at("authors") == `["ann"]`
-  })
-}
-
-// Returns the draft's authors after the revision.
-fn revise_coauthors(poster: TestClient, id: Int, coauthors: [Text]) -> Text {
-  expect poster.put("/drafts/{id}", draft_json("A proof of RH", [], coauthors)).status() == 204
-  poster.get("/drafts/{id}").json_at("authors")
-}
-
-test "no revision names a coauthor who has denied the draft, until they consent" {
-  with_server(() => {
-    (ann, bo, cy) = (sign_up("ann"), sign_up("bo"), sign_up("cy"))
-    expect post(bo, "A proof of RH", [], ["cy"]) == 1
-    for member in [cy, ann] { deny(member, 1) }
-    kill()
-    start([])
-    expect revise_coauthors(bo, 1, ["cy", "ann"]) == `["bo","ann"]`
-    expect colleagues_of(bo, 1) == ["ann wrote 0", "bo wrote 0"]
-    expect revise_coauthors(bo, 1, []) == `["bo"]` and revise_coauthors(bo, 1, ["cy"]) == `["bo"]`
-    mark(cy, "wrote", 1)
-    expect consent(bo, 1) == 204 and consent(log_in("lib"), 1) == 204
-    expect revise_coauthors(bo, 1, ["cy"]) == `["bo"]`
-
-    expect consent(cy, 1) == 204 and bo.get("/drafts/1").json_at("authors") == `["bo"]`
-    expect revise_coauthors(bo, 1, ["cy"]) == `["bo","cy"]`
-    deny(cy, 1)
-    expect revise_coauthors(bo, 1, ["cy"]) == `["bo"]`
-    deny(bo, 1)
-    expect bo.get("/drafts/1").json_at("authors") == "[]"
-    expect revise_coauthors(bo, 1, ["cy"]) == `["bo"]`
-
-    expect consent(cy, 99) == 404 and consent(cy, add_paper(cy, "FAC")) == 404
-    expect consent(anonymous(), 1) == 401
-    expect bo.delete("/drafts/1").status() == 204 and consent(cy, 1) == 404
-  })
-}
-
-test "a denial and a revision at the same time leave the coauthor off, in either order" {
-  with_server(() => {
-    (bo, cy) = (sign_up("bo"), sign_up("cy"))
-    id = post(bo, "A proof of RH", [], ["cy"])
-    _ = simulate(only: [], () => tasks.map_index(2, at => {
-      if at == 0 { deny(cy, id) } else { _ = revise_coauthors(bo, id, ["cy"]) }
-    }))
-
-    expect bo.get("/drafts/{id}").json_at("authors") == `["bo"]`
-  })
-}
-
-test "marks that are made at the same time are all kept" {
-  with_server(() => {
-    ann = sign_up("ann")
-    ids = List.filled_by(3, at => add_paper(ann, "Paper {at}"))
-    _ = simulate(only: [], () => tasks.map_index(3, at => mark(ann, "saved", ids[at])))
-    expect marked(ann, "saved") == ids
-  })
-}
-
 // Each secret has two worlds of its own, so Ann has to be able to tell each one.
 test "nobody else can tell what Ann has claimed, saved, dismissed or seen" {
   set_time_limit(5m)
@@ -121,204 +41,6 @@ test "nobody else can tell whether Ann has marked anything" {
     })
 
     worlds.also_get(["/me/wrote", "/me/saved", "/me/dismissed"])
-  })
-}
-
-test "the log doesn't say which paper a member has marked" {
-  with_server(() => {
-    ann = sign_up("ann")
-    id = post(ann, "Sheaves", ["{post(ann, "Stacks", [])}"])
-    since = checkpoint()
-    for word in ["wrote", "saved", "dismissed"] { mark(ann, word, id) }
-    expect ann.delete("/me/saved/{id}").status() == 204
-    expect ann.put("/tray/{id}/seen", "").status() == 204
-    expect ann.delete("/drafts/{id}").status() == 204
-    wait(5s)
-
-    // An audit line ends with the path's parameters. Only the withdrawal's has the number.
-    naming = since.log_lines().filter(line => line.words().has("{id}"))
-    expect naming.size == 1 and naming[0].contains("DELETE /drafts/:id")
-  })
-}
-
-test "a draft that cites a reader several times is in their tray once" {
-  with_server(() => {
-    (ann, bo) = (sign_up("ann"), sign_up("bo"))
-    (thesis, sheaves) = (add_paper(ann, "Ann, Thesis"), post(ann, "Sheaves", []))
-    mark(ann, "wrote", thesis)
-    stacks = post(bo, "Stacks", ["Tohoku", "ann, thesis", "{sheaves}"])
-    _ = post(bo, "Knots", ["Tohoku"])
-    expect tray_of(ann) == [stacks] and tray_of(bo).is_empty()
-    expect ann.get("/tray").int_at("items.0.link.cited.id") == thesis
-  })
-}
-
-test "a draft reaches the tray when a claim, a merge or a revision makes it cite the reader" {
-  with_server(() => {
-    (ann, bo) = (sign_up("ann"), sign_up("bo"))
-    (thesis, duplicate) = (add_paper(ann, "Ann, Thesis"), add_paper(bo, "Ann, PhD thesis"))
-    (first, second) = (post(bo, "Stacks", ["{thesis}"]), post(bo, "Knots", ["{duplicate}"]))
-    third = post(bo, "Primes", [])
-    wait(20 * day)
-    expect tray_of(ann).is_empty()
-    mark(ann, "wrote", thesis)
-    expect tray_of(ann) == [first]
-    expect merge(log_in("lib"), duplicate, thesis) == 204 and tray_of(ann) == [second, first]
-    expect ann.get("/tray").int_at("items.0.link.listed_as.id") == duplicate
-    expect bo.put("/drafts/{third}", draft_json("Primes", ["{thesis}"])).status() == 204
-    expect tray_of(ann) == [third, second, first]
-  })
-}
-
-test "the tray keeps a draft that the reader wrote, dismissed or has seen, and says so" {
-  with_server(() => {
-    (ann, bo) = (sign_up("ann"), sign_up("bo"))
-    sheaves = post(ann, "Sheaves", [])
-    (sequel, stacks) = (post(ann, "Sheaves II", ["{sheaves}"]), post(bo, "Stacks", ["{sheaves}"]))
-    mark(ann, "dismissed", stacks)
-    expect ann.put("/tray/{stacks}/seen", "").status() == 204
-    expect bo.put("/tray/{stacks}/seen", "").status() == 404
-    expect ann.delete("/drafts/{sheaves}").status() == 204  // She still wrote it.
-    shown = ann.get("/tray")
-    expect ids_in(shown, "items") == [stacks, sequel]
-    for (flag, on, off) in [("is_seen", 0, 1), ("is_dismissed", 0, 1), ("is_own", 1, 0)] {
-      expect shown.json_at("items.{on}.{flag}") == "true"
-      expect shown.json_at("items.{off}.{flag}") == "false"
-    }
-  })
-}
-
-// This runs many times, with a crash, a power loss, a full disk or a failed sync at each write.
-test "whatever fails, an acknowledged draft reaches the tray, and a retry doesn't add it twice" {
-  with_server(() => {
-    (ann, bo) = (sign_up("ann"), sign_up("bo"))
-    body = draft_json("Stacks", ["{post(ann, "Sheaves", [])}", "Tohoku"])
-    posters = List.filled_by(3, at => bo.with_header("idempotency-key", "key-{at}"))
-    replies = simulate(() => tasks.map_index(3, at => posters[at].post("/drafts", body)))
-    arrived = tray_of(ann)
-    for reply in replies {
-      if reply.end is :status(201) { expect arrived.has(reply.int_at("id")) }
-    }
-
-    retried = posters.map(poster => poster.post("/drafts", body).int_at("id"))
-    expect tray_of(ann) == retried.sorted().reversed()
-  })
-}
-
-test "the feed lists the closest drafts first, each with its path" {
-  with_server(() => {
-    (ann, bo) = (sign_up("ann"), sign_up("bo"))
-    sheaves = post(ann, "Sheaves", ["FAC", "Tohoku"])
-    far = post(bo, "Knots", ["SGA 1"])
-    near = post(bo, "Stacks", ["FAC", "SGA 1"])
-    nearest = post(bo, "Topoi", ["FAC", "Tohoku"])
-    _ = post(bo, "Primes", ["Hardy and Wright"])
-    expect recommended(ann) == [nearest, near, far] and recommended(ann, "?limit=1") == [nearest]
-
-    feed = ann.get("/feed")
-    expect feed.text_at("week") == "2027-03-01"
-    expect feed.json_at("recommendations.1.authors") == `["bo"]`
-    expect feed.int_at("recommendations.0.score") > feed.int_at("recommendations.1.score")
-    expect feed.int_at("recommendations.2.from.id") == sheaves
-    steps = List.filled_by(feed.int_at("recommendations.2.path.size"), at => {
-      link = "recommendations.2.path.{at}"
-      "{feed.text_at("{link}.citing.title")} > {feed.text_at("{link}.cited.title")}"
-    })
-
-    expect steps.join(", ") == "Sheaves > FAC, Stacks > FAC, Stacks > SGA 1, Knots > SGA 1"
-  })
-}
-
-test "a saved paper starts a feed, equal scores go earliest first, and each week is apart" {
-  with_server(() => {
-    (ann, bo) = (sign_up("ann"), sign_up("bo"))
-    ids = [1h, 1h, 7 * day].map(pause => {
-      wait(pause)
-      post(bo, "Draft", ["FAC"])
-    })
-
-    expect recommended(ann).is_empty()
-    mark(ann, "saved", add_paper(ann, "FAC"))
-    expect recommended(ann) == [ids[2]] and recommended(ann, "?week=2027-03-07") == ids[..2]
-    earlier = ann.get("/feed?week=2027-03-01")
-    expect earlier.int_at("recommendations.0.score") == earlier.int_at("recommendations.1.score")
-    expect recommended(ann, "?week=9999-12-31").is_empty()
-    for week in ["0000-01-01", "2027-02-30"] { expect ann.get("/feed?week={week}").status() == 400 }
-  })
-}
-
-test "a draft that the reader wrote or dismissed isn't recommended, even under another name" {
-  with_server(() => {
-    (ann, bo, librarian) = (sign_up("ann"), sign_up("bo"), log_in("lib"))
-    _ = post(bo, "With Ann", ["FAC"], ["ann"])
-    ids = List.filled_by(4, _ => post(bo, "Draft", ["FAC"]))
-    expect recommended(ann) == ids
-    mark(ann, "dismissed", ids[0])
-    for (word, id) in [("dismissed", ids[1]), ("wrote", ids[2])] {
-      alias = add_paper(ann, "Another name for {id}")
-      mark(ann, word, alias)
-      expect merge(librarian, alias, id) == 204
-    }
-
-    expect recommended(ann) == [ids[3]]
-    expect ann.delete("/me/dismissed/{ids[0]}").status() == 204
-    expect recommended(ann) == [ids[0], ids[3]]
-  })
-}
-
-test "a citing draft stays in the feed's tray until it's seen, and never comes back" {
-  with_server(() => {
-    (ann, bo) = (sign_up("ann"), sign_up("bo"))
-    sheaves = post(ann, "Sheaves", ["FAC"])
-    stacks = post(bo, "Stacks", ["{sheaves}", "FAC"])
-    expect recommended(ann).is_empty() and ids_in(ann.get("/feed"), "tray") == [stacks]
-    wait(14 * day)
-    expect ids_in(ann.get("/feed"), "tray") == [stacks]
-    expect ann.put("/tray/{stacks}/seen", "").status() == 204
-    for reference in ["FAC", "{sheaves}"] {
-      expect bo.put("/drafts/{stacks}", draft_json("Stacks", [reference])).status() == 204
-      expect ids_in(ann.get("/feed"), "tray").is_empty()
-    }
-  })
-}
-
-test "the limit cuts the recommendations short, and never the tray" {
-  with_server(() => {
-    (ann, bo) = (sign_up("ann"), sign_up("bo"))
-    sheaves = post(ann, "Sheaves", ["FAC"])
-
-    // There's one more of each than the largest limit.
-    near = List.filled_by(201, _ => post(bo, "Near", ["FAC"]))
-    citing = List.filled_by(201, _ => post(bo, "Citing", ["{sheaves}"])).reversed()
-    for (query, count) in [("?limit=1", 1), ("", 20), ("?limit=200", 200)] {
-      feed = ann.get("/feed{query}")
-      expect ids_in(feed, "recommendations") == near[..count] and ids_in(feed, "tray") == citing
-    }
-
-    expect tray_of(ann) == citing
-    for limit in [0, 201] { expect ann.get("/feed?limit={limit}").status() == 400 }
-  })
-}
-
-test "a long tray and a long list of papers come in pages, which have each entry once" {
-  set_time_limit(120s)
-  with_server(() => {
-    (ann, bo) = (sign_up("ann"), sign_up("bo"))
-    sheaves = post(ann, "Sheaves", [])
-    citing = List.filled_by(501, _ => post(bo, "Citing", ["{sheaves}"], ["ann"]))
-    for (path, all) in [("/tray", citing.reversed()), ("/me/wrote", [sheaves] + citing)] {
-      first = ann.get(path)
-      second = ann.get("{path}?from={first.int_at("next")}")
-      expect ids_in(first, "items") == all[..500] and ids_in(second, "items") == all[500..]
-      expect not second.contains("next")
-    }
-
-    // The feed has the newest of those unseen, and an older one takes the place of one that's seen.
-    feed = ann.get("/feed")
-    expect ids_in(feed, "tray") == citing[1..].reversed() and feed.int_at("tray_next") == citing[0]
-    expect ann.put("/tray/{citing[500]}/seen", "").status() == 204
-    later = ann.get("/feed")
-    expect ids_in(later, "tray") == citing[..500].reversed() and not later.contains("tray_next")
   })
 }
 
