@@ -142,3 +142,26 @@ test "a member who leaves loses their marks and their name, and nobody inherits 
     expect namesake.delete("/drafts/{stacks}").status() == 403
   })
 }
+
+test "leaving ignores its query, so the member's drafts stay" {
+  with_server(() => {
+    (ann, bo) = (sign_up("ann"), sign_up("bo"))
+    expect post(bo, "Stacks", []) == 1
+    expect bo.delete("/me?drafts=withdraw").status() == 204
+    expect ann.get("/drafts/1").json_at("authors") == "[]"
+  })
+}
+
+test "after ten wrong old passwords, a change has to wait 30 s, and a login doesn't" {
+  with_server(() => {
+    bo = sign_up("bo")
+    for _ in 0..10 {
+      expect change_password(bo, "not his password", "another long password").status() == 403
+    }
+
+    expect change_password(bo, "bo password", "another long password").status() == 429
+    expect login_reply("bo").status() == 200
+    wait(31s)
+    expect change_password(bo, "bo password", "another long password").status() == 200
+  })
+}

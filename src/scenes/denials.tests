@@ -2,7 +2,8 @@
 import tasks
 import server/scenarios { TestClient, anonymous, kill, start }
 import ./helpers {
-  add_paper, colleagues_of, consent, deny, draft_json, log_in, mark, post, sign_up, with_server,
+  add_paper, colleagues_of, consent, deny, draft_json, log_in, mark, merge, post, sign_up,
+  suggested, with_server,
 }
 
 with scenarios
@@ -50,5 +51,22 @@ test "a denial and a revision at the same time leave the coauthor off, in either
     }))
 
     expect bo.get("/drafts/{id}").json_at("authors") == `["bo"]`
+  })
+}
+
+test "a denial doesn't follow a draft that's posted again, unless it's made after they're merged" {
+  with_server(() => {
+    (bo, cy, librarian) = (sign_up("bo"), sign_up("cy"), log_in("lib"))
+    expect post(bo, "Moduli of sheaves", [], ["cy"]) == 1
+    deny(cy, 1)
+    expect bo.delete("/drafts/1").status() == 204
+    expect post(bo, "Moduli of sheaves", [], ["cy"]) == 2
+    expect bo.get("/drafts/2").json_at("authors") == `["bo","cy"]`
+    expect suggested(librarian) == ["1>2 title"] and merge(librarian, 1, 2) == 204
+    expect revise_coauthors(bo, 2, ["cy"]) == `["bo","cy"]`
+
+    deny(cy, 1)
+    expect bo.get("/drafts/2").json_at("authors") == `["bo"]`
+    expect revise_coauthors(bo, 2, ["cy"]) == `["bo"]`
   })
 }

@@ -2,7 +2,9 @@
 import random
 import tasks
 import server/scenarios { TestClient, as_user, kill, start }
-import ./helpers { change_password, log_in, login_reply, member_names, post, sign_up, with_server }
+import ./helpers {
+  change_password, invite, join, log_in, login_reply, member_names, post, sign_up, with_server,
+}
 
 with scenarios
 
@@ -92,5 +94,22 @@ test "of two librarians who remove each other at the same time, the later one st
     ]
     replies = simulate(only: [], () => tasks.map_index(2, at => calls[at].send()))
     expect replies[1].status() == 204 and member_names(second.get("/members")) == ["di"]
+  })
+}
+
+test "a restart with a member's name doesn't make them a librarian" {
+  with_server(() => {
+    ann = sign_up("ann")
+    start(["LIBRARIAN_NAME=ann"])
+    for session in [ann, log_in("ann")] { expect session.get("/members").status() == 403 }
+  })
+}
+
+test "a removed librarian's invitation still works" {
+  with_server(() => {
+    code = invite("di")
+    start(["LIBRARIAN_NAME=lib2"])
+    expect log_in("lib2", "lib password").delete("/members/lib").status() == 204
+    expect join("di", code).status() == 200
   })
 }

@@ -2,8 +2,8 @@
 import tasks
 import server/scenarios { anonymous, start, wait }
 import ./helpers {
-  add_paper, draft_json, invite, join, log_in, login_reply, mark, marked, member_names, post,
-  recommended, send_invitation, sign_up, tray_of, with_server,
+  add_paper, colleagues_of, draft_json, invite, join, log_in, login_reply, mark, marked,
+  member_names, merge, post, recommended, send_invitation, sign_up, tray_of, with_server,
 }
 
 with scenarios
@@ -224,5 +224,20 @@ test "whatever fails, a member's account, drafts and marks all go, or all stay" 
     }
 
     expect scenarios.stored_rows("shelves").is_empty() == is_removed
+  })
+}
+
+test "a member who is invited again gets their citations back by posting their draft again" {
+  with_server(() => {
+    (locked_out, bo, librarian) = (sign_up("ann"), sign_up("bo"), log_in("lib"))
+    expect post(locked_out, "Sheaves", []) == 1 and post(bo, "Stacks", ["1"]) == 2
+    expect librarian.delete("/members/ann").status() == 204
+    ann = sign_up("ann")
+    expect tray_of(ann).is_empty()
+    expect ann.put("/drafts/1", draft_json("Sheaves", [])).status() == 403
+
+    expect librarian.delete("/drafts/1").status() == 204 and post(ann, "Sheaves", []) == 3
+    expect merge(librarian, 1, 3) == 204 and tray_of(ann) == [2]
+    expect colleagues_of(ann, 1) == ["ann wrote 0", "bo 1, 2"]
   })
 }

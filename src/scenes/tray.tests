@@ -2,8 +2,8 @@
 import tasks
 import server/scenarios { day, wait }
 import ./helpers {
-  add_paper, draft_json, ids_in, log_in, mark, merge, post, recommended, sign_up, tray_of,
-  with_server,
+  add_paper, draft_json, ids_in, log_in, mark, merge, post, recommended, sign_up, suggested,
+  tray_of, with_server,
 }
 
 with scenarios
@@ -107,5 +107,22 @@ test "a long tray and a long list of papers come in pages, which have each entry
     expect ann.put("/tray/{citing[500]}/seen", "").status() == 204
     later = ann.get("/feed")
     expect ids_in(later, "tray") == citing[..500].reversed() and not later.contains("tray_next")
+  })
+}
+
+test "a paper that two coauthors each post is in the tray twice, until one is withdrawn" {
+  with_server(() => {
+    (ann, bo, cy, librarian) = (sign_up("ann"), sign_up("bo"), sign_up("cy"), log_in("lib"))
+    expect post(ann, "Sheaves", []) == 1
+    expect post(bo, "Moduli of stacks", ["1"]) == 2 and post(cy, "Moduli of stacks", ["1"]) == 3
+    expect tray_of(ann) == [3, 2] and suggested(librarian).is_empty()
+    expect ann.put("/tray/3/seen", "").status() == 204
+    mark(ann, "dismissed", 3)
+
+    expect cy.delete("/drafts/3").status() == 204 and suggested(librarian) == ["3>2 title"]
+    expect merge(librarian, 3, 2) == 204 and tray_of(ann) == [2]
+    shown = ann.get("/tray")
+    expect shown.json_at("items.0.is_dismissed") == "true"
+    expect shown.json_at("items.0.is_seen") == "false"
   })
 }
