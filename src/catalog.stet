@@ -1,5 +1,5 @@
 // The institute's catalog, which every member may read: each paper that anyone has mentioned.
-part proofs/catalog
+part catalog/chains, catalog/merges, proofs/catalog
 
 import json { Json }
 import unicode
@@ -131,34 +131,6 @@ pub Catalog is store.Tables { may edit }
 
 pub fn Catalog.new() -> Catalog { Catalog {} }
 
-type Merges = store.Table<PaperId, Merge, store.InMemory, MergeIndexes>
-
-// Whether following `into` from `id` stops at `end`, within that many steps.
-spec fn ends_within(merges: Merges, id: PaperId, end: PaperId, steps: Int) -> Bool {
-  decreases max(steps, 0)
-
-  merge = merges.row(id) else return id == end
-  steps > 0 and ends_within(merges, merge.into, end, steps - 1)
-}
-
-spec data Steps { count: Int }
-
-spec fn chain_ends_at(merges: Merges, id: PaperId, end: PaperId) -> Bool {
-  any steps: Steps {
-    steps.count >= 0 and ends_within(merges, id, end, steps.count)
-  }
-}
-
-// Whether the librarian has named the same paper for each duplicate in both.
-spec fn has_same_links(was: Merges, now: Merges) -> Bool {
-  every id: PaperId { now.row(id)?.into == was.row(id)?.into }
-}
-
-// Whether every chain of merges has an end, and `canonical` gives it.
-pub spec fn Catalog.follows_merges(self) -> Bool {
-  every id: PaperId { chain_ends_at(@merges, id, @canonical(id)) }
-}
-
 // Whether no two papers that are kept apart have become one.
 pub spec fn Catalog.keeps_pairs_apart(self) -> Bool {
   every pair: (PaperId, PaperId) {
@@ -172,18 +144,6 @@ pub spec fn Catalog.has_apart_ends(self, one: PaperId, other: PaperId) -> Bool {
   any pair: (PaperId, PaperId) {
     @apart.row(pair) is not none and @canonical(pair.0) == one and @canonical(pair.1) == other
   }
-}
-
-// Any reference that isn't merged yet can be merged into any other paper, unless they're kept
-// apart.
-pub spec fn Catalog.allows_merge(self, duplicate: PaperId, into: PaperId) -> Bool {
-  @papers.row(duplicate) is not none
-    and @papers.row(into) is not none
-    and @drafts.row(duplicate) is none
-    and @merges.row(duplicate) is none
-    and @canonical(into) != duplicate
-    and not @has_apart_ends(duplicate, @canonical(into))
-    and not @has_apart_ends(@canonical(into), duplicate)
 }
 
 // What State.rules proves of the stored catalog, and the feed and the tray rely on.
@@ -204,16 +164,6 @@ pub spec fn Catalog.has_valid_rows(self) -> Bool {
 }
 
 pub proof fn new_catalog_is_valid() { claim Catalog {}.is_valid() }
-
-// A duplicate is the same paper as the one that the librarian named, and any other is itself.
-pub proof fn merged_papers_are_one(catalog: Catalog, id: PaperId) {
-  require catalog.follows_merges()
-  claim catalog.canonical(id)
-    == if catalog.merges.row(id) is some(merge) { catalog.canonical(merge.into) } else { id }
-  claim catalog.merges.row(catalog.canonical(id)) is none
-
-  chain_has_one_end(catalog.merges, id, catalog.canonical(id), catalog.canonical(id))
-}
 
 // Whether this is `earlier` with some papers added by `member`, and nothing else changed.
 pub spec fn Catalog.only_adds_papers_to(self, earlier: Catalog, member: Str) -> Bool {
@@ -336,13 +286,6 @@ pub fn Catalog.spelling(self, id: PaperId, paper: Paper) -> Text {
   if pieces.is_empty() { unicode.fold_simple(paper.title) } else { pieces.join("") }
 }
 
-// The paper that stands for `id` and all of its duplicates.
-pub fn Catalog.canonical(self, id: PaperId) -> PaperId { @merges.get(id)?.canonical else id }
-
-pub fn Catalog.duplicates_of(self, id: PaperId) -> List<PaperId> {
-  @merges.all_with_key(it => it.canonical, id).keys()
-}
-
 pub spec fn Catalog.names_author(self, id: PaperId, member: Str) -> Bool {
   @papers.row(id) is some(paper) and paper.authors.has(member)
 }
@@ -390,25 +333,6 @@ pub fn Catalog.remove_author(edit self, id: PaperId, member: Str) {
 pub fn Catalog.has_denied(self, id: PaperId, member: Str) -> Bool { @denials.has((id, member)) }
 
 pub fn Catalog.consent(edit self, id: PaperId, member: Str) { @denials.remove((id, member)) }
-
-pub type MergeRefusal = unknown_paper | is_draft | already_merged | same_paper | kept_apart
-
-pub fn Catalog.merge(edit self, duplicate: PaperId, into: PaperId) {
-  claim if (old self).is_valid() { @is_valid() }
-  claim identical(self, Catalog { ..old self, merges: @merges })
-  claim every id: PaperId {
-    @merges.row(id)?.into
-      == if succeeds and id == duplicate { some(into) } else { (old @merges).row(id)?.into }
-  }
-
-  claim if (old @merges).row(duplicate) is none {
-    succeeds == (old self).allows_merge(duplicate, into)
-  }
-
-  var batch = Batch(self)
-  @link(edit batch, duplicate, into)
-  @finish(batch)
-}
 
 pub data Pair is Json { duplicate: PaperId, into: PaperId }
 pub data BatchRefusal { index: Size, reason: MergeRefusal }
@@ -552,45 +476,6 @@ fn Catalog.finish(edit self, batch: Batch) {
   }
 }
 
-// What was merged into `duplicate` goes with it. Returns false if it wasn't merged.
-pub fn Catalog.unmerge(edit self, duplicate: PaperId) -> Bool {
-  claim if (old self).is_valid() { @is_valid() }
-  claim identical(self, Catalog { ..old self, merges: @merges })
-  claim result == ((old @merges).row(duplicate) is not none)
-  claim every id: PaperId {
-    @merges.row(id)?.into == if id == duplicate { none } else { (old @merges).row(id)?.into }
-  }
-
-  merge = @merges.get(duplicate) else return false
-  @merges.remove(duplicate)
-  prove if (old self).follows_merges() { @is_stale_only_at([merge.canonical]) } by {
-    other_chains_stay(old @merges, @merges, duplicate, merge.canonical)
-  }
-
-  @refresh_duplicates_of([merge.canonical])
-  prove if (old self).is_valid() { @keeps_pairs_apart() } by {
-    prove every id: PaperId {
-      (old self).canonical(@canonical(id)) == (old self).canonical(id)
-    } by {
-      more_links_go_on(
-        @merges,
-        old @merges,
-        id,
-        @canonical(id),
-        (old self).canonical(@canonical(id)),
-      )
-      chain_has_one_end(
-        old @merges,
-        id,
-        (old self).canonical(id),
-        (old self).canonical(@canonical(id)),
-      )
-    }
-  }
-
-  true
-}
-
 pub fn Catalog.keep_apart(edit self, one: PaperId, other: PaperId) {
   claim succeeds
     == (@papers.has(one) and @papers.has(other) and @canonical(one) != @canonical(other))
@@ -631,85 +516,4 @@ pub fn Catalog.ends_kept_apart(self) -> List<(PaperId, PaperId)> {
   }
 
   @apart.all().keys().map(pair => (@canonical(pair.0), @canonical(pair.1)))
-}
-
-// Whether each duplicate has the end of its chain, apart from those that have one of `formers`.
-spec fn Catalog.is_stale_only_at(self, formers: [PaperId]) -> Bool {
-  every id: PaperId {
-    if @merges.row(id) is some(merge) and not formers.has(merge.canonical) {
-      chain_ends_at(@merges, id, merge.canonical)
-    }
-  }
-}
-
-// Follows the chain again for each paper whose chain used to end at one of `formers`.
-fn Catalog.refresh_duplicates_of(edit self, formers: [PaperId]) {
-  claim if (old self).is_stale_only_at(formers) { @follows_merges() }
-  claim has_same_links(old @merges, @merges)
-  claim identical(self, Catalog { ..old self, merges: @merges })
-
-  stale = formers.flat_map(former => @duplicates_of(former))
-  var known = Map<PaperId, PaperId>()
-  for at, id in stale {
-    invariant has_same_links(old @merges, @merges)
-    invariant are_ends(known, old @merges)
-    invariant every other: PaperId {
-      if @merges.row(other) is some(merge) {
-        if stale[..at].has(other) {
-          chain_ends_at(old @merges, other, merge.canonical)
-        } else {
-          (old @merges).row(other) == merge
-        }
-      }
-    }
-
-    proof same_links_same_ends(old @merges, @merges)
-    last = @end_of_chain(id, edit known)
-    _ = @merges.update(id, merge => { merge.canonical = last })
-  }
-
-  proof same_links_same_ends(old @merges, @merges)
-  prove every id: PaperId {
-    if @merges.row(id) is none { chain_ends_at(@merges, id, id) }
-  }
-}
-
-spec fn are_ends(known: Map<PaperId, PaperId>, merges: Merges) -> Bool {
-  every id: PaperId {
-    if known.get(id) is some(end) { chain_ends_at(merges, id, end) }
-  }
-}
-
-// `known` has the ends that have been found, so that a long chain is only followed once.
-fn Catalog.end_of_chain(self, id: PaperId, edit known: Map<PaperId, PaperId>) -> PaperId {
-  claim if are_ends(old known, @merges) {
-    chain_ends_at(@merges, id, result) and are_ends(known, @merges)
-  }
-
-  var last = id, passed = List<PaperId>()
-  while @merges.get(last) is some(next) {
-    invariant last == id or passed.has(id)
-    invariant if are_ends(known, @merges) {
-      every paper in passed, end: PaperId {
-        if chain_ends_at(@merges, last, end) { chain_ends_at(@merges, paper, end) }
-      }
-    }
-
-    following = known.get(last) else next.into
-    prove every end: PaperId {
-      if are_ends(known, @merges) and chain_ends_at(@merges, following, end) {
-        chain_ends_at(@merges, last, end)
-      }
-    } by {
-      chain_step(@merges, last, end)
-      chain_has_one_end(@merges, last, following, following)
-    }
-
-    passed.push(last)
-    last = following
-  }
-
-  for paper in passed { known[paper] = last }
-
-  last
 }
