@@ -1,5 +1,5 @@
 // The institute's catalog, which every member may read: each paper that anyone has mentioned.
-part catalog/chains, catalog/merges, proofs/catalog
+part catalog/apart, catalog/batches, catalog/chains, catalog/merges, proofs/catalog
 
 import json { Json }
 import unicode
@@ -130,21 +130,6 @@ pub type Catalog {
 pub Catalog is store.Tables { may edit }
 
 pub fn Catalog.new() -> Catalog { Catalog {} }
-
-// Whether no two papers that are kept apart have become one.
-pub spec fn Catalog.keeps_pairs_apart(self) -> Bool {
-  every pair: (PaperId, PaperId) {
-    if @apart.row(pair) is not none { @canonical(pair.0) != @canonical(pair.1) }
-  }
-}
-
-// Whether a pair that's kept apart has its first paper merged with `one`, and its second with
-// `other`.
-pub spec fn Catalog.has_apart_ends(self, one: PaperId, other: PaperId) -> Bool {
-  any pair: (PaperId, PaperId) {
-    @apart.row(pair) is not none and @canonical(pair.0) == one and @canonical(pair.1) == other
-  }
-}
 
 // What State.rules proves of the stored catalog, and the feed and the tray rely on.
 pub spec fn Catalog.is_valid(self) -> Bool {
@@ -333,187 +318,3 @@ pub fn Catalog.remove_author(edit self, id: PaperId, member: Str) {
 pub fn Catalog.has_denied(self, id: PaperId, member: Str) -> Bool { @denials.has((id, member)) }
 
 pub fn Catalog.consent(edit self, id: PaperId, member: Str) { @denials.remove((id, member)) }
-
-pub data Pair is Json { duplicate: PaperId, into: PaperId }
-pub data BatchRefusal { index: Size, reason: MergeRefusal }
-
-// Whether each pair is linked as it was named, and no other link has changed.
-spec fn makes_links(pairs: [Pair], was: Merges, now: Merges) -> Bool {
-  (every pair in pairs { now.row(pair.duplicate)?.into == pair.into }) and every id: PaperId {
-    now.row(id)?.into == was.row(id)?.into
-      or (was.row(id) is none and any pair in pairs { pair.duplicate == id })
-  }
-}
-
-// Merges each pair in order, or none if one is refused.
-pub fn Catalog.merge_all(edit self, pairs: [Pair]) {
-  claim if (old self).is_valid() { @is_valid() }
-  claim identical(self, Catalog { ..old self, merges: @merges })
-  claim if succeeds { makes_links(pairs, old @merges, @merges) } else { identical(self, old self) }
-
-  earlier = copy @merges
-  var batch = Batch(self)
-  for index, pair in pairs {
-    invariant makes_links(pairs[..index], old @merges, @merges)
-    invariant if (old self).is_valid() { batch.describes(self) }
-
-    @link(edit batch, pair.duplicate, pair.into) catch reason {
-      @merges = earlier
-      fail BatchRefusal { index, reason }
-    }
-  }
-
-  @finish(batch)
-}
-
-// The merges whose links are stored, but that `canonical` doesn't follow yet. It's brought up to
-// date once, or a chain of 1,000 merges would rewrite each of a paper's duplicates 1,000 times.
-type Batch {
-  // Where the chain now ends for each paper that the batch has merged.
-  ends: Map<PaperId, PaperId> = Map(),
-
-  // Where the chains now end for each pair that's kept apart.
-  apart: List<(PaperId, PaperId)>,
-}
-
-// Whether the catalog is valid, if the batch's ends are read in place of the stored ones.
-spec fn Batch.describes(self, catalog: Catalog) -> Bool {
-  catalog.has_valid_rows()
-    and (every id: PaperId { chain_ends_at(catalog.merges, id, @end_of(catalog, id)) })
-    and (every id: PaperId {
-      if @ends.has(id) { catalog.merges.row(id) is not none }
-    })
-    and every pair: (PaperId, PaperId) {
-      if catalog.apart.row(pair) is not none {
-        (one, other) = (@end_of(catalog, pair.0), @end_of(catalog, pair.1))
-        one != other and @apart.has((one, other))
-      }
-    }
-}
-
-fn Batch.new(catalog: Catalog) -> Batch {
-  claim if catalog.is_valid() { result.describes(catalog) }
-
-  Batch { apart: catalog.ends_kept_apart() }
-}
-
-fn Batch.end_of(self, catalog: Catalog, id: PaperId) -> PaperId {
-  stored = catalog.canonical(id)
-  @ends.get(stored) else stored
-}
-
-// Where a chain that ended at `end` does once `duplicate` is merged.
-spec fn moved(end: PaperId, duplicate: PaperId, canonical: PaperId) -> PaperId {
-  if end == duplicate { canonical } else { end }
-}
-
-fn Batch.add(edit self, duplicate: PaperId, canonical: PaperId) {
-  claim every id: PaperId {
-    @ends.get(id)
-      == if id == duplicate {
-        some(canonical)
-      } else if (old @ends).get(id) is some(end) {
-        some(moved(end, duplicate, canonical))
-      } else {
-        none
-      }
-  }
-
-  claim every pair in old @apart {
-    @apart.has((moved(pair.0, duplicate, canonical), moved(pair.1, duplicate, canonical)))
-  }
-
-  for _, edit end in @ends {
-    if end == duplicate { end = canonical }
-  }
-
-  @ends[duplicate] = canonical
-  for edit pair in @apart {
-    if pair.0 == duplicate { pair.0 = canonical }
-    if pair.1 == duplicate { pair.1 = canonical }
-  }
-}
-
-fn Catalog.link(edit self, edit batch: Batch, duplicate: PaperId, into: PaperId) {
-  claim if (old batch).describes(old self) { batch.describes(self) }
-  claim identical(self, Catalog { ..old self, merges: @merges })
-  claim if fails { identical(self, old self) }
-
-  if not @papers.has(duplicate) or not @papers.has(into) { fail MergeRefusal.unknown_paper }
-  if @drafts.has(duplicate) { fail MergeRefusal.is_draft }
-  if @merges.get(duplicate) is some(earlier) {
-    if earlier.into == into { return }
-    fail MergeRefusal.already_merged
-  }
-
-  canonical = batch.end_of(self, into)
-  if canonical == duplicate { fail MergeRefusal.same_paper }
-  if batch.apart.has((duplicate, canonical)) or batch.apart.has((canonical, duplicate)) {
-    fail MergeRefusal.kept_apart
-  }
-
-  @merges.insert(duplicate, Merge { into, canonical })
-  batch.add(duplicate, canonical)
-  prove if (old batch).describes(old self) { batch.describes(self) } by {
-    chain_has_one_end(old @merges, into, canonical, canonical)
-    link_moves_ends(old @merges, @merges, duplicate, into, canonical)
-    prove every id: PaperId {
-      batch.end_of(self, id) == moved((old batch).end_of(old self, id), duplicate, canonical)
-    }
-  }
-}
-
-fn Catalog.finish(edit self, batch: Batch) {
-  claim if batch.describes(old self) { @is_valid() }
-  claim has_same_links(old @merges, @merges)
-  claim identical(self, Catalog { ..old self, merges: @merges })
-
-  @refresh_duplicates_of(batch.ends.keys())
-  prove if batch.describes(old self) { @keeps_pairs_apart() } by {
-    prove every id: PaperId { @canonical(id) == batch.end_of(old self, id) } by {
-      chain_has_one_end(@merges, id, @canonical(id), batch.end_of(old self, id))
-    }
-  }
-}
-
-pub fn Catalog.keep_apart(edit self, one: PaperId, other: PaperId) {
-  claim succeeds
-    == (@papers.has(one) and @papers.has(other) and @canonical(one) != @canonical(other))
-  claim if succeeds {
-    @apart.row((one, other)) is not none or @apart.row((other, one)) is not none
-  }
-
-  claim every pair: (PaperId, PaperId) {
-    if (old @apart).row(pair) is not none { @apart.row(pair) is not none }
-  }
-
-  if not @papers.has(one) or not @papers.has(other) { fail MergeRefusal.unknown_paper }
-  if @canonical(one) == @canonical(other) { fail MergeRefusal.same_paper }
-  @apart.put(higher_first(one, other), ())
-}
-
-// Returns false if there's no record of just these two.
-pub fn Catalog.undo_apart(edit self, one: PaperId, other: PaperId) -> Bool {
-  claim every kept: (PaperId, PaperId) {
-    kept == (one, other) or kept == (other, one) or @apart.row(kept) == (old @apart).row(kept)
-  }
-
-  pair = higher_first(one, other)
-  if not @apart.has(pair) { return false }
-  @apart.remove(pair)
-  true
-}
-
-fn higher_first(one: PaperId, other: PaperId) -> (PaperId, PaperId) {
-  if one > other { (one, other) } else { (other, one) }
-}
-
-// The canonical papers of each pair that's kept apart, since whatever is merged with either is
-// apart too.
-pub fn Catalog.ends_kept_apart(self) -> List<(PaperId, PaperId)> {
-  claim every one: PaperId, other: PaperId {
-    result.has((one, other)) == @has_apart_ends(one, other)
-  }
-
-  @apart.all().keys().map(pair => (@canonical(pair.0), @canonical(pair.1)))
-}
