@@ -1,4 +1,5 @@
 // The institute's catalog, which every member may read: each paper that anyone has mentioned.
+part catalog/authors, catalog/citations
 part catalog/apart, catalog/batches, catalog/chains, catalog/merges, proofs/catalog
 
 import json { Json }
@@ -23,7 +24,8 @@ pub type WebAddress = Text
 // of spaces.
 pub type Origin = cited | posted
 
-// `authors` are the members who were named when it was posted.
+// `authors` are the members who are named on it now. Each revision replaces them, and a member can
+// take their own name off. Those who have left stay in the list, but no reply shows them.
 pub data Paper { title: Title, origin: Origin, added_by: Text, authors: List<Text> = [] }
 
 // What a member has posted about a paper. Only drafts have reference lists.
@@ -107,14 +109,6 @@ pub MergeIndexes is store.Indexes<PaperId, Merge> {
   fn add_keys(edit self, _id: PaperId, merge: Merge) { @canonical.add(merge.canonical) }
 }
 
-// Citations that differ only in case or spacing are the same paper. Punctuation counts, since
-// "C*-algebras" aren't "C-algebras".
-fn citation_key(citation: Str) -> Text { unicode.name_key(citation).words().list().join(" ") }
-
-// What all the ways of writing one citation have in common. A search and the suggestions read this
-// and not the text, so that they can't tell apart what the catalog doesn't.
-pub fn spelling_of(text: Str) -> Text { citation_key(with_plain_spaces(text)) }
-
 pub type Catalog {
   pub readonly papers: store.Table<PaperId, Paper, store.InMemory, PaperIndexes> = store.Table(),
   pub readonly drafts: store.Table<PaperId, Draft, store.InMemory, DraftIndexes> = store.Table(),
@@ -149,74 +143,6 @@ pub spec fn Catalog.has_valid_rows(self) -> Bool {
 }
 
 pub proof fn new_catalog_is_valid() { claim Catalog {}.is_valid() }
-
-// Whether this is `earlier` with some papers added by `member`, and nothing else changed.
-pub spec fn Catalog.only_adds_papers_to(self, earlier: Catalog, member: Str) -> Bool {
-  identical(self, Catalog { ..earlier, papers: @papers }) and every id: PaperId {
-    if earlier.papers.row(id) is some(paper) {
-      @papers.row(id) == paper
-    } else if @papers.row(id) is some(added) {
-      added.added_by == member
-    }
-  }
-}
-
-// Whether `id` came in as this citation, give or take its case and spacing.
-pub spec fn Catalog.has_citation(self, id: PaperId, citation: Str) -> Bool {
-  @papers.row(id) is some(paper)
-    and paper.origin is :cited
-    and citation_key(paper.title) == citation_key(citation)
-}
-
-// The same, whichever kinds of space either has.
-spec fn Catalog.has_respaced_citation(self, id: PaperId, citation: Title) -> Bool {
-  @papers.row(id) is some(paper)
-    and paper.origin is :cited
-    and citation_key(with_plain_spaces(paper.title)) == citation_key(with_plain_spaces(citation))
-}
-
-pub spec fn Catalog.is_cited_as(self, id: PaperId, citation: Title) -> Bool {
-  @has_citation(id, citation)
-    or @has_citation(id, with_plain_spaces(citation))
-    or @has_respaced_citation(id, citation)
-}
-
-// Returns the paper that has this citation, and adds it if there's none.
-pub fn Catalog.find_or_add(edit self, citation: Title, member: Str) -> PaperId {
-  claim @is_cited_as(result, citation) and @only_adds_papers_to(old self, member)
-  claim every id: PaperId {
-    if (old self).has_citation(id, citation) { result == id }
-  }
-
-  // No kind of space makes a second paper, whatever is stored.
-  claim every id: PaperId {
-    if (old self).has_respaced_citation(id, citation) { identical(self, old self) }
-  }
-
-  claim if (old self).is_valid() { @is_valid() }
-
-  var key = citation_key(citation)
-  if @papers.find(it => it.citation, key) is some((known, _)) { return known }
-  title = with_plain_spaces(citation)
-  if title != citation {
-    key = citation_key(title)
-    if @papers.find(it => it.citation, key) is some((known, _)) { return known }
-  }
-
-  if @papers.all_with_key(it => it.respaced, key).keys().first() is some(known) { return known }
-  @add(Paper { title, origin: :cited, added_by: member })
-}
-
-// Text that's pasted from a PDF has no-break and thin spaces. They're replaced here and not in
-// `citation_key`, since stored papers may differ only in those, and would then break its index.
-fn with_plain_spaces(text: Str) -> Text {
-  var plain = ""
-  for char in text.chars {
-    plain.push_char(if char.is_space() { ' ' } else { char })
-  }
-
-  plain
-}
 
 fn Catalog.add(edit self, take paper: Paper) -> PaperId {
   id = @papers.size() + 1
@@ -264,57 +190,3 @@ pub fn Catalog.withdraw_all_by(edit self, poster: Str) {
 pub fn Catalog.paper(self, id: PaperId) -> Paper {
   @papers.get(id) else panic("a paper is never removed")
 }
-
-// Gives `spelling_of(paper.title)` for the paper that has this id, but faster.
-pub fn Catalog.spelling(self, id: PaperId, paper: Paper) -> Text {
-  pieces = @papers.all_by(it => it.spelling).under(id).map(row => row.walk_key().2)
-  if pieces.is_empty() { unicode.fold_simple(paper.title) } else { pieces.join("") }
-}
-
-pub spec fn Catalog.names_author(self, id: PaperId, member: Str) -> Bool {
-  @papers.row(id) is some(paper) and paper.authors.has(member)
-}
-
-pub fn Catalog.papers_by(self, member: Str) -> Set<PaperId> {
-  claim every id: PaperId { result.has(id) == @names_author(id, member) }
-
-  Set.of(@papers.all_with_key(it => it.author, member).keys())
-}
-
-pub fn Paper.without_author(self, member: Str) -> Paper {
-  claim result == Paper { ..self, authors: result.authors }
-  claim every name: Text {
-    result.authors.has(name) == (@authors.has(name) and name != member)
-  }
-
-  Paper { ..self, authors: @authors.filter(author => author != member) }
-}
-
-// Takes the member's name off the paper and all of its duplicates, and records each that had it.
-pub fn Catalog.remove_author(edit self, id: PaperId, member: Str) {
-  canonical = @canonical(id)
-  for each in @duplicates_of(canonical) + [canonical] {
-    invariant every other: PaperId {
-      if (old @papers).row(other) is some(was) {
-        @papers.row(other) == was
-          or (@papers.row(other) == was.without_author(member) and @has_denied(other, member))
-      } else {
-        @papers.row(other) is none
-      }
-    }
-
-    invariant every key: (PaperId, Text) {
-      key.1 == member or @denials.row(key) == (old @denials).row(key)
-    }
-
-    paper = @paper(each)
-    if paper.authors.has(member) {
-      @papers.put(each, paper.without_author(member))
-      @denials.put((each, member), ())
-    }
-  }
-}
-
-pub fn Catalog.has_denied(self, id: PaperId, member: Str) -> Bool { @denials.has((id, member)) }
-
-pub fn Catalog.consent(edit self, id: PaperId, member: Str) { @denials.remove((id, member)) }
