@@ -1,5 +1,5 @@
 // The institute's catalog, which every member may read: each paper that anyone has mentioned.
-part catalog/authors, catalog/citations
+part catalog/authors, catalog/citations, catalog/old_citations
 part catalog/apart, catalog/batches, catalog/chains, catalog/merges, proofs/catalog
 
 import json { Json }
@@ -43,14 +43,9 @@ pub data Draft {
 pub data Merge { into: PaperId, canonical: PaperId }
 
 pub data PaperIndexes {
-  citation: store.Index<Text>,
-
-  // Citations that an earlier release stored with other spaces, by the key that plain ones give.
-  respaced: store.Index<Text>,
-
-  // A title's spelling, if that's more than its lower case, in pieces that fit an index's keys.
-  // Working it out at each read would take half a minute for one member's titles in some scripts.
-  spelling: store.Index<(PaperId, Int, Text)>,
+  citation: store.Index<Text>,                  // finds a cited paper by its spelling
+  old_citation: store.Index<Text>,              // the same, for old data alone
+  spelling: store.Index<(PaperId, Int, Text)>,  // gives a paper's spelling back
   added_by: store.Index<Text>,
   author: store.Index<Text>,
 }
@@ -68,29 +63,25 @@ pub PaperIndexes is store.Indexes<PaperId, Paper> {
     }
 
     claim every key: Text {
-      plain = with_plain_spaces(paper.title)
-      @respaced.has(key)
-        == ((old @respaced).has(key)
-          or (paper.origin is :cited and plain != paper.title and key == citation_key(plain)))
+      @old_citation.has(key)
+        == ((old @old_citation).has(key)
+          or (paper.origin is :cited
+            and not has_plain_spaces(paper.title)
+            and key == citation_key(with_plain_spaces(paper.title))))
     }
 
     for author in paper.authors { @author.add(author) }
 
-    plain = with_plain_spaces(paper.title)
-    spelling = citation_key(plain)
-    if spelling != unicode.fold_simple(paper.title) {
-      var rest = spelling[..]
-      while not rest.is_empty() {
-        piece = rest.first_bytes(4_000)
-        @spelling.add((id, spelling.size - rest.size, piece))
-        rest = rest[piece.size..]
-      }
-    }
+    spelling = spelling_of(paper.title)
+    @keep_spelling(id, paper.title, spelling)
 
     // A bare title is too little to tell two papers apart, so a draft is never found by it.
     if paper.origin is :cited {
-      @citation.add_unique(if plain == paper.title { spelling } else { citation_key(paper.title) })
-      if plain != paper.title { @respaced.add(spelling) }
+      if has_plain_spaces(paper.title) {
+        @citation.add_unique(spelling)
+      } else {
+        @add_old_citation(paper.title, spelling)
+      }
     }
 
     @added_by.add(paper.added_by)

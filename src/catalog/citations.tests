@@ -15,21 +15,6 @@ test "a no-break space, as in a citation that's pasted from a PDF, is a space" {
   expect catalog.paper(1).title == "J.-P. Serre, FAC"
 }
 
-test "a citation that an earlier release stored with a no-break space is still found" {
-  var catalog = Catalog()
-  for title in ["J.-P. Serre", "J.-P.\u{a0}Serre"] {
-    _ = catalog.add(Paper { title, origin: :cited, added_by: "ann" })
-  }
-
-  expect catalog.find_or_add("J.-P.\u{a0}Serre", "bo") == 2
-}
-
-test "a citation that an earlier release stored with a no-break space is found by any spacing" {
-  var catalog = Catalog()
-  id = catalog.add(Paper { title: "J.-P.\u{a0}Serre", origin: :cited, added_by: "ann" })
-  expect catalog.find_or_add(each("J.-P. Serre", "j.-p.\u{2009} serre"), "bo") == id
-}
-
 test "the spelling that's kept for a paper is its title's" (text: Title, is_long: Bool) {
   title = if is_long { Title.of(text + "\0\u{1d160}".repeat(400)) else text } else { text }
   var catalog = with_papers(1)
@@ -40,4 +25,9 @@ test "the spelling that's kept for a paper is its title's" (text: Title, is_long
   ] {
     expect catalog.spelling(id, catalog.paper(id)) == spelling_of(catalog.paper(id).title)
   }
+}
+
+test "a text has plain spaces just if replacing them changes nothing" (before: Text, after: Text) {
+  text = before + each("", " ", "é", "\0", "\n", "\u{b}", "\u{85}", "\u{a0}", "\u{3000}") + after
+  expect has_plain_spaces(text) == (replace_spaces(text) == text)
 }
