@@ -2,7 +2,6 @@
 // page has to answer. README.md says how to run this, which takes some minutes.
 import exec
 import io
-import settings
 import ../test/harness { start, time_page_after_flood }
 
 type Flood =
@@ -54,10 +53,9 @@ fn Flood.citation(self, number: Int) -> Text {
 }
 
 fn main() {
-  url = settings.url("URL") else panic("URL isn't set")
   for flood in Flood.all {
-    server = start("data")
-    took = time_page_after_flood(url, flood.titles(), number => flood.citation(number))
+    server = start()
+    took = time_page_after_flood(flood.titles(), number => flood.citation(number))
     Console.print("{flood}: {took}")
     if flood is :short_runs and took >= 10s { panic("a page of suggestions is too slow") }
     _ = exec.stop(server, :kill, 0s)

@@ -1,7 +1,6 @@
 // Runs the built server on 20,000 drafts of 40 references each, and asks who knows a paper.
 import exec
 import json { Json }
-import settings
 import ./harness { Citation, Entry, Submission, sign_up, start }
 
 data Colleague is Json { name: Text, wrote: Bool, drafts: Int, latest: Entry? }
@@ -16,8 +15,8 @@ fn draft_json(number: Int) -> Text {
   json.encode(Submission { title: "Draft", references: others + [Citation { citation: "FAC" }] })
 }
 
-fn ask_in_a_large_catalog(url: Url) {
-  members = List.filled_by(member_count, number => sign_up(url, "member{number}"))
+fn ask_in_a_large_catalog() {
+  members = List.filled_by(member_count, number => sign_up("member{number}"))
   fac = members[0].post_json<Entry>("/papers", json.encode(Citation { citation: "FAC" }))
   posted = List.filled_by(draft_count, number => {
     members[number % member_count].post_json<Entry>("/drafts", draft_json(number))
@@ -38,7 +37,7 @@ fn ask_in_a_large_catalog(url: Url) {
 }
 
 fn main() {
-  server = start("colleagues")
-  ask_in_a_large_catalog(settings.url("URL") else panic("URL isn't set"))
+  server = start()
+  ask_in_a_large_catalog()
   _ = exec.stop(server, :kill, 0s)
 }

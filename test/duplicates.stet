@@ -1,7 +1,6 @@
 // Runs the built server on 300,000 papers, of which 10,000 are alike, and merges those.
 import exec
 import json { Json }
-import settings
 import web
 import ./harness { Citation, Entry, Submission, librarian, sign_up, start }
 
@@ -33,8 +32,8 @@ fn timed_suggestions(lib: web.Client, posting_time: Duration) -> List<Suggestion
 }
 
 // The 10,000 that are alike are merged in one chain, so each batch moves all of the earlier ones.
-fn merge_a_large_catalog(url: Url) {
-  members = List.filled_by(4, number => sign_up(url, "member{number}"))
+fn merge_a_large_catalog() {
+  members = List.filled_by(4, number => sign_up("member{number}"))
   began = Clock.monotonic()
   var alike = List<Int>()
   for draft in 0..300 {
@@ -47,7 +46,7 @@ fn merge_a_large_catalog(url: Url) {
   }
 
   posting_time = Clock.monotonic() - began
-  lib = librarian(url)
+  lib = librarian()
   expected = alike.last_items(500)
     .reversed()
     .map(id => Suggestion { duplicate: Entry { id }, into: Entry { id: 1 } })
@@ -73,7 +72,7 @@ fn merge_a_large_catalog(url: Url) {
 }
 
 fn main() {
-  server = start("duplicates")
-  merge_a_large_catalog(settings.url("URL") else panic("URL isn't set"))
+  server = start()
+  merge_a_large_catalog()
   _ = exec.stop(server, :kill, 0s)
 }

@@ -2,13 +2,11 @@
 // page has to answer. This build is three times slower than `stet build`'s and shares the machine,
 // so it's slow/floods.stet that holds the page to 10 s.
 import exec
-import settings
 import ./harness { start, time_page_after_flood }
 
 fn main() {
-  server = start("flood")
-  url = settings.url("URL") else panic("URL isn't set")
+  server = start()
   titles = List.filled_by(478, at => "a".repeat(12 + at))
-  _ = time_page_after_flood(url, titles, number => "a,".repeat(490) + "{number}")
+  _ = time_page_after_flood(titles, number => "a,".repeat(490) + "{number}")
   _ = exec.stop(server, :kill, 0s)
 }

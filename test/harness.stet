@@ -1,5 +1,6 @@
 // What the scripts share: starting the built server, and signing in to it.
 import exec
+import io
 import json { Json }
 import settings
 import web
@@ -22,18 +23,19 @@ pub data Entry is Json { id: Int }
 
 const password = "a long password"
 
-// Starts the server, and waits until it says that it's ready.
-pub fn start(folder: Setting) -> exec.Child {
+// Starts the server on the folder data/, and waits until it says that it's ready.
+pub fn start(adds_librarian: Bool = true) -> exec.Child {
   program = settings.program("PROGRAM") else panic("PROGRAM isn't set")
+  librarian_settings: List<exec.EnvVar> = [
+    exec.EnvVar { name: "LIBRARIAN_NAME", value: "lib" },
+    exec.EnvVar { name: "LIBRARIAN_PASSWORD", value: password },
+  ]
+
   options = exec.Start {
     output: :pipe,
     error: :inherit,
     overrides: exec.any_environment(),
-    settings: [
-      exec.EnvVar { name: "DATA", value: folder },
-      exec.EnvVar { name: "LIBRARIAN_NAME", value: "lib" },
-      exec.EnvVar { name: "LIBRARIAN_PASSWORD", value: password },
-    ],
+    settings: if adds_librarian { librarian_settings } else { [] },
   }
 
   :started(server) = exec.start(program, options) else panic("the server didn't start")
@@ -41,28 +43,33 @@ pub fn start(folder: Setting) -> exec.Child {
   server
 }
 
-fn signed_in(url: Url, path: Url, login: Login) -> web.Client {
+// Puts an earlier release's files where the server will open them.
+pub fn unpack(files: [(Str, [u8])]) {
+  io.make_folders("data")
+  for (name, bytes) in files { io.save("data/{name}", bytes) }
+}
+
+fn signed_in(path: Url, login: Login) -> web.Client {
+  url = settings.url("URL") else panic("URL isn't set")
   var api = web.Client { site: web.site(url) }
   token = api.post_json<Joined>(path, json.encode(login)).token
   api.auth = web.bearer_from_secret(copy token, url)
   api
 }
 
-pub fn log_in(url: Url, name: Str) -> web.Client {
-  signed_in(url, "/login", Login { name, password })
-}
+pub fn log_in(name: Str) -> web.Client { signed_in("/login", Login { name, password }) }
 
-pub fn librarian(url: Url) -> web.Client { log_in(url, "lib") }
+pub fn librarian() -> web.Client { log_in("lib") }
 
-pub fn sign_up(url: Url, name: Str) -> web.Client {
-  sent = librarian(url).post_json<Invitation>("/invitations", json.encode(Invitee { name }))
-  signed_in(url, "/join", Login { name, password, code: sent.code })
+pub fn sign_up(name: Str) -> web.Client {
+  sent = librarian().post_json<Invitation>("/invitations", json.encode(Invitee { name }))
+  signed_in("/join", Login { name, password, code: sent.code })
 }
 
 // Ann posts a draft with each title, and 99,000 citations, which nearly fill her quota of papers.
 // Returns how long the librarian's first page of suggestions then takes.
-pub fn time_page_after_flood(url: Url, titles: [Text], citation_of: fn(Int) -> Text) -> Duration {
-  ann = sign_up(url, "ann")
+pub fn time_page_after_flood(titles: [Text], citation_of: fn(Int) -> Text) -> Duration {
+  ann = sign_up("ann")
   for title in titles {
     _ = ann.post_json<Entry>("/drafts", json.encode(Submission { title, references: [] }))
   }
@@ -72,7 +79,7 @@ pub fn time_page_after_flood(url: Url, titles: [Text], citation_of: fn(Int) -> T
     _ = ann.post_json<Entry>("/drafts", json.encode(Submission { title: "Flood", references }))
   }
 
-  lib = librarian(url)
+  lib = librarian()
   began = Clock.monotonic()
   _ = lib.request("/duplicates", web.Request { effect: :once, timeout: 60s })
   Clock.monotonic() - began

@@ -2,9 +2,9 @@
 // largest draft, kills it, sends the largest bodies, floods a tray and removes a member whose
 // quotas are full.
 import exec
+import io
 import json { Json }
 import random
-import settings
 import time
 import unix
 import web
@@ -44,9 +44,9 @@ fn largest_draft() -> Submission {
 }
 
 // Sends each field at its limit, and in the longest way that JSON can spell a character.
-fn send_largest_bodies(url: Url) {
+fn send_largest_bodies() {
   name = "Z".repeat(64)
-  member = sign_up(url, name)
+  member = sign_up(name)
   submission = Submission {
     ..largest_draft(),
     url: "https://" + "\u{1}".repeat(1_992),
@@ -63,8 +63,8 @@ fn send_largest_bodies(url: Url) {
 
 // Twelve members post all the drafts that they may, and each cites Cy. Every title takes 6,000
 // bytes in JSON.
-fn flood_a_tray(url: Url) {
-  cy = sign_up(url, "cy")
+fn flood_a_tray() {
+  cy = sign_up("cy")
   title = "\u{1}".repeat(1_000)
   thesis = cy.post_json<Entry>("/papers", json.encode(Citation { citation: title }))
   _ = cy.request("/me/wrote/{thesis.id}", web.Request { method: "PUT" })
@@ -72,7 +72,7 @@ fn flood_a_tray(url: Url) {
   body = json.encode(Submission { title, references: [Citation { citation: title }] })
   var citing = List<Entry>()
   for number in 0..12 {
-    member = sign_up(url, "flooder{number}")
+    member = sign_up("flooder{number}")
     for _ in 0..drafts_per_member { citing.push(member.post_json<Entry>("/drafts", body)) }
   }
 
@@ -88,9 +88,9 @@ fn flood_a_tray(url: Url) {
 
 // Di posts 1,000 drafts of 1,000 references, which add the 100,000 papers that a member may. They
 // all cite the reader, whose feed has to be as it was once Di is removed.
-fn remove_a_flooder(url: Url, reader: web.Client, feed_path: Url, cited: Citation) {
+fn remove_a_flooder(reader: web.Client, feed_path: Url, cited: Citation) {
   before = reader.request(feed_path, web.Request {}).body
-  di = sign_up(url, "di")
+  di = sign_up("di")
   var posted = List<Entry>()
   for number in 0..drafts_per_member {
     references = List.filled_by(1_000, at => {
@@ -104,7 +104,7 @@ fn remove_a_flooder(url: Url, reader: web.Client, feed_path: Url, cited: Citatio
   }
 
   _ = di.request("/me/wrote/{posted[0].id}", web.Request { method: "DELETE" })
-  lib = librarian(url)
+  lib = librarian()
   if lib.get_json<Members>("/members").items.last() != (Member { name: "di", drafts: 1_000 }) {
     panic("the list doesn't count each of the member's drafts")
   }
@@ -115,8 +115,8 @@ fn remove_a_flooder(url: Url, reader: web.Client, feed_path: Url, cited: Citatio
 
 // The reply is long, and the walk slows by a few milliseconds at a time. So at some size, a
 // request's 250 ms of CPU time run out just after the walk, as the reply is being written.
-fn read_as_the_catalog_grows(url: Url) {
-  (ann, bo) = (sign_up(url, "ann"), sign_up(url, "bo"))
+fn read_as_the_catalog_grows() {
+  (ann, bo) = (sign_up("ann"), sign_up("bo"))
   title = "\u{1}".repeat(1_000)
   thesis = ann.post_json<Entry>("/papers", json.encode(Citation { citation: title }))
   _ = ann.request("/me/wrote/{thesis.id}", web.Request { method: "PUT" })
@@ -126,7 +126,7 @@ fn read_as_the_catalog_grows(url: Url) {
   references = List.filled_by(1_000, at => Citation { citation: "Paper {at}" })
   body = json.encode(Submission { title: "Draft", references })
   for number in 0..5 {
-    member = sign_up(url, "member{number}")
+    member = sign_up("member{number}")
     for count in 1..=drafts_per_member {
       _ = member.post_json<Entry>("/drafts", body)
       if count % 10 != 0 { continue }
@@ -138,16 +138,16 @@ fn read_as_the_catalog_grows(url: Url) {
 }
 
 fn main() {
-  url = settings.url("URL") else panic("URL isn't set")
-  var server = start("growing"), rng = random.new(1)
-  read_as_the_catalog_grows(url)
+  var server = start(), rng = random.new(1)
+  read_as_the_catalog_grows()
   _ = exec.stop(server, :kill, 0s)
+  io.remove_tree("data")
 
-  server = start("large")
-  for number in 0..member_count { post_drafts(sign_up(url, "member{number}"), edit rng) }
+  server = start()
+  for number in 0..member_count { post_drafts(sign_up("member{number}"), edit rng) }
 
   // Ann's draft shares a reference with a draft of Bo's, whose largest draft cites her thesis.
-  (ann, bo) = (sign_up(url, "ann"), sign_up(url, "bo"))
+  (ann, bo) = (sign_up("ann"), sign_up("bo"))
   references: List<Citation> = [Citation { citation: "Paper 0" }, Citation { citation: "FAC" }]
   _ = ann.post_json<Entry>("/drafts", json.encode(Submission { title: "Sheaves", references }))
   near = bo.post_json<Entry>("/drafts", json.encode(Submission { title: "Stacks", references }))
@@ -163,12 +163,12 @@ fn main() {
   if feed.tray != [largest] { panic("the citing draft isn't in the tray") }
 
   _ = exec.stop(server, :kill, 0s)
-  server = start("large")
+  server = start()
   if ann.get_json<Feed>(path) != feed { panic("the feed has changed in a restart") }
 
-  remove_a_flooder(url, ann, path, largest_draft().references[999])
-  send_largest_bodies(url)
-  flood_a_tray(url)
+  remove_a_flooder(ann, path, largest_draft().references[999])
+  send_largest_bodies()
+  flood_a_tray()
 
   // On Windows, :term is a kill.
   stopped = exec.stop(server, :term, 10s)

@@ -1,13 +1,11 @@
-// Runs the built server on old_merges/, which the last version without suggestions wrote. It has
-// four spellings of Serre's FAC and another paper of his, and 3 is merged into 1.
+// Runs the built server on data that the last release before suggestions wrote. It has four
+// spellings of Serre's FAC and another paper of his, and 3 is merged into 1.
 import exec
-import io
 import json { Json }
-import settings
 import web
-import ./harness { Entry, Submission, librarian, sign_up, start }
+import ./harness { Entry, Submission, librarian, sign_up, start, unpack }
 
-const old_files = embed "old_merges/"
+const old_files = embed "data_before_suggestions/"
 
 data Pair is Json { duplicate: Entry, into: Entry }
 data Pairs is Json { items: List<Pair> }
@@ -18,16 +16,13 @@ fn pairs_at(lib: web.Client, path: Url) -> List<(Int, Int)> {
 }
 
 fn main() {
-  io.make_folders("data")
-  for (name, bytes) in old_files { io.save("data/{name}", bytes) }
-
-  server = start("data")
-  url = settings.url("URL") else panic("URL isn't set")
-  lib = librarian(url)
+  unpack(old_files)
+  server = start()
+  lib = librarian()
   if pairs_at(lib, "/duplicates") != [(4, 2), (2, 1)] { panic("the suggestions are wrong") }
   if pairs_at(lib, "/merges") != [(3, 1)] { panic("the old merge isn't listed") }
 
-  cy = sign_up(url, "cy@example.org")
+  cy = sign_up("cy@example.org")
   submission = Submission { title: "Sheaves", coauthors: ["cy@example.org"], references: [] }
   draft = lib.post_json<Entry>("/drafts", json.encode(submission))
   if cy.get_json<Marked>("/me/wrote").items != [draft] { panic("the coauthor lacks the draft") }

@@ -1,25 +1,20 @@
-// Runs the built server on old_librarians/, which the last version without denials wrote. Its
-// librarians are zoe and then amy. Paper 1 is decomposed Korean, 2 is a draft by bo and cy, and 3
-// has the title with the longest spelling.
+// Runs the built server on data that the last release before denials wrote. Its librarians are zoe
+// and then amy. Paper 1 is decomposed Korean, 2 is a draft by bo and cy, and 3 has the title with
+// the longest spelling.
 import exec
-import io
 import json { Json }
-import settings
 import web
-import ./harness { Entry, Submission, log_in, start }
+import ./harness { Entry, Submission, log_in, start, unpack }
 
-const old_files = embed "old_librarians/"
+const old_files = embed "data_before_denials/"
 
 data Found is Json { items: List<Entry> }
 data Draft is Json { authors: List<Text> }
 
 fn main() {
-  io.make_folders("data")
-  for (name, bytes) in old_files { io.save("data/{name}", bytes) }
-
-  server = start("data")
-  url = settings.url("URL") else panic("URL isn't set")
-  (bo, cy) = (log_in(url, "bo"), log_in(url, "cy"))
+  unpack(old_files)
+  server = start()
+  (bo, cy) = (log_in("bo"), log_in("cy"))
   for (words, id) in [("대수기하학", 1), ("\u{1d160}", 3)] {
     if bo.get_json<Found>("/papers?q={words}").items != [Entry { id }] {
       panic("an old paper isn't found")
@@ -31,7 +26,7 @@ fn main() {
   _ = bo.request("/drafts/2", web.Request { method: "PUT", body: :bytes("application/json", body) })
   if bo.get_json<Draft>("/drafts/2").authors != ["bo"] { panic("an old draft can't be denied") }
 
-  (zoe, amy, lib) = (log_in(url, "zoe"), log_in(url, "amy"), log_in(url, "lib"))
+  (zoe, amy, lib) = (log_in("zoe"), log_in("amy"), log_in("lib"))
   remove = web.Request { method: "DELETE" }
   if zoe.send("/members/amy", remove).status() != 403
       or amy.send("/members/lib", remove).status() != 403 {

@@ -1,12 +1,10 @@
-// Runs the built server on old_data/, which the last version with open sign-up wrote. Each reply
-// below is the one that it gave.
+// Runs the built server on data that the last release before invitations wrote. Each reply below is
+// the one that it gave.
 import exec
-import io
-import json { Json }
-import settings
 import web
+import ./harness { log_in, start, unpack }
 
-const old_files = embed "old_data/"
+const old_files = embed "data_before_invitations/"
 
 const replies: List<(Url, Text)> = [
   (
@@ -22,21 +20,10 @@ const replies: List<(Url, Text)> = [
   ("/me/dismissed", `{"items":[{"id":5,"title":"Knots"}]}`),
 ]
 
-data Session is Json { token: Text }
-
 fn main() {
-  io.make_folders("data")
-  for (name, bytes) in old_files { io.save("data/{name}", bytes) }
-
-  program = settings.program("PROGRAM") else panic("PROGRAM isn't set")
-  options = exec.Start { output: :pipe, error: :inherit, overrides: exec.any_environment() }
-  :started(server) = exec.start(program, options) else panic("the server didn't start")
-  if Exec.stream(server, :output)?.next() is none { panic("the server didn't start") }
-
-  url = settings.url("URL") else panic("URL isn't set")
-  var ann = web.Client { site: web.site(url) }
-  session = ann.post_json<Session>("/login", `{"name":"ann","password":"a long password"}`)
-  ann.auth = web.bearer_from_secret(copy session.token, url)
+  unpack(old_files)
+  server = start(adds_librarian: false)
+  ann = log_in("ann")
   for (path, expected) in replies {
     if ann.request(path, web.Request {}).body != expected.bytes { panic("a reply has changed") }
   }
