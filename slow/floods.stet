@@ -2,7 +2,8 @@
 // page has to answer. README.md says how to run this, which takes some minutes.
 import exec
 import io
-import ../test/harness { start, time_page_after_flood }
+import ../test/harness { start }
+import ../test/loads { time_page_after_flood }
 
 type Flood =
   | short_runs      // each citation has 490 phrases of one letter, and each long run is a title

@@ -1,8 +1,9 @@
-// What the scripts share: starting the built server, and signing in to it.
+// What the scripts share: starting and stopping the built server, and signing in to it.
 import exec
 import io
 import json { Json }
 import settings
+import unix
 import web
 
 data Login is Json { name: Text, password: Text, code: Text? = none }
@@ -20,6 +21,7 @@ pub data Submission is Json {
 }
 
 pub data Entry is Json { id: Int }
+pub data Feed is Json { recommendations: List<Entry>, tray: List<Entry> }
 
 const password = "a long password"
 
@@ -43,6 +45,14 @@ pub fn start(adds_librarian: Bool = true) -> exec.Child {
   server
 }
 
+pub fn stop_cleanly(take server: exec.Child) {
+  // On Windows, :term is a kill.
+  stopped = exec.stop(server, :term, 10s)
+  if stopped is not :exited(0) and Process.system() is not :windows {
+    panic("the server didn't stop cleanly")
+  }
+}
+
 // Puts an earlier release's files where the server will open them.
 pub fn unpack(files: [(Str, [u8])]) {
   io.make_folders("data")
@@ -64,23 +74,4 @@ pub fn librarian() -> web.Client { log_in("lib") }
 pub fn sign_up(name: Str) -> web.Client {
   sent = librarian().post_json<Invitation>("/invitations", json.encode(Invitee { name }))
   signed_in("/join", Login { name, password, code: sent.code })
-}
-
-// Ann posts a draft with each title, and 99,000 citations, which nearly fill her quota of papers.
-// Returns how long the librarian's first page of suggestions then takes.
-pub fn time_page_after_flood(titles: [Text], citation_of: fn(Int) -> Text) -> Duration {
-  ann = sign_up("ann")
-  for title in titles {
-    _ = ann.post_json<Entry>("/drafts", json.encode(Submission { title, references: [] }))
-  }
-
-  for draft in 0..99 {
-    references = List.filled_by(1_000, at => Citation { citation: citation_of(draft * 1_000 + at) })
-    _ = ann.post_json<Entry>("/drafts", json.encode(Submission { title: "Flood", references }))
-  }
-
-  lib = librarian()
-  began = Clock.monotonic()
-  _ = lib.request("/duplicates", web.Request { effect: :once, timeout: 60s })
-  Clock.monotonic() - began
 }

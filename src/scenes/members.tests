@@ -142,7 +142,7 @@ test "a member is removed by any name that they could log in with" {
   })
 }
 
-// test/run.stet does this with full quotas.
+// test/full_quotas.stet does this with full quotas.
 test "removing a member with their drafts puts the feed back, and leaves others' drafts and marks" {
   with_server(() => {
     (ann, bo, cy) = (sign_up("ann"), sign_up("bo"), sign_up("cy"))

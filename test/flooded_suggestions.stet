@@ -2,7 +2,8 @@
 // page has to answer. This build is three times slower than `stet build`'s and shares the machine,
 // so it's slow/floods.stet that holds the page to 10 s.
 import exec
-import ./harness { start, time_page_after_flood }
+import ./harness { start }
+import ./loads { time_page_after_flood }
 
 fn main() {
   server = start()
