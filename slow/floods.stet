@@ -53,10 +53,19 @@ fn Flood.citation(self, number: Int) -> Text {
   }
 }
 
+// A draft has to be saved within a second, and 1,000 costly spellings take nearly all of that.
+fn Flood.citations_per_draft(self) -> Size {
+  if self is :costly_spelling { 200 } else { 1_000 }
+}
+
 fn main() {
   for flood in Flood.all {
     server = start()
-    took = time_page_after_flood(flood.titles(), number => flood.citation(number))
+    took = time_page_after_flood(
+      flood.titles(),
+      number => flood.citation(number),
+      flood.citations_per_draft(),
+    )
     Console.print("{flood}: {took}")
     if flood is :short_runs and took >= 10s { panic("a page of suggestions is too slow") }
     _ = exec.stop(server, :kill, 0s)

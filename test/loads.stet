@@ -57,14 +57,18 @@ pub fn add_reader() -> Reader {
 
 // Ann posts a draft with each title, and 99,000 citations, which nearly fill her quota of papers.
 // Returns how long the librarian's first page of suggestions then takes.
-pub fn time_page_after_flood(titles: [Text], citation_of: fn(Int) -> Text) -> Duration {
+pub fn time_page_after_flood(
+  titles: [Text],
+  citation_of: fn(Int) -> Text,
+  per_draft: Size = 1_000,
+) -> Duration {
   ann = sign_up("ann")
   for title in titles {
     _ = ann.post_json<Entry>("/drafts", json.encode(Submission { title, references: [] }))
   }
 
-  for draft in 0..99 {
-    references = List.filled_by(1_000, at => Citation { citation: citation_of(draft * 1_000 + at) })
+  for numbers in List.filled_by(99_000, number => number).chunks(per_draft) {
+    references = numbers.map(number => Citation { citation: citation_of(number) })
     _ = ann.post_json<Entry>("/drafts", json.encode(Submission { title: "Flood", references }))
   }
 
