@@ -1,0 +1,2 @@
+
+2753789260 8413 7 3 7465

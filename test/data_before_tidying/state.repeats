@@ -1,0 +1,2 @@
+Ò:ÔVÙ
+x®ç¨¢:.ö;$3}œk‹ÅxS‰\~¢oA
