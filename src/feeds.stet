@@ -8,11 +8,12 @@ import server/verbs { Verbs }
 import ./access
 import ./catalog { Catalog, PaperId }
 import ./links { Link }
+import ./pages { FromId, Limit, Page }
 import ./reader { Reader, is_among }
 import ./recommend { Recommendation }
 import ./state { database, read_json }
 import ./tray
-import ./views { PageSize, PageStart, Titled }
+import ./views { Titled }
 import ./week { Week }
 
 pub fn add_routes(edit router: http.Router<Text>) {
@@ -93,9 +94,12 @@ fn tray_entries(
   })
 }
 
-data TrayView is Json { items: List<TrayEntry>, next: PaperId? }
-
-fn tray_view(catalog: Catalog, members: Members, reader: Reader, from: PaperId?) -> TrayView {
+fn tray_view(
+  catalog: Catalog,
+  members: Members,
+  reader: Reader,
+  from: PaperId?,
+) -> Page<TrayEntry, PaperId> {
   claim every id: PaperId {
     result.items.count(entry => entry.id == id)
       == if tray.cites_reader(catalog, reader, id) and tray.is_on_page(id, from, result.next) {
@@ -111,14 +115,14 @@ fn tray_view(catalog: Catalog, members: Members, reader: Reader, from: PaperId?)
   claim if result.next is none { result.items.size <= 500 } else { result.items.size == 500 }
 
   page = tray.page(tray.citations(catalog, reader), from)
-  TrayView { items: tray_entries(catalog, members, reader, page.links), next: page.next }
+  Page { items: tray_entries(catalog, members, reader, page.items), next: page.next }
 }
 
-fn show_tray(caller: SignedIn<Text>, request: Request, start: PageStart) -> Response {
+fn show_tray(caller: SignedIn<Text>, request: Request, start: FromId) -> Response {
   claim before tray_view(_, _, reader, from) { reader.member == caller.id and from == start.from }
   claim if succeeds {
     any tray_view(_, _, _, _) returned view {
-      any http.json_of<TrayView>(_, sent) returned reply {
+      any http.json_of<Page<TrayEntry, PaperId>>(_, sent) returned reply {
         sent == view and identical(reply, result)
       }
     }
@@ -181,7 +185,7 @@ fn recommendation_view(
 }
 
 // `week` is any day of the week that's wanted.
-data WantedFeed is http.Query { week: Date? = none, limit: PageSize = 20 }
+data WantedFeed is http.Query { week: Date? = none, limit: Limit = 20 }
 
 data FeedView is Json {
   week: Date,
@@ -196,7 +200,7 @@ fn feed_view(
   members: Members,
   reader: Reader,
   week: Week,
-  limit: PageSize,
+  limit: Limit,
 ) -> FeedView {
   claim result.week == week.monday
 
@@ -224,7 +228,7 @@ fn feed_view(
     week: week.monday,
     recommendations: ranking.first_items(limit)
       .map(it => recommendation_view(catalog, members, it)),
-    tray: tray_entries(catalog, members, reader, unseen.links),
+    tray: tray_entries(catalog, members, reader, unseen.items),
     tray_next: unseen.next,
   }
 }

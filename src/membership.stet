@@ -9,8 +9,8 @@ import server/saved_state { Tx }
 import server/verbs { Verbs }
 import ./access
 import ./catalog { Catalog, PaperId }
+import ./pages { FromCursor, Page, listed_per_page }
 import ./state { State, database, read_json }
-import ./views { ListStart, Page, listed_per_page }
 
 pub fn add_routes(edit router: http.Router<Text>) {
   router.write("POST /invitations", invite)
@@ -34,7 +34,7 @@ fn invite(caller: Staff<Text>, request: Request, invitee: Invitee) -> Response {
 data MemberView is Json { name: Text, is_librarian: Bool, drafts: Int }
 
 // In the order that they joined.
-fn list(_: Staff<Text>, request: Request, start: ListStart) -> Response {
+fn list(_: Staff<Text>, request: Request, start: FromCursor) -> Response {
   page = database.members().list(after: start.from, limit: listed_per_page)
   read_json(request, state => Page {
     items: page.items.map(member => MemberView {

@@ -8,8 +8,9 @@ import ./access
 import ./catalog { BatchRefusal, Catalog, MergeRefusal, Pair, PaperId }
 import ./clues { Reason }
 import ./duplicates
+import ./pages { FromCursor, FromId, Page, listed_per_page }
 import ./state { database, read_json }
-import ./views { ListStart, Named, Page, PageStart, listed_per_page }
+import ./views { Named }
 
 pub fn add_routes(edit router: http.Router<Text>) {
   router.read("GET /merges", list)
@@ -30,43 +31,35 @@ pub fn add_routes(edit router: http.Router<Text>) {
 }
 
 data SuggestionView is Json { duplicate: Named, into: Named, reason: Reason }
-data Suggested is Json { items: List<SuggestionView>, next: PaperId? }
 
-fn suggest(_: Staff<Text>, request: Request, start: PageStart) -> Response {
+fn suggest(_: Staff<Text>, request: Request, start: FromId) -> Response {
   read_json(request, state => suggested(state.catalog, start.from))
 }
 
-fn suggested(catalog: Catalog, from: PaperId?) -> Suggested {
+fn suggested(catalog: Catalog, from: PaperId?) -> Page<SuggestionView, PaperId> {
   claim if catalog.is_valid() {
     every shown in result.items { catalog.allows_merge(shown.duplicate.id, shown.into.id) }
   }
 
   rest = duplicates.suggestions(catalog).filter(it => it.duplicate <= (from else it.duplicate))
-  Suggested {
-    items: rest.first_items(listed_per_page).map(it => SuggestionView {
-      duplicate: views.named(catalog, it.duplicate),
-      into: views.named(catalog, it.into),
-      reason: it.reason,
-    }),
-    next: rest.get(listed_per_page)?.duplicate,
-  }
+  pages.first_page(rest, it => it.duplicate).map(it => SuggestionView {
+    duplicate: views.named(catalog, it.duplicate),
+    into: views.named(catalog, it.into),
+    reason: it.reason,
+  })
 }
 
 data MergeView is Json { duplicate: Named, into: Named }
-data Merged is Json { items: List<MergeView>, next: PaperId? }
 
 // The highest duplicate comes first.
-fn list(_: Staff<Text>, request: Request, start: PageStart) -> Response {
+fn list(_: Staff<Text>, request: Request, start: FromId) -> Response {
   read_json(request, state => {
     from = start.from else state.catalog.papers.size()
     rest = state.catalog.merges.all().through(from).reversed().limit(listed_per_page + 1).to_list()
-    Merged {
-      items: rest.first_items(listed_per_page).map(((duplicate, merged)) => MergeView {
-        duplicate: views.named(state.catalog, duplicate),
-        into: views.named(state.catalog, merged.into),
-      }),
-      next: rest.get(listed_per_page)?.0,
-    }
+    pages.first_page(rest, ((duplicate, _)) => duplicate).map(((duplicate, merged)) => MergeView {
+      duplicate: views.named(state.catalog, duplicate),
+      into: views.named(state.catalog, merged.into),
+    })
   })
 }
 
@@ -124,7 +117,7 @@ fn undo(caller: Staff<Text>, request: Request, id: PaperId) -> Response {
 data ApartView is Json { a: Named, b: Named }
 
 // `a` has the lower id. The highest `b` comes first, and then the highest `a`.
-fn list_apart(_: Staff<Text>, request: Request, start: ListStart) -> Response {
+fn list_apart(_: Staff<Text>, request: Request, start: FromCursor) -> Response {
   read_json(request, state => {
     pairs = state.catalog.apart.all().reversed()
     page = pairs.page(start.from, listed_per_page, (pair, _) => some(pair))

@@ -7,8 +7,9 @@ import server/members { Members }
 import server/verbs { Verbs }
 import ./catalog { Catalog, PaperId, Title, spelling_of }
 import ./colleagues { Colleague }
+import ./pages { Limit, Page }
 import ./state { database, read_json }
-import ./views { Added, Named, Page, PageSize, Titled }
+import ./views { Added, Named, Titled }
 
 pub fn add_routes(edit router: http.Router<Text>) {
   router.write("POST /papers", add)
@@ -93,7 +94,7 @@ fn list_colleagues(_: SignedIn<Text>, request: Request, id: PaperId) -> Response
 
 // A decomposed spelling can be three times as long, and is the same search.
 type Words = Text where it.size <= 200 or spelling_of(it).size <= 200, "must have at most 200 bytes"
-data Search is http.Query { q: Words = "", from: Text = "", limit: PageSize = 50 }
+data Search is http.Query { q: Words = "", from: Text = "", limit: Limit = 50 }
 
 // Lists the papers whose titles have all of the words, newest first. Those that are merged are
 // listed too, since a duplicate may have the spelling that a member looks for.

@@ -1,13 +1,13 @@
 // The routes by which a member marks the papers that they wrote, saved or dismissed.
 import error
-import json { Json }
 import server/http { Request, Response, SignedIn }
 import server/verbs { Verbs }
 import ./access
 import ./catalog { PaperId }
+import ./pages { FromId, Page }
 import ./reader { Mark }
 import ./state { database, read_json }
-import ./views { PageStart, Titled, listed_per_page }
+import ./views { Titled }
 
 pub fn add_routes(edit router: http.Router<Text>) {
   router.read("GET /me/:mark", list)
@@ -17,18 +17,13 @@ pub fn add_routes(edit router: http.Router<Text>) {
   router.write("DELETE /me/:mark/:paper", remove)
 }
 
-data Marked is Json { items: List<Titled>, next: PaperId? }
-
-fn list(caller: SignedIn<Text>, request: Request, mark: Mark, start: PageStart) -> Response {
-  claim before http.json_of<Marked>(_, sent) { sent.items.size <= 500 }
+fn list(caller: SignedIn<Text>, request: Request, mark: Mark, start: FromId) -> Response {
+  claim before http.json_of<Page<Titled, PaperId>>(_, sent) { sent.items.size <= 500 }
 
   read_json(request, state => {
     papers = access.reader_for(state, caller).papers_marked(state.catalog, mark)
     rest = papers.keys().filter(id => id >= (start.from else 1)).sorted()
-    Marked {
-      items: rest.first_items(listed_per_page).map(id => views.titled(state.catalog, id)),
-      next: rest.get(listed_per_page),
-    }
+    pages.first_page(rest, id => id).map(id => views.titled(state.catalog, id))
   })
 }
 

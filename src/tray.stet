@@ -5,8 +5,8 @@
 // merge, a revision or a claim to have written a paper.
 import ./catalog { Catalog, PaperId }
 import ./links { Link }
+import ./pages { Page }
 import ./reader { Reader }
-import ./views { listed_per_page }
 
 pub spec fn cites_reader(catalog: Catalog, reader: Reader, id: PaperId) -> Bool {
   catalog.drafts.row(id) is some(draft)
@@ -61,26 +61,24 @@ pub fn unseen(catalog: Catalog, reader: Reader) -> List<Link> {
   citations(catalog, reader).filter(link => not reader.shelf.seen.has(link.citing))
 }
 
-pub data Page { links: List<Link>, next: PaperId? }
-
 // Whether a draft belongs on the page that starts at `from`, if the following one starts at `next`.
 pub spec fn is_on_page(id: PaperId, from: PaperId?, next: PaperId?) -> Bool {
   id <= (from else id) and id > (next else 0)
 }
 
 // With no `from`, this is the first page.
-pub fn page(links: [Link], from: PaperId?) -> Page {
+pub fn page(links: [Link], from: PaperId?) -> Page<Link, PaperId> {
   proved require is_newest_first(links)
   claim every id: PaperId {
-    result.links.count(link => link.citing == id)
+    result.items.count(link => link.citing == id)
       == if is_on_page(id, from, result.next) { links.count(link => link.citing == id) } else { 0 }
   }
 
-  claim every link in result.links { links.has(link) }
-  claim if result.next is none { result.links.size <= 500 } else { result.links.size == 500 }
+  claim every link in result.items { links.has(link) }
+  claim if result.next is none { result.items.size <= 500 } else { result.items.size == 500 }
 
   rest = links.filter(link => link.citing <= (from else link.citing))
-  Page { links: copy rest.first_items(listed_per_page), next: rest.get(listed_per_page)?.citing }
+  pages.first_page(rest, link => link.citing)
 }
 
 // Returns the first entry in a draft's reference list that's one of `papers`.

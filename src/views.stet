@@ -1,6 +1,5 @@
 // The parts that several replies share.
 import json { Json }
-import server/http
 import server/members { Members }
 import ./catalog { Catalog, Paper, PaperId }
 
@@ -23,17 +22,3 @@ pub fn named(catalog: Catalog, id: PaperId) -> Named {
 pub fn author_names(members: Members, paper: Paper) -> List<Text> {
   paper.authors.filter_map(id => members.get(id)?.name)
 }
-
-pub type PageSize = Int where 1 <= it <= 200
-
-// To get the following page, send `next` as `from`.
-pub data Page<T> { items: List<T>, next: Text? }
-pub Page<T: Json> is Json
-
-pub data ListStart is http.Query { from: Text = "" }
-
-// Other members can make a reader's tray, and their list of papers, too long for one reply. So
-// those come in pages of this size, whose `next` is the id that the following page starts at.
-pub const listed_per_page = 500
-
-pub data PageStart is http.Query { from: PaperId? = none }
