@@ -7,7 +7,7 @@ import server/verbs { Verbs }
 import ./access
 import ./catalog { Abstract, Catalog, Draft, PaperId, Title, WebAddress }
 import ./state { database, read_json }
-import ./views { Added, Titled }
+import ./views { Added, TitleAndMerge }
 
 pub fn add_routes(edit router: http.Router<Text>) {
   router.read("GET /drafts/:id", show)
@@ -220,7 +220,7 @@ data DraftView is Json {
   url: Text?,
   authors: List<Text>,
   posted_at: Moment,
-  references: List<Titled>,
+  references: List<TitleAndMerge>,
 }
 
 fn show(_: SignedIn<Text>, request: Request, id: PaperId) -> Response {
@@ -235,7 +235,7 @@ fn show(_: SignedIn<Text>, request: Request, id: PaperId) -> Response {
       url: draft.url,
       authors: views.author_names(members, paper),
       posted_at: draft.posted_at,
-      references: draft.references.map(entry => views.titled(state.catalog, entry)),
+      references: draft.references.map(entry => views.title_and_merge(state.catalog, entry)),
     }
   })
 }

@@ -13,19 +13,19 @@ pub fn suggestions(catalog: Catalog) -> List<Suggestion> {
     every it in result { catalog.allows_merge(it.duplicate, it.into) }
   }
 
-  var search = Search(catalog)
-  entries = entries_of(catalog, search.ranked)
+  var matcher = Matcher(catalog)
+  entries = entries_of(catalog, matcher.ranked)
   for way in Way.all {
-    invariant if catalog.is_valid() { search.is_true_of(catalog) }
+    invariant if catalog.is_valid() { matcher.is_true_of(catalog) }
 
     for sharers in sharers_by_key(entries, way).chunks_by(sharer => sharer.key) {
       is_shared = sharers.first()?.entry != sharers.last()?.entry
-      if is_shared { search.compare(catalog, entries, sharers, way) }
+      if is_shared { matcher.compare(catalog, entries, sharers, way) }
     }
   }
 
-  search.compare_titles(catalog, entries)
-  search.best.filter_map(found => found?.suggestion).sorted_by(it => -it.duplicate)
+  matcher.compare_titles(catalog, entries)
+  matcher.best.filter_map(found => found?.suggestion).sorted_by(it => -it.duplicate)
 }
 
 spec fn are_unmerged(papers: [PaperId], catalog: Catalog) -> Bool {
@@ -109,14 +109,15 @@ fn Candidates.add(edit self, rank: Size, years: BitSet, is_kept_apart: Bool) {
 
 data Found { suggestion: Suggestion, into_rank: Size }
 
-type Search {
+// Keeps each paper's best suggestion so far.
+type Matcher {
   ranked: List<PaperId>,
   apart: Set<(PaperId, PaperId)>,
   kept_apart: Set<PaperId>,  // those in any of the pairs
   best: List<Found?>,        // by the duplicate's rank
 }
 
-spec fn Search.is_true_of(self, catalog: Catalog) -> Bool {
+spec fn Matcher.is_true_of(self, catalog: Catalog) -> Bool {
   are_unmerged(@ranked, catalog)
     and (every one: PaperId, other: PaperId {
       @apart.has((one, other)) == catalog.has_apart_ends(one, other)
@@ -128,18 +129,18 @@ spec fn Search.is_true_of(self, catalog: Catalog) -> Bool {
     }
 }
 
-fn Search.new(catalog: Catalog) -> Search {
+fn Matcher.new(catalog: Catalog) -> Matcher {
   claim if catalog.is_valid() { result.is_true_of(catalog) }
 
   ranked = ranked_papers(catalog)
   best = List<Found?>.filled(ranked.size, none)
   pairs = catalog.ends_kept_apart()
   kept_apart = Set.of(pairs.map(pair => pair.0) + pairs.map(pair => pair.1))
-  Search { ranked, apart: Set.of(pairs), kept_apart, best }
+  Matcher { ranked, apart: Set.of(pairs), kept_apart, best }
 }
 
 // Offers each sharer to the earlier ones that it matches.
-fn Search.compare(edit self, catalog: Catalog, entries: [Entry], sharers: [Sharer], way: Way) {
+fn Matcher.compare(edit self, catalog: Catalog, entries: [Entry], sharers: [Sharer], way: Way) {
   claim if (old self).is_true_of(catalog) { @is_true_of(catalog) }
 
   var all = Candidates {}, with_key = Candidates {}
@@ -158,7 +159,7 @@ fn Search.compare(edit self, catalog: Catalog, entries: [Entry], sharers: [Share
 // Offers each paper to the earlier ones whose titles it mentions, and to those that mention its
 // own. Each may mention over a thousand, so the mentions aren't gathered first, as a key's sharers
 // are.
-fn Search.compare_titles(edit self, catalog: Catalog, entries: [Entry]) {
+fn Matcher.compare_titles(edit self, catalog: Catalog, entries: [Entry]) {
   claim if (old self).is_true_of(catalog) { @is_true_of(catalog) }
 
   titles = Titles(entries.filter_map(entry => entry.clues.posted_title()))
@@ -183,20 +184,20 @@ fn Search.compare_titles(edit self, catalog: Catalog, entries: [Entry]) {
 }
 
 // Suggests the first of `earlier` that shares a year with the paper, and may take it.
-fn Search.offer(edit self, rank: Size, years: BitSet, earlier: [Candidate], reason: Reason) {
+fn Matcher.offer(edit self, rank: Size, years: BitSet, earlier: [Candidate], reason: Reason) {
   rest = earlier[earlier.partition_point(it => not it.years_so_far.has_any(years))..]
   if rest.first_where(it => it.years.has_any(years) and @may_be_one(rank, it.rank)) is some(into) {
     @suggest(rank, into.rank, reason)
   }
 }
 
-fn Search.may_be_one(self, rank: Size, other_rank: Size) -> Bool {
+fn Matcher.may_be_one(self, rank: Size, other_rank: Size) -> Bool {
   (one, other) = (@ranked[rank], @ranked[other_rank])
   one != other and not @apart.has((one, other)) and not @apart.has((other, one))
 }
 
 // Keeps the best reason, and then the highest rank.
-fn Search.suggest(edit self, rank: Size, into_rank: Size, reason: Reason) {
+fn Matcher.suggest(edit self, rank: Size, into_rank: Size, reason: Reason) {
   if @best[rank] is some(kept)
       and (Int(kept.suggestion.reason), kept.into_rank) <= (Int(reason), into_rank) {
     return

@@ -13,7 +13,7 @@ import ./reader { Reader, is_among }
 import ./recommend { Recommendation }
 import ./state { database, read_json }
 import ./tray
-import ./views { Titled }
+import ./views { TitleAndMerge }
 import ./week { Week }
 
 pub fn add_routes(edit router: http.Router<Text>) {
@@ -23,7 +23,7 @@ pub fn add_routes(edit router: http.Router<Text>) {
   router.write("PUT /tray/:draft/seen", mark_seen)  // The log would show an :id.
 }
 
-data LinkView is Json { citing: Titled, cited: Titled, listed_as: Titled? }
+data LinkView is Json { citing: TitleAndMerge, cited: TitleAndMerge, listed_as: TitleAndMerge? }
 
 spec fn LinkView.shows(self, link: Link) -> Bool {
   @citing.id == link.citing
@@ -33,10 +33,10 @@ spec fn LinkView.shows(self, link: Link) -> Bool {
 
 fn link_view(catalog: Catalog, link: Link) -> LinkView {
   LinkView {
-    citing: views.titled(catalog, link.citing),
-    cited: views.titled(catalog, link.cited),
+    citing: views.title_and_merge(catalog, link.citing),
+    cited: views.title_and_merge(catalog, link.cited),
     listed_as: if link.listed_as != link.cited {
-      views.titled(catalog, link.listed_as)
+      views.title_and_merge(catalog, link.listed_as)
     } else {
       none
     },
@@ -154,7 +154,7 @@ data RecommendationView is Json {
   authors: List<Text>,
   posted_at: Moment,
   score: Int,
-  from: Titled,
+  from: TitleAndMerge,
   path: List<LinkView>,
 }
 
@@ -179,7 +179,7 @@ fn recommendation_view(
     authors: views.author_names(members, paper),
     posted_at: chosen.posted_at,
     score: chosen.score,
-    from: views.titled(catalog, chosen.path.start),
+    from: views.title_and_merge(catalog, chosen.path.start),
     path: chosen.path.links.map(link => link_view(catalog, link)),
   }
 }

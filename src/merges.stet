@@ -10,7 +10,7 @@ import ./clues { Reason }
 import ./duplicates
 import ./pages { FromCursor, FromId, Page, listed_per_page }
 import ./state { database, read_json }
-import ./views { Named }
+import ./views { BareTitle }
 
 pub fn add_routes(edit router: http.Router<Text>) {
   router.read("GET /merges", list)
@@ -30,7 +30,7 @@ pub fn add_routes(edit router: http.Router<Text>) {
   )
 }
 
-data SuggestionView is Json { duplicate: Named, into: Named, reason: Reason }
+data SuggestionView is Json { duplicate: BareTitle, into: BareTitle, reason: Reason }
 
 fn suggest(_: Staff<Text>, request: Request, start: FromId) -> Response {
   read_json(request, state => suggested(state.catalog, start.from))
@@ -43,13 +43,13 @@ fn suggested(catalog: Catalog, from: PaperId?) -> Page<SuggestionView, PaperId> 
 
   rest = duplicates.suggestions(catalog).filter(it => it.duplicate <= (from else it.duplicate))
   pages.first_page(rest, it => it.duplicate).map(it => SuggestionView {
-    duplicate: views.named(catalog, it.duplicate),
-    into: views.named(catalog, it.into),
+    duplicate: views.bare_title(catalog, it.duplicate),
+    into: views.bare_title(catalog, it.into),
     reason: it.reason,
   })
 }
 
-data MergeView is Json { duplicate: Named, into: Named }
+data MergeView is Json { duplicate: BareTitle, into: BareTitle }
 
 // The highest duplicate comes first.
 fn list(_: Staff<Text>, request: Request, start: FromId) -> Response {
@@ -57,8 +57,8 @@ fn list(_: Staff<Text>, request: Request, start: FromId) -> Response {
     from = start.from else state.catalog.papers.size()
     rest = state.catalog.merges.all().through(from).reversed().limit(listed_per_page + 1).to_list()
     pages.first_page(rest, ((duplicate, _)) => duplicate).map(((duplicate, merged)) => MergeView {
-      duplicate: views.named(state.catalog, duplicate),
-      into: views.named(state.catalog, merged.into),
+      duplicate: views.bare_title(state.catalog, duplicate),
+      into: views.bare_title(state.catalog, merged.into),
     })
   })
 }
@@ -114,7 +114,7 @@ fn undo(caller: Staff<Text>, request: Request, id: PaperId) -> Response {
   })
 }
 
-data ApartView is Json { a: Named, b: Named }
+data ApartView is Json { a: BareTitle, b: BareTitle }
 
 // `a` has the lower id. The highest `b` comes first, and then the highest `a`.
 fn list_apart(_: Staff<Text>, request: Request, start: FromCursor) -> Response {
@@ -123,8 +123,8 @@ fn list_apart(_: Staff<Text>, request: Request, start: FromCursor) -> Response {
     page = pairs.page(start.from, listed_per_page, (pair, _) => some(pair))
     Page {
       items: page.items.map(((b, a)) => ApartView {
-        a: views.named(state.catalog, a),
-        b: views.named(state.catalog, b),
+        a: views.bare_title(state.catalog, a),
+        b: views.bare_title(state.catalog, b),
       }),
       next: page.next,
     }

@@ -9,7 +9,7 @@ import ./catalog { Catalog, PaperId, Title, spelling_of }
 import ./colleagues { Colleague }
 import ./pages { Limit, Page }
 import ./state { database, read_json }
-import ./views { Added, Named, Titled }
+import ./views { Added, BareTitle, TitleAndMerge }
 
 pub fn add_routes(edit router: http.Router<Text>) {
   router.write("POST /papers", add)
@@ -38,7 +38,7 @@ data PaperView is Json {
   authors: List<Text>,
   is_draft: Bool,
   merged_into: PaperId?,
-  duplicates: List<Titled>,
+  duplicates: List<TitleAndMerge>,
 }
 
 fn view(catalog: Catalog, members: Members, id: PaperId) -> PaperView {
@@ -49,7 +49,8 @@ fn view(catalog: Catalog, members: Members, id: PaperId) -> PaperView {
     authors: views.author_names(members, paper),
     is_draft: catalog.drafts.has(id),
     merged_into: catalog.merges.get(id)?.canonical,
-    duplicates: catalog.duplicates_of(id).map(duplicate => views.titled(catalog, duplicate)),
+    duplicates: catalog.duplicates_of(id)
+      .map(duplicate => views.title_and_merge(catalog, duplicate)),
   }
 }
 
@@ -58,7 +59,7 @@ fn show(_: SignedIn<Text>, request: Request, id: PaperId) -> Response {
   read_json(request, state => view(state.catalog, members, id))
 }
 
-data ColleagueView is Json { name: Text, wrote: Bool, drafts: Int, latest: Named? }
+data ColleagueView is Json { name: Text, wrote: Bool, drafts: Int, latest: BareTitle? }
 data Colleagues is Json { items: List<ColleagueView> }
 
 spec fn ColleagueView.shows(self, colleague: Colleague) -> Bool {
@@ -82,7 +83,7 @@ fn colleagues_view(catalog: Catalog, members: Members, id: PaperId) -> Colleague
       name: it.member.name,
       wrote: it.wrote,
       drafts: it.drafts,
-      latest: it.latest.map(draft => views.named(catalog, draft)),
+      latest: it.latest.map(draft => views.bare_title(catalog, draft)),
     }),
   }
 }

@@ -7,7 +7,7 @@ import ./catalog { PaperId }
 import ./pages { FromId, Page }
 import ./reader { Mark }
 import ./state { database, read_json }
-import ./views { Titled }
+import ./views { TitleAndMerge }
 
 pub fn add_routes(edit router: http.Router<Text>) {
   router.read("GET /me/:mark", list)
@@ -18,12 +18,12 @@ pub fn add_routes(edit router: http.Router<Text>) {
 }
 
 fn list(caller: SignedIn<Text>, request: Request, mark: Mark, start: FromId) -> Response {
-  claim before http.json_of<Page<Titled, PaperId>>(_, sent) { sent.items.size <= 500 }
+  claim before http.json_of<Page<TitleAndMerge, PaperId>>(_, sent) { sent.items.size <= 500 }
 
   read_json(request, state => {
     papers = access.reader_for(state, caller).papers_marked(state.catalog, mark)
     rest = papers.keys().filter(id => id >= (start.from else 1)).sorted()
-    pages.first_page(rest, id => id).map(id => views.titled(state.catalog, id))
+    pages.first_page(rest, id => id).map(id => views.title_and_merge(state.catalog, id))
   })
 }
 

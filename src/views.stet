@@ -5,17 +5,22 @@ import ./catalog { Catalog, Paper, PaperId }
 
 pub data Added is Json { id: PaperId }
 
-pub data Titled is Json { id: PaperId, title: Text, merged_into: PaperId? }
+// A paper, and the one that it now counts as if it's a duplicate.
+pub data TitleAndMerge is Json { id: PaperId, title: Text, merged_into: PaperId? }
 
-pub fn titled(catalog: Catalog, id: PaperId) -> Titled {
-  Titled { id, title: catalog.paper(id).title, merged_into: catalog.merges.get(id)?.canonical }
+pub fn title_and_merge(catalog: Catalog, id: PaperId) -> TitleAndMerge {
+  TitleAndMerge {
+    id,
+    title: catalog.paper(id).title,
+    merged_into: catalog.merges.get(id)?.canonical,
+  }
 }
 
-// A paper as it was named, and not what it's merged into.
-pub data Named is Json { id: PaperId, title: Text }
+// A paper alone, without what it's merged into.
+pub data BareTitle is Json { id: PaperId, title: Text }
 
-pub fn named(catalog: Catalog, id: PaperId) -> Named {
-  Named { id, title: catalog.paper(id).title }
+pub fn bare_title(catalog: Catalog, id: PaperId) -> BareTitle {
+  BareTitle { id, title: catalog.paper(id).title }
 }
 
 // Those who have left are no longer named.

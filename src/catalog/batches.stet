@@ -19,23 +19,23 @@ pub fn Catalog.merge_all(edit self, pairs: [Pair]) {
   claim if succeeds { makes_links(pairs, old @merges, @merges) } else { identical(self, old self) }
 
   earlier = copy @merges
-  var batch = Batch(self)
+  var pending = PendingMerges(self)
   for index, pair in pairs {
     invariant makes_links(pairs[..index], old @merges, @merges)
-    invariant if (old self).is_valid() { batch.describes(self) }
+    invariant if (old self).is_valid() { pending.describes(self) }
 
-    @link(edit batch, pair.duplicate, pair.into) catch reason {
+    @link(edit pending, pair.duplicate, pair.into) catch reason {
       @merges = earlier
       fail BatchRefusal { index, reason }
     }
   }
 
-  @finish(batch)
+  @finish(pending)
 }
 
 // The merges whose links are stored, but that `canonical` doesn't follow yet. It's brought up to
 // date once, or a chain of 1,000 merges would rewrite each of a paper's duplicates 1,000 times.
-type Batch {
+type PendingMerges {
   // Where the chain now ends for each paper that the batch has merged.
   ends: Map<PaperId, PaperId> = Map(),
 
@@ -43,8 +43,8 @@ type Batch {
   apart: List<(PaperId, PaperId)>,
 }
 
-// Whether the catalog is valid, if the batch's ends are read in place of the stored ones.
-spec fn Batch.describes(self, catalog: Catalog) -> Bool {
+// Whether the catalog is valid, if these ends are read in place of the stored ones.
+spec fn PendingMerges.describes(self, catalog: Catalog) -> Bool {
   catalog.has_valid_rows()
     and (every id: PaperId { chain_ends_at(catalog.merges, id, @end_of(catalog, id)) })
     and (every id: PaperId {
@@ -58,13 +58,13 @@ spec fn Batch.describes(self, catalog: Catalog) -> Bool {
     }
 }
 
-fn Batch.new(catalog: Catalog) -> Batch {
+fn PendingMerges.new(catalog: Catalog) -> PendingMerges {
   claim if catalog.is_valid() { result.describes(catalog) }
 
-  Batch { apart: catalog.ends_kept_apart() }
+  PendingMerges { apart: catalog.ends_kept_apart() }
 }
 
-fn Batch.end_of(self, catalog: Catalog, id: PaperId) -> PaperId {
+fn PendingMerges.end_of(self, catalog: Catalog, id: PaperId) -> PaperId {
   stored = catalog.canonical(id)
   @ends.get(stored) else stored
 }
@@ -74,7 +74,7 @@ spec fn moved(end: PaperId, duplicate: PaperId, canonical: PaperId) -> PaperId {
   if end == duplicate { canonical } else { end }
 }
 
-fn Batch.add(edit self, duplicate: PaperId, canonical: PaperId) {
+fn PendingMerges.add(edit self, duplicate: PaperId, canonical: PaperId) {
   claim every id: PaperId {
     @ends.get(id)
       == if id == duplicate {
@@ -101,8 +101,8 @@ fn Batch.add(edit self, duplicate: PaperId, canonical: PaperId) {
   }
 }
 
-fn Catalog.link(edit self, edit batch: Batch, duplicate: PaperId, into: PaperId) {
-  claim if (old batch).describes(old self) { batch.describes(self) }
+fn Catalog.link(edit self, edit pending: PendingMerges, duplicate: PaperId, into: PaperId) {
+  claim if (old pending).describes(old self) { pending.describes(self) }
   claim identical(self, Catalog { ..old self, merges: @merges })
   claim if fails { identical(self, old self) }
 
@@ -113,32 +113,32 @@ fn Catalog.link(edit self, edit batch: Batch, duplicate: PaperId, into: PaperId)
     fail MergeRefusal.already_merged
   }
 
-  canonical = batch.end_of(self, into)
+  canonical = pending.end_of(self, into)
   if canonical == duplicate { fail MergeRefusal.same_paper }
-  if batch.apart.has((duplicate, canonical)) or batch.apart.has((canonical, duplicate)) {
+  if pending.apart.has((duplicate, canonical)) or pending.apart.has((canonical, duplicate)) {
     fail MergeRefusal.kept_apart
   }
 
   @merges.insert(duplicate, Merge { into, canonical })
-  batch.add(duplicate, canonical)
-  prove if (old batch).describes(old self) { batch.describes(self) } by {
+  pending.add(duplicate, canonical)
+  prove if (old pending).describes(old self) { pending.describes(self) } by {
     chain_has_one_end(old @merges, into, canonical, canonical)
     link_moves_ends(old @merges, @merges, duplicate, into, canonical)
     prove every id: PaperId {
-      batch.end_of(self, id) == moved((old batch).end_of(old self, id), duplicate, canonical)
+      pending.end_of(self, id) == moved((old pending).end_of(old self, id), duplicate, canonical)
     }
   }
 }
 
-fn Catalog.finish(edit self, batch: Batch) {
-  claim if batch.describes(old self) { @is_valid() }
+fn Catalog.finish(edit self, pending: PendingMerges) {
+  claim if pending.describes(old self) { @is_valid() }
   claim has_same_links(old @merges, @merges)
   claim identical(self, Catalog { ..old self, merges: @merges })
 
-  @refresh_duplicates_of(batch.ends.keys())
-  prove if batch.describes(old self) { @keeps_pairs_apart() } by {
-    prove every id: PaperId { @canonical(id) == batch.end_of(old self, id) } by {
-      chain_has_one_end(@merges, id, @canonical(id), batch.end_of(old self, id))
+  @refresh_duplicates_of(pending.ends.keys())
+  prove if pending.describes(old self) { @keeps_pairs_apart() } by {
+    prove every id: PaperId { @canonical(id) == pending.end_of(old self, id) } by {
+      chain_has_one_end(@merges, id, @canonical(id), pending.end_of(old self, id))
     }
   }
 }

@@ -27,9 +27,9 @@ pub fn Catalog.merge(edit self, duplicate: PaperId, into: PaperId) {
     succeeds == (old self).allows_merge(duplicate, into)
   }
 
-  var batch = Batch(self)
-  @link(edit batch, duplicate, into)
-  @finish(batch)
+  var pending = PendingMerges(self)
+  @link(edit pending, duplicate, into)
+  @finish(pending)
 }
 
 // What was merged into `duplicate` goes with it. Returns false if it wasn't merged.
