@@ -10,13 +10,15 @@ import ./wording { Titles, Wording }
 pub type Reason = doi | arxiv | wording | title
 pub Reason is Json
 
-// Two papers match in one of these ways if they share one of its years, and one's key is a key or a
-// mention of the other.
-pub table Way       | reason: Reason {
-  same_doi          | :doi
-  same_arxiv_number | :arxiv
-  same_letters      | :wording
-  longest_phrase    | :wording
+// Two papers match in one of these ways if they share one of its years, and one mentions a key of
+// the other. Having a key counts as mentioning it, except for a title, which may run past the
+// phrases that are searched for titles.
+pub table Way       | reason: Reason | mentions_own_keys: Bool {
+  same_doi          | :doi           | true
+  same_arxiv_number | :arxiv         | true
+  same_letters      | :wording       | true
+  longest_phrase    | :wording       | true
+  posted_title      | :title         | false
 }
 
 // Only a phrase has a surname.
@@ -46,20 +48,15 @@ pub fn Clues.keys(self, way: Way) -> List<Key> {
       [Key { text: @wording.letters }]
     }
     :longest_phrase => @with_surname(@wording.longest_phrases())
+    :posted_title => {
+      if @origin is :cited or not @wording.is_long_enough_title() { return [] }
+      [Key { text: @wording.letters }]
+    }
   }
 }
 
-pub fn Clues.mentions(self, way: Way) -> List<Key> {
-  match way {
-    :same_doi | :same_arxiv_number | :same_letters => []
-    :longest_phrase => @with_surname(@wording.shorter_phrases())
-  }
-}
-
-// The title that other papers may mention, if this one has any.
-pub fn Clues.posted_title(self) -> Str? {
-  if @origin is :posted and @wording.is_long_enough_title() { @wording.letters[..] } else { none }
-}
+// Besides its own keys, a paper mentions only these phrases and titles.
+pub fn Clues.mentioned_phrases(self) -> List<Key> { @with_surname(@wording.shorter_phrases()) }
 
 pub fn Clues.mentioned_titles(self, titles: Titles) -> BitSet { @wording.titles_within(titles) }
 
@@ -69,11 +66,13 @@ fn Clues.with_surname(self, phrases: [Str]) -> List<Key> {
   phrases.map(text => Key { text, surname })
 }
 
-pub const any_year = BitSet.of([0])
+// In a way that ignores years, every paper gets this one, so any two share it. It's really 1800,
+// but can't be mistaken for a citation's 1800, since years are only compared within one way.
+const placeholder_year = BitSet.of([0])
 
 // They aren't part of a key, since one citation can have 160 years and as many longest phrases.
 pub fn Clues.years(self, way: Way) -> read BitSet {
-  if way is :longest_phrase { @wording.years } else { any_year }
+  if way is :longest_phrase { @wording.years } else { placeholder_year }
 }
 
 const digits = ascii_set("0123456789")

@@ -2,7 +2,7 @@
 // reads the whole catalog, and only compares papers that share a key.
 import bitset { BitSet }
 import ./catalog { Catalog, PaperId }
-import ./clues { Clues, Key, Reason, Way, any_year }
+import ./clues { Clues, Key, Reason, Way }
 import ./wording { Titles }
 
 pub data Suggestion { duplicate: PaperId, into: PaperId, reason: Reason }
@@ -18,13 +18,13 @@ pub fn suggestions(catalog: Catalog) -> List<Suggestion> {
   for way in Way.all {
     invariant if catalog.is_valid() { matcher.is_true_of(catalog) }
 
-    for sharers in sharers_by_key(entries, way).chunks_by(sharer => sharer.key) {
-      is_shared = sharers.first()?.entry != sharers.last()?.entry
-      if is_shared { matcher.compare(catalog, entries, sharers, way) }
+    if way is :posted_title {
+      matcher.compare_by_title(catalog, entries)
+    } else {
+      matcher.compare_by_key(catalog, entries, way)
     }
   }
 
-  matcher.compare_titles(catalog, entries)
   matcher.best.filter_map(found => found?.suggestion).sorted_by(it => -it.duplicate)
 }
 
@@ -72,9 +72,11 @@ fn sharers_by_key(entries: [Entry], way: Way) -> List<Sharer> {
     }
   }
 
-  for at, entry in entries {
-    for key in entry.clues.mentions(way) {
-      sharers.push(Sharer { key: numbers.get(key) else continue, entry: u32(at), has_key: false })
+  if way is :longest_phrase {
+    for at, entry in entries {
+      for key in entry.clues.mentioned_phrases() {
+        sharers.push(Sharer { key: numbers.get(key) else continue, entry: u32(at), has_key: false })
+      }
     }
   }
 
@@ -106,6 +108,12 @@ fn Candidates.add(edit self, rank: Size, years: BitSet, is_kept_apart: Bool) {
     @list.push(Candidate { rank, years, years_so_far })
   }
 }
+
+// The papers so far that have one key, and those that mention it.
+data Group { holders: Candidates = Candidates {}, mentioners: Candidates = Candidates {} }
+
+// What's looked up once for a paper, however many groups it's in.
+data Standing { rank: Size, is_draft: Bool, is_kept_apart: Bool }
 
 data Found { suggestion: Suggestion, into_rank: Size }
 
@@ -139,47 +147,71 @@ fn Matcher.new(catalog: Catalog) -> Matcher {
   Matcher { ranked, apart: Set.of(pairs), kept_apart, best }
 }
 
-// Offers each sharer to the earlier ones that it matches.
-fn Matcher.compare(edit self, catalog: Catalog, entries: [Entry], sharers: [Sharer], way: Way) {
+fn Matcher.standing(self, catalog: Catalog, rank: Size) -> Standing {
+  id = @ranked[rank]
+  Standing { rank, is_draft: catalog.drafts.has(id), is_kept_apart: @kept_apart.has(id) }
+}
+
+// There can be millions of keys, so this goes through their groups one at a time.
+fn Matcher.compare_by_key(edit self, catalog: Catalog, entries: [Entry], way: Way) {
   claim if (old self).is_true_of(catalog) { @is_true_of(catalog) }
 
-  var all = Candidates {}, with_key = Candidates {}
-  for sharer in sharers {
+  for sharers in sharers_by_key(entries, way).chunks_by(sharer => sharer.key) {
     invariant if (old self).is_true_of(catalog) { @is_true_of(catalog) }
 
-    entry = entries[sharer.entry]
-    (paper, years) = (@ranked[entry.rank], entry.clues.years(way))
-    earlier = if sharer.has_key { all.list[..] } else { with_key.list[..] }
-    if not catalog.drafts.has(paper) { @offer(entry.rank, years, earlier, way.reason) }
-    all.add(entry.rank, years, @kept_apart.has(paper))
-    if sharer.has_key { with_key.add(entry.rank, years, @kept_apart.has(paper)) }
+    is_shared = sharers.first()?.entry != sharers.last()?.entry
+    if not is_shared { continue }
+    var group = Group {}
+    for sharer in sharers {
+      invariant if (old self).is_true_of(catalog) { @is_true_of(catalog) }
+
+      entry = entries[sharer.entry]
+      (paper, years) = (@standing(catalog, entry.rank), entry.clues.years(way))
+      @compare(edit group, paper, years, way, sharer.has_key)
+    }
   }
 }
 
-// Offers each paper to the earlier ones whose titles it mentions, and to those that mention its
-// own. Each may mention over a thousand, so the mentions aren't gathered first, as a key's sharers
-// are.
-fn Matcher.compare_titles(edit self, catalog: Catalog, entries: [Entry]) {
+// Each paper may mention over a thousand titles, which are too many to list as sharers. So this
+// goes through the papers one at a time, and keeps every title's group.
+fn Matcher.compare_by_title(edit self, catalog: Catalog, entries: [Entry]) {
   claim if (old self).is_true_of(catalog) { @is_true_of(catalog) }
 
-  titles = Titles(entries.filter_map(entry => entry.clues.posted_title()))
-  var holders = List.filled(titles.count(), Candidates {})
-  var mentioners = List.filled(titles.count(), Candidates {})
+  way = Way.posted_title
+  titles = Titles(entries.flat_map(entry => entry.clues.keys(way)).map(key => key.text))
+  var groups = List.filled(titles.count(), Group {})
   for entry in entries {
     invariant if (old self).is_true_of(catalog) { @is_true_of(catalog) }
 
-    paper = @ranked[entry.rank]
-    (is_draft, is_kept_apart) = (catalog.drafts.has(paper), @kept_apart.has(paper))
+    (paper, years) = (@standing(catalog, entry.rank), entry.clues.years(way))
     for number in entry.clues.mentioned_titles(titles).list() {
       invariant if (old self).is_true_of(catalog) { @is_true_of(catalog) }
 
-      if not is_draft { @offer(entry.rank, any_year, holders[number].list, :title) }
-      mentioners[number].add(entry.rank, any_year, is_kept_apart)
+      @compare(edit groups[number], paper, years, way, has_key: false)
     }
 
-    own = titles.number_of(entry.clues.posted_title() else continue)
-    if not is_draft { @offer(entry.rank, any_year, mentioners[own].list, :title) }
-    holders[own].add(entry.rank, any_year, is_kept_apart)
+    for key in entry.clues.keys(way) {
+      invariant if (old self).is_true_of(catalog) { @is_true_of(catalog) }
+
+      @compare(edit groups[titles.number_of(key.text)], paper, years, way, has_key: true)
+    }
+  }
+}
+
+// Offers the paper to the earlier ones in the group that it matches, and then adds it.
+fn Matcher.compare(
+  edit self,
+  edit group: Group,
+  paper: Standing,
+  years: BitSet,
+  way: Way,
+  has_key: Bool,
+) {
+  earlier = if has_key { group.mentioners.list[..] } else { group.holders.list[..] }
+  if not paper.is_draft { @offer(paper.rank, years, earlier, way.reason) }
+  if has_key { group.holders.add(paper.rank, years, paper.is_kept_apart) }
+  if not has_key or way.mentions_own_keys {
+    group.mentioners.add(paper.rank, years, paper.is_kept_apart)
   }
 }
 

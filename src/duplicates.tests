@@ -78,6 +78,10 @@ test "citations that compare equal need no surname or year, but do need a letter
   expect listed(with_citations(["E.G.A. 4", `\emph{EGA} 4`, `\EGA`, `\SGA`])) == "2>1 wording"
 }
 
+test "a citation from 1800 shares no year with one that has none" {
+  expect listed(with_citations(["Gauss, Disquisitiones, 1800", "Gauss, Disquisitiones"])) == ""
+}
+
 test "merged papers don't pool their surnames, years and phrases" {
   var catalog = with_citations([
     "Serre, Faisceaux coherents, 1956",
@@ -115,6 +119,14 @@ test "a withdrawn draft is alike to one that's posted again under a longer or a 
   id: PaperId = each(1, 2)
   catalog.withdraw(id)
   expect listed(catalog) == "{id}>{3 - id} title"
+}
+
+test "two drafts with the same title are alike only if that has at most 50 phrases" {
+  (phrases, expected) = each((50, "2>1 title"), (51, ""))
+  var catalog = Catalog()
+  for _ in 0..2 { _ = post(edit catalog, "x,".repeat(phrases)) }
+  catalog.withdraw(2)
+  expect listed(catalog) == expected
 }
 
 test "only a title has to lie within the first 50 phrases, and empty ones don't count" {
@@ -189,8 +201,9 @@ test "a citation's spacing and form don't change its surname, its year or its nu
   expect listed(with_citations([first, second])) == expected
 }
 
-// A slow model, written from the ticket, which compares every two papers and calls none of the
-// search's code. It only reads what `any_text` writes, so the spellings are tested by examples.
+// A slow model of the rules in README.md and NOTES.md, which compares every two papers and calls
+// none of the matcher's code. It only reads what `any_text` writes, so the spellings are tested by
+// examples.
 data PlainPaper {
   id: PaperId,
   is_posted: Bool,
