@@ -1,10 +1,14 @@
 // These tests break each rule in `State.rules` on purpose. The routes never do, so nothing else
 // would notice if a rule were weakened or removed.
 
-fn allows(before: State, after: State, member: Str, role: Int = 0) -> Bool {
+fn refusal(before: State, after: State, member: Str, role: Int = 0) -> Text? {
   var tx = saved_state.fake_tx(member, Moment.epoch(), role)
   saved_state.run_rules(before, after, edit tx)
-  tx.broken_rule is none
+  tx.broken_rule.map(broken => "{broken.text()}")
+}
+
+fn allows(before: State, after: State, member: Str, role: Int = 0) -> Bool {
+  refusal(before, after, member, role) is none
 }
 
 fn with_papers(count: Int) -> State {
@@ -23,7 +27,8 @@ test "a member adds at most 100,000 papers" {
   full = with_papers(100_000)
   var over = copy full
   _ = over.catalog.find_or_add("One more", "ann")
-  expect allows(State {}, full, "ann") and not allows(full, over, "ann")
+  expect allows(State {}, full, "ann")
+  expect refusal(full, over, "ann") == "You have added too many papers."
 }
 
 fn State.with_draft(
@@ -135,7 +140,8 @@ test "a draft is never a duplicate" {
 test "a member posts at most 1,000 drafts" {
   var state = State {}
   for _ in 0..1_000 { state = state.with_draft("ann") }
-  expect allows(State {}, state, "ann") and not allows(state, state.with_draft("ann"), "ann")
+  expect allows(State {}, state, "ann")
+  expect refusal(state, state.with_draft("ann"), "ann") == "You have posted too many drafts."
 }
 
 test "an author may take their own name off a paper, and nobody else's" {
