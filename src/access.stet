@@ -6,9 +6,11 @@ import ./catalog { Draft }
 import ./reader { Reader }
 import ./state { State }
 
+// A route that's only for librarians takes `http.Staff`, and needs no other check. The library
+// checks the caller's role again inside the change.
 pub const librarian_role = 1
 
-pub fn is_librarian(tx: Tx) -> Bool { tx.role >= librarian_role }
+fn is_librarian(tx: Tx) -> Bool { tx.role >= librarian_role }
 
 pub fn may_revise(tx: Tx, draft: Draft) -> Bool { draft.posted_by == tx.user_id }
 

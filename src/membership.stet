@@ -24,7 +24,6 @@ data InvitationView is Json { name: Text, expires_at: Moment }
 fn invite(caller: Staff<Text>, request: Request, invitee: Invitee) -> Response {
   code = auth.new_token()
   database.write(request, caller, (state, tx) => {
-    if not access.is_librarian(tx) { fail error.forbidden() }
     sent = state.invitations.add(tx, code.hash, invitee.name)
     view = InvitationView { name: sent.name, expires_at: sent.expires_at }
     http.json_of(201, view).with_token("code", code)
@@ -59,7 +58,6 @@ fn remove(caller: Staff<Text>, request: Request, name: Str, removal: Removal) ->
   }
 
   database.write(request, caller, (state, tx) => {
-    if not access.is_librarian(tx) { fail error.forbidden() }
     tx.allow_when_full()  // This is the cure for a member who has filled the server.
     permission = permission_to_remove(state, tx, caller, name)
     remove_named(edit state.catalog, edit tx, permission, name, removal)

@@ -4,7 +4,6 @@ import error
 import json { Json }
 import server/http { Request, Response, Staff }
 import server/verbs { Verbs }
-import ./access
 import ./catalog { BatchRefusal, Catalog, MergeRefusal, Pair, PaperId }
 import ./clues { Reason }
 import ./duplicates
@@ -66,8 +65,7 @@ fn list(_: Staff<Text>, request: Request, start: FromId) -> Response {
 data Target is Json { into: PaperId }
 
 fn merge(caller: Staff<Text>, request: Request, id: PaperId, target: Target) -> Response {
-  database.write(request, caller, (state, tx) => {
-    if not access.is_librarian(tx) { fail error.forbidden() }
+  database.write(request, caller, (state, _) => {
     state.catalog.merge(id, target.into) catch refusal { fail explain(refusal) }
     http.empty(204)
   })
@@ -77,8 +75,7 @@ type Pairs = List<Pair> where 1 <= it.size <= 1_000, "must have 1 to 1,000 entri
 data Batch is Json { merges: Pairs }
 
 fn merge_all(caller: Staff<Text>, request: Request, batch: Batch) -> Response {
-  database.write(request, caller, (state, tx) => {
-    if not access.is_librarian(tx) { fail error.forbidden() }
+  database.write(request, caller, (state, _) => {
     state.catalog.merge_all(batch.merges) catch refusal { return refuse_batch(request, refusal) }
     http.empty(204)
   })
@@ -107,8 +104,7 @@ fn explain(refusal: MergeRefusal) -> error.Error {
 }
 
 fn undo(caller: Staff<Text>, request: Request, id: PaperId) -> Response {
-  database.write(request, caller, (state, tx) => {
-    if not access.is_librarian(tx) { fail error.forbidden() }
+  database.write(request, caller, (state, _) => {
     if not state.catalog.unmerge(id) { fail error.not_found() }
     http.empty(204)
   })
@@ -132,16 +128,14 @@ fn list_apart(_: Staff<Text>, request: Request, start: FromCursor) -> Response {
 }
 
 fn keep_apart(caller: Staff<Text>, request: Request, a: PaperId, b: PaperId) -> Response {
-  database.write(request, caller, (state, tx) => {
-    if not access.is_librarian(tx) { fail error.forbidden() }
+  database.write(request, caller, (state, _) => {
     state.catalog.keep_apart(a, b) catch refusal { fail explain(refusal) }
     http.empty(204)
   })
 }
 
 fn undo_apart(caller: Staff<Text>, request: Request, a: PaperId, b: PaperId) -> Response {
-  database.write(request, caller, (state, tx) => {
-    if not access.is_librarian(tx) { fail error.forbidden() }
+  database.write(request, caller, (state, _) => {
     if not state.catalog.undo_apart(a, b) { fail error.not_found() }
     http.empty(204)
   })
