@@ -6,6 +6,6 @@ limits src/main.stet
   may read $BACKUP_SENT
   // `including` lets an operator link a subfolder to another disk, which they name in MORE_DATA.
   may edit ($DATA or data) including $MORE_DATA
-  // The rules in src/state.stet say for themselves who may do what, and no change skips their proof.
+  // The rules in src/state/rules.stet say for themselves who may do what, and no change skips their proof.
   only src/main, src/drafts, src/membership, src/merges, src/shelves, src/feeds, src/privacy may use src/access.stet
   nobody may use saved_state.Tx.skip_proof

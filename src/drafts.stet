@@ -6,8 +6,8 @@ import server/saved_state { Tx }
 import server/verbs { Verbs }
 import ./access
 import ./catalog { Abstract, Catalog, Draft, PaperId, Title, WebAddress }
-import ./state { database, read_json }
-import ./views { Added, TitleAndMerge }
+import ./state { database }
+import ./views { Added, TitleAndMerge, read_json }
 
 pub fn add_routes(edit router: http.Router<Text>) {
   router.read("GET /drafts/:id", show)

@@ -11,9 +11,9 @@ import ./links { Link }
 import ./pages { FromId, Limit, Page }
 import ./reader { Reader, is_among }
 import ./recommend { Recommendation }
-import ./state { database, read_json }
+import ./state { database }
 import ./tray
-import ./views { TitleAndMerge }
+import ./views { TitleAndMerge, read_json }
 import ./week { Week }
 
 pub fn add_routes(edit router: http.Router<Text>) {

@@ -25,6 +25,7 @@ import ./papers
 import ./privacy
 import ./shelves
 import ./state { database }
+import ./views
 
 // A shelf can only be opened for its member, once they've signed in or in a change that's made for
 // them. That takes this claim and those on the two functions.
@@ -39,7 +40,7 @@ claim never uses catalog.Catalog.merge except [merges.merge]
 claim never uses catalog.Catalog.merge_all except [merges.merge_all]
 
 // However long a read takes, there's time to write its reply.
-claim never uses saved_state.Database.read except [state.read_json]
+claim never uses saved_state.Database.read except [views.read_json]
 
 // Only `join` signs anyone up, and by the one call that can use up an invitation in the same
 // change.

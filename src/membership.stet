@@ -10,7 +10,8 @@ import server/verbs { Verbs }
 import ./access
 import ./catalog { Catalog, PaperId }
 import ./pages { FromCursor, Page, listed_per_page }
-import ./state { State, database, read_json }
+import ./state { State, database }
+import ./views { read_json }
 
 pub fn add_routes(edit router: http.Router<Text>) {
   router.write("POST /invitations", invite)

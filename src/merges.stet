@@ -8,8 +8,8 @@ import ./catalog { BatchRefusal, Catalog, MergeRefusal, Pair, PaperId }
 import ./clues { Reason }
 import ./duplicates
 import ./pages { FromCursor, FromId, Page, listed_per_page }
-import ./state { database, read_json }
-import ./views { BareTitle }
+import ./state { database }
+import ./views { BareTitle, read_json }
 
 pub fn add_routes(edit router: http.Router<Text>) {
   router.read("GET /merges", list)

@@ -8,8 +8,8 @@ import server/verbs { Verbs }
 import ./catalog { Catalog, PaperId, Title, spelling_of }
 import ./colleagues { Colleague }
 import ./pages { Limit, Page }
-import ./state { database, read_json }
-import ./views { Added, BareTitle, TitleAndMerge }
+import ./state { database }
+import ./views { Added, BareTitle, TitleAndMerge, read_json }
 
 pub fn add_routes(edit router: http.Router<Text>) {
   router.write("POST /papers", add)

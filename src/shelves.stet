@@ -6,8 +6,8 @@ import ./access
 import ./catalog { PaperId }
 import ./pages { FromId, Page }
 import ./reader { Mark }
-import ./state { database, read_json }
-import ./views { TitleAndMerge }
+import ./state { database }
+import ./views { TitleAndMerge, read_json }
 
 pub fn add_routes(edit router: http.Router<Text>) {
   router.read("GET /me/:mark", list)

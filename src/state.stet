@@ -2,8 +2,6 @@
 part state/rules
 
 import error
-import json { Json }
-import server/http { Request, Response }
 import server/private_rows { Private }
 import server/saved_state { Tx }
 import server/store
@@ -27,15 +25,6 @@ pub type State {
 pub State is store.Tables
 
 pub const database = saved_state.Database<State>.new()
-
-// A read may run past a request's CPU limit, and the rest of a handler may not. So the reply's JSON
-// is written inside the read, or one that ended just short of the limit would leave no time for it.
-pub fn read_json<T: Json>(
-  request: Request,
-  view: pure fn(State) -> T fails error.Error,
-) -> Response {
-  database.read(request, state => http.json_of(200, view(state)))
-}
 
 pub fn State.shelf_of(self, key: private_rows.Reader) -> Shelf {
   stored = @shelves.get(key.owner) else return Shelf {}

@@ -1,7 +1,19 @@
-// The parts that several replies share.
+// How a read is answered, and the parts that several replies share.
+import error
 import json { Json }
+import server/http { Request, Response }
 import server/members { Members }
 import ./catalog { Catalog, Paper, PaperId }
+import ./state { State, database }
+
+// A read may run past a request's CPU limit, and the rest of a handler may not. So the reply's JSON
+// is written inside the read, or one that ended just short of the limit would leave no time for it.
+pub fn read_json<T: Json>(
+  request: Request,
+  view: pure fn(State) -> T fails error.Error,
+) -> Response {
+  database.read(request, state => http.json_of(200, view(state)))
+}
 
 pub data Added is Json { id: PaperId }
 
