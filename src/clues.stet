@@ -1,5 +1,5 @@
 // What a paper's title and address give away about which paper it is. It's all a guess, and
-// README.md gives its limits.
+// NOTES.md gives its rules.
 import bitset { BitSet }
 import json { Json }
 import unicode

@@ -1,6 +1,6 @@
 // Preprints Near Your Work: ranks an institute's new drafts for each of its researchers.
 //
-// NOTES.md lists the rules that must always hold, and README.md says what checks each of them.
+// NOTES.md lists the rules that must always hold, and README.md says what's proved and tested.
 
 import cores
 import settings

@@ -1,5 +1,5 @@
-// The whole service as plain lists, written from NOTES.md. It calls none of the server's code.
-// It has no scores, which recommend.tests checks.
+// The whole service as plain lists, written from README.md and NOTES.md. It calls none of the
+// server's code. It has no scores, which recommend.tests checks.
 import random
 
 pub type Member = ann | bo | lib
