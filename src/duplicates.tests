@@ -201,9 +201,8 @@ test "a citation's spacing and form don't change its surname, its year or its nu
   expect listed(with_citations([first, second])) == expected
 }
 
-// A slow model of the rules in NOTES.md, which compares every two papers and calls
-// none of the matcher's code. It only reads what `any_text` writes, so the spellings are tested by
-// examples.
+// A slow model of the rules in NOTES.md, which compares every two papers and calls none of the
+// matcher's code. It only reads what `any_text` writes, so the spellings are tested by examples.
 data PlainPaper {
   id: PaperId,
   is_posted: Bool,
